@@ -1,0 +1,38 @@
+import ./shapes { Letter }
+
+fn outcomes(bout: Bout) -> List<Outcome> { bout.clashes.map(step => step.outcome) }
+
+test "a winning letter stays, and can knock out a whole word" {
+  bout = fight("ON", "TILT")
+  expect outcomes(bout) == [:won, :won, :won, :won]
+  expect bout.outcome == :won and bout.fallen == Fallen { hero: 0, rival: 4 }
+}
+
+test "letters meet from the front" {
+  // H beats M and A, and falls to U. O and U fall together, and R beats L.
+  bout = fight("HORN", "MAUL")
+  expect outcomes(bout) == [:won, :won, :lost, :tied, :won]
+  expect bout.outcome == :won and bout.fallen == Fallen { hero: 2, rival: 4 }
+}
+
+test "a long word loses to one letter that it has no answer to" {
+  bout = fight("CROSS", "AX")
+  expect bout.outcome == :lost and bout.fallen == Fallen { hero: 5, rival: 0 }
+}
+
+test "when the last two letters fall together, nobody has won" {
+  expect fight("CAT", "ONE").outcome == :tied
+  expect not beats("CAT", "ONE") and beats("CATS", "ONE")
+}
+
+fn spell(first: Letter, rest: [Letter]) -> Word {
+  var word = ""
+  word.push(first)
+  for letter in rest { word.push(letter) }
+  word
+}
+
+test "a word ties with itself" (first: Letter, rest: List<Letter>) {
+  word = spell(first, rest)
+  expect outcomes(fight(word, word)) == List.filled(word.size, Outcome.tied)
+}
