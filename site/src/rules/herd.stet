@@ -1,0 +1,70 @@
+// A herd is three rivals and a limit on the length of the word that's sent against them.
+import ./bout { Bout, Word, beats, fight }
+
+pub const size = 3
+
+// The brief asks that "several" words can beat each herd.
+pub const fewest_winners = 5
+
+pub fn beats_all(word: Word, rivals: [Word]) -> Bool {
+  claim result == every rival in rivals { bout.outcome_from(word, rival, 0, 0) == :won }
+
+  rivals.all(rival => beats(word, rival))
+}
+
+// Only `Herd.of` can make one, so a herd that can't be beaten can't exist.
+pub type Herd {
+  pub readonly rivals: List<Word>,
+  pub readonly limit: Size,
+  pub readonly playable: List<Word>,  // These are the listed words within the limit.
+  pub readonly winners: List<Word>,
+}
+  claim @rivals.size == size
+  claim every word in @playable { word.size <= @limit }
+  // The winners are exactly the playable words that beat every rival.
+  claim every word in @winners { @playable.has(word) and beats_all(word, @rivals) }
+  claim every word in @playable {
+    if beats_all(word, @rivals) { @winners.has(word) }
+  }
+  // There are several, and none is counted twice.
+  claim @winners.size >= fewest_winners
+  claim every later in 0..@winners.size {
+    every earlier in 0..later { @winners[earlier] != @winners[later] }
+  }
+
+// Returns none unless there are three rivals, and enough of the listed words can beat them.
+pub fn Herd.of(rivals: [Word], limit: Size, listed: [Word]) -> Herd? {
+  claim if result is some(herd) {
+    herd.rivals == rivals
+      and herd.limit == limit
+      and herd.playable == listed.filter(word => word.size <= limit)
+  }
+
+  playable = listed.filter(word => word.size <= limit)
+  var winners = List<Word>()
+  for word in playable {
+    if beats_all(word, rivals) and not winners.has(word) { winners.push(word) }
+  }
+
+  if rivals.size != size or winners.size < fewest_winners { return none }
+  Herd { rivals, limit, playable, winners }
+}
+
+// One word's bouts against the whole herd. The word starts each of them whole.
+pub data Charge { word: Word, bouts: List<Bout> }
+
+pub fn Charge.is_victory(self) -> Bool { @bouts.all(bout => bout.outcome == :won) }
+
+// Returns none for a word that isn't listed, or is too long.
+pub fn Herd.charge(self, word: Word) -> Charge? {
+  claim (result is not none) == @playable.has(word)
+  claim if result is some(charge) { charge.word == word and charge.bouts.size == size }
+  claim if result is some(charge) {
+    every i, bout in charge.bouts { bout.hero == word and bout.rival == @rivals[i] }
+  }
+
+  claim if result is some(charge) { charge.is_victory() == @winners.has(word) }
+
+  if not @playable.has(word) { return none }
+  Charge { word, bouts: @rivals.map(rival => fight(word, rival)) }
+}
