@@ -1,0 +1,71 @@
+// The places where a herd waits: the stops along the trail, and one for each day.
+import time { Date }
+import ./herd { Herd }
+import ./muster { Terms, muster }
+
+pub table Land | title: Str {
+  ferns        | "Fern Flats"
+  canyon       | "Red Canyon"
+  ash          | "Ash Fields"
+  ridge        | "Starfall Ridge"
+}
+
+pub const stops_per_land = 6
+pub const last_stop = 24
+
+pub type Stop = Int where 1 <= it <= last_stop
+pub type Place = trail(stop: Stop) | daily(day: Date)
+
+fn terms(limit: Size, rivals: (Size, Size), odds: Size) -> Terms {
+  Terms { limit, shortest_rival: rivals.0, longest_rival: rivals.1, odds }
+}
+
+// Each land starts gently and gets harder. The last one returns to short words, against long
+// rivals.
+table terms_at(stop: Stop) -> Terms {
+  1  => terms(4, (3, 3), 400)
+  2  => terms(4, (3, 4), 250)
+  3  => terms(4, (3, 4), 150)
+  4  => terms(4, (4, 4), 100)
+  5  => terms(4, (4, 5), 60)
+  6  => terms(4, (4, 5), 35)
+  7  => terms(5, (4, 5), 120)
+  8  => terms(5, (4, 5), 80)
+  9  => terms(5, (5, 5), 55)
+  10 => terms(5, (5, 6), 40)
+  11 => terms(5, (5, 6), 25)
+  12 => terms(5, (5, 6), 15)
+  13 => terms(6, (5, 6), 60)
+  14 => terms(6, (5, 7), 40)
+  15 => terms(6, (6, 6), 30)
+  16 => terms(6, (6, 7), 20)
+  17 => terms(6, (6, 7), 12)
+  18 => terms(6, (7, 7), 8)
+  19 => terms(4, (5, 6), 16)
+  20 => terms(4, (5, 7), 8)
+  21 => terms(5, (6, 7), 8)
+  22 => terms(5, (7, 7), 4)
+  23 => terms(6, (7, 7), 4)
+  24 => terms(6, (7, 7), 2)
+}
+
+pub fn Place.herd(self) -> Herd {
+  match self {
+    :trail(stop) => muster(terms_at(stop), stop)
+    :daily(day) => muster(terms(5, (5, 7), 20), day.year * 10_000 + day.month * 100 + day.day)
+  }
+}
+
+pub fn Place.land(self) -> Land {
+  match self {
+    :trail(stop) => Land.all[(stop - 1) / stops_per_land]
+    :daily(day) => Land.all[day.day % Land.all.size]
+  }
+}
+
+pub fn Place.title(self) -> Text {
+  match self {
+    :trail(stop) => "Herd {stop} of {last_stop}"
+    :daily(day) => "Daily herd, {day}"
+  }
+}
