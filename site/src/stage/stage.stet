@@ -1,8 +1,8 @@
 // The canvas, which spans the window and is painted afresh in every frame.
 import browser
-import ../rules/trail { Land }
+import ../game
 import ./brush { Pen }
-import ./landscape
+import ./painter
 
 // The stage leaves this many pixels of the window's height for the header and the controls.
 const room_for_controls = 430.0
@@ -34,12 +34,9 @@ fn animate(canvas: HTMLCanvasElement) {
 }
 
 fn paint(pen: Pen, seconds: F64) {
-  scale = @screen.height * @screen.pixel_ratio / landscape.height
-  pen.reset_transform()
-  pen.scale(scale, scale)
-  pen.line_cap = :round
-  pen.line_join = :round
-  landscape.draw(pen, :ferns, landscape.height * @screen.width / @screen.height, seconds)
+  scene = game.lineup.scene(@screen.width / @screen.height, seconds)
+  (width, height) = (@screen.width * @screen.pixel_ratio, @screen.height * @screen.pixel_ratio)
+  painter.paint(pen, game.place.land(), scene, width, height, seconds)
 }
 
 pub view Stage() {

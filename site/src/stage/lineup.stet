@@ -1,0 +1,67 @@
+// The scene between charges, where the hero faces the whole herd.
+import ../rules/bout { Outcome, Word }
+import ../rules/draft { Slot, slots_of }
+import ./motion { Point, arch, mix }
+import ./scene { Actor, Coat, Frame, Scene, horn_length, rival_coats }
+
+pub const hero_size = 0.82
+
+// `outcomes` says how each rival fared against the latest word, and is empty before the first.
+pub data Lineup { horn: List<Slot>, limit: Size, rivals: List<Word>, outcomes: List<Outcome> }
+
+// `aspect` is the stage's width over its height. On a narrow stage, the animals stand closer.
+pub fn Lineup.scene(self, aspect: F64, seconds: F64) -> Scene {
+  room = ((aspect - 1.5) / 1.6).clamp(0.0, 1.0)
+  spacing = mix(135.0, 250.0, room)
+  hero_x = mix(-270.0, -420.0, room)
+  var actors: List<Actor> = [@hero(hero_x, seconds)]
+  for index, word in @rivals {
+    feet = Point { x: F64(index) * spacing, y: 0.0 }
+    actors.push(rival(index, word, feet, @outcomes.get(index), seconds))
+  }
+
+  (left, right) = (hero_x - mix(170.0, 270.0, room), 2.0 * spacing + mix(130.0, 310.0, room))
+  longest = max(@limit, @rivals.map(word => word.size).max() else 0)
+  frame = Frame {
+    center: (left + right) / 2.0,
+    width: right - left,
+    height: 150.0 + horn_length(longest),
+  }
+
+  Scene { frame, actors }
+}
+
+fn Lineup.hero(self, x: F64, seconds: F64) -> Actor {
+  is_champion = not @outcomes.is_empty() and @outcomes.all(outcome => outcome == :won)
+  hop = if is_champion { arch((seconds * 1.6).floor_mod(1.0) * 1.4) } else { 0.0 }
+  sway = (seconds * 1.5).sin()
+  Actor {
+    coat: :hero,
+    feet: Point { x, y: -30.0 * hop },
+    facing: 1.0,
+    size: hero_size,
+    mood: if is_champion { :happy } else { :calm },
+    stride: 0.35 * hop,
+    nod: 0.04 * sway - 0.15 * hop,
+    horn: @horn,
+    horn_angle: 1.15 - 0.015 * sway,
+  }
+}
+
+fn rival(index: Int, word: Word, feet: Point, outcome: Outcome?, seconds: F64) -> Actor {
+  is_beaten = outcome == :won
+  sway = (seconds * 1.2 + F64(index) * 2.0).sin()
+  Actor {
+    coat: rival_coats[index],
+    feet,
+    facing: -1.0,
+    size: rival_size(index),
+    mood: if is_beaten { :dazed } else { :fierce },
+    nod: 0.04 * sway + (if is_beaten { 0.2 } else { 0.0 }),
+    slump: if is_beaten { 1.0 } else { 0.0 },
+    horn: slots_of(word),
+    horn_angle: (if is_beaten { 0.9 } else { 1.08 }) - 0.015 * sway,
+  }
+}
+
+pub fn rival_size(index: Int) -> F64 { 0.94 + 0.05 * F64(index) }

@@ -1,0 +1,24 @@
+fn lineup_after(outcomes: List<Outcome>) -> Lineup {
+  Lineup { horn: slots_of("HORN"), limit: 6, rivals: ["RAM", "STOMP", "THUNDER"], outcomes }
+}
+
+test "each animal carries its own word, and only the beaten ones lie down" {
+  actors = lineup_after([:lost, :won, :tied]).scene(3.0, 0.0).actors
+  expect actors.map(actor => draft.spelled_by(actor.horn) else "NONE")
+    == ["HORN", "RAM", "STOMP", "THUNDER"]
+  expect actors.map(actor => actor.mood) == [:calm, :fierce, :dazed, :fierce]
+}
+
+test "the hero celebrates only when all three are beaten" {
+  expect lineup_after([]).scene(3.0, 0.0).actors[0].mood == :calm
+  expect lineup_after([:won, :won, :won]).scene(3.0, 0.0).actors[0].mood == :happy
+}
+
+test "every letter is in the frame, on a phone and on a wide screen" {
+  shown = lineup_after([]).scene(each(1.2, 2.0, 5.0), 0.0)
+  for actor in shown.actors {
+    tip = actor.stone_position(0)
+    expect (tip.x - shown.frame.center).abs() + 20.0 < shown.frame.width / 2.0
+    expect 20.0 - tip.y < shown.frame.height
+  }
+}
