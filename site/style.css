@@ -1,6 +1,104 @@
 @import "stet/look";
 
-@palette { color: #f08a3c; gray: warm }
+@palette { color: #f58a3c; gray: warm }
 
-body { margin: 0; }
+:root {
+  --radius: 10px;
+  --font-sans: ui-rounded, "Nunito", "Segoe UI", system-ui, sans-serif;
+  --earth: #231715;
+  --clay: #33231f;
+  --edge: #55403a;
+  --cream: #fff3d6;
+  --faded: #cdb8a4;
+  --good: #a8e070;
+  --bad: #ff9d8a;
+}
+
+body { margin: 0; background: var(--earth); }
+.game { min-height: 100dvh; background: var(--earth); color: var(--cream); outline: none; }
+h2, p { margin: 0; }
+h2 { font-size: 1.15rem; }
 canvas { display: block; width: 100%; }
+
+button.primary:enabled { background: #f58a3c; color: #2b1a17; font-weight: 800; }
+button.primary:enabled:hover { background: #ffa35e; }
+
+/* The panels mirror the stage, with the hero on the left. On a phone, the herd comes first. */
+.panels {
+  display: grid;
+  grid-template: "player herd" / minmax(0, 1fr) minmax(0, 1fr);
+  gap: 14px 48px;
+  max-width: 1180px;
+  margin: 0 auto;
+  padding: 18px 24px;
+}
+.panels > section { display: flex; flex-direction: column; gap: 10px; }
+.player { grid-area: player; }
+.herd { grid-area: herd; }
+
+/* Letters on stones. */
+.tiles { display: inline-flex; }
+.tile { position: relative; display: inline-block; flex: none; width: var(--tile, 44px); }
+.tile svg { display: block; width: 100%; height: auto; transition: opacity .25s, scale .25s; }
+.tile .letter { fill: none; stroke: #2b1a17; stroke-width: 2.7; stroke-linecap: round; stroke-linejoin: round; }
+.tile.fallen svg { opacity: .55; scale: .78; }
+.cycle { --tile: 24px; display: flex; align-items: center; gap: 5px; color: var(--faded); font-size: .9rem; }
+
+/* The player's word. */
+.entry { display: flex; align-items: center; gap: 14px; }
+.slots { --tile: 100%; display: flex; flex: 1; gap: 5px; min-width: 0; outline: none; }
+.slot { display: flex; flex: 0 1 58px; aspect-ratio: 1; padding: 2px; border: 2px solid var(--edge); border-radius: 12px; background: var(--clay); }
+.slot .tile { animation: pop .16s; }
+.slots:focus .slot { border-color: #8a6c60; }
+.slots:focus .slot.next { border-color: var(--cream); }
+.charge { height: 54px; padding-inline: 24px; font-size: 1.15rem; }
+.advice { color: var(--faded); font-size: .95rem; }
+@keyframes pop { from { scale: .5; } }
+
+.fitting { height: 76px; }
+.fitting [role=listbox] { display: flex; flex-wrap: wrap; gap: 4px; max-height: 76px; margin: 0; padding: 0; overflow-y: auto; }
+.fitting [role=option] { width: auto; min-height: 0; padding: 4px 9px; border-radius: 7px; background: var(--clay); font-size: .88rem; font-weight: 600; letter-spacing: .04em; cursor: pointer; }
+.fitting [role=option][aria-selected=true] { background: var(--cream); color: #2b1a17; }
+
+.keyboard { --tile: 100%; display: grid; gap: 2px; }
+.keys { display: flex; align-items: center; }
+.shape-name { flex: 0 0 13%; font-size: .85rem; font-weight: 700; text-transform: capitalize; }
+.key { display: flex; flex: 0 0 7.25%; min-width: 0; min-height: 0; padding: 0; touch-action: manipulation; transition: scale .1s; }
+.key:hover { scale: 1.12; }
+.key:active { scale: .92; }
+.eraser { min-height: 34px; padding: 0 10px; touch-action: manipulation; }
+
+/* The herd. */
+.herd > header { display: flex; align-items: center; justify-content: space-between; gap: 12px; }
+.rivals { display: grid; gap: 8px; margin: 0; padding: 0; list-style: none; }
+.rival { display: flex; align-items: center; gap: 8px; margin: 0; padding: 8px 12px; border-left: 6px solid var(--coat); border-radius: var(--radius); background: var(--clay); }
+.coat-rust { --coat: #cf5f55; }
+.coat-slate { --coat: #7a92b8; }
+.coat-plum { --coat: #9a6fb0; }
+.result { display: flex; align-items: center; gap: 6px; margin-left: auto; font-size: .85rem; line-height: 1.2; }
+.mark { display: inline-flex; }
+.won { color: var(--good); }
+.lost, .tied { color: var(--bad); }
+.tried { display: flex; flex-wrap: wrap; gap: 6px; }
+.tried button { gap: 2px; background: var(--clay); letter-spacing: .04em; }
+
+@media (max-width: 900px) {
+  .panels { grid-template: "herd" "player" / minmax(0, 1fr); max-width: 620px; padding: 10px 12px 20px; }
+  .panels > section { gap: 8px; }
+}
+
+@media (max-width: 520px) {
+  .rivals { --tile: 32px; gap: 4px; }
+  .rival { gap: 4px; padding: 3px 6px; }
+  .result { font-size: .75rem; }
+  .result .mark { display: none; }
+  .entry { gap: 8px; }
+  .charge { height: 46px; padding-inline: 14px; font-size: 1rem; }
+  .advice { font-size: .85rem; }
+  .shape-name { display: none; }
+  .key { flex-basis: 8.33%; padding-block: 4px; }
+}
+
+@media (prefers-reduced-motion: reduce) {
+  .slot .tile { animation: none; }
+}

@@ -1,7 +1,30 @@
+import ./game
+import ./rules/draft { slot_for_key }
 import ./stage/stage { Stage }
+import ./views/forge { Forge }
+import ./views/rivals { Rivals }
+
+// The player can type from anywhere on the page.
+fn press(key: KeyEvent) {
+  if key.ctrl or key.meta or key.alt { return }
+  match key.key {
+    "Backspace" => game.remove_slot()
+    "Escape" => game.clear_slots()
+    else => game.add_slot(slot_for_key(key.key) else return)
+  }
+
+  key.prevent_default()
+  Window.focus("horn")
+}
 
 view Page() {
-  <main class="dark">
-    <Stage/>
-  </main>
+  <div class="game dark" on.keydown={press(event)}>
+    <main>
+      <Stage/>
+      <div class="panels">
+        <section class="herd" aria-label="The herd"><Rivals/></section>
+        <section class="player" aria-label="Your horn"><Forge/></section>
+      </div>
+    </main>
+  </div>
 }

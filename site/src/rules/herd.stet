@@ -1,5 +1,5 @@
 // A herd is three rivals and a limit on the length of the word that's sent against them.
-import ./bout { Bout, Word, beats, fight }
+import ./bout { Bout, Outcome, Word, beats, fight }
 
 pub const size = 3
 
@@ -53,6 +53,7 @@ pub fn Herd.of(rivals: [Word], limit: Size, listed: [Word]) -> Herd? {
 // One word's bouts against the whole herd. The word starts each of them whole.
 pub data Charge { word: Word, bouts: List<Bout> }
 
+pub fn Charge.outcomes(self) -> List<Outcome> { @bouts.map(bout => bout.outcome) }
 pub fn Charge.is_victory(self) -> Bool { @bouts.all(bout => bout.outcome == :won) }
 
 // Returns none for a word that isn't listed, or is too long.

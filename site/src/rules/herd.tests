@@ -40,7 +40,7 @@ test "a charge takes a listed word within the limit, and fights every rival even
   herd = Herd.of(["AXE", "HIT", "BOP"], 4, words.all) else panic("this herd can be beaten")
   expect herd.charge("HORNS") is none and herd.charge("HRON") is none
   charge = herd.charge("CUB") else panic("CUB is listed")
-  expect charge.bouts.map(bout => bout.outcome) == [:lost, :won, :tied]
+  expect charge.outcomes() == [:lost, :won, :tied]
   expect not charge.is_victory()
 }
 

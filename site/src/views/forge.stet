@@ -1,0 +1,113 @@
+// Where the player builds a word: its slots, the listed words that fit, and a keyboard by shape.
+import icons { Icon }
+import widgets/combobox
+import ../alphabet
+import ../game
+import ../rules/draft { Slot }
+import ../rules/shapes { Letter, Shape }
+import ./tiles { Tile }
+
+const most_words_shown = 120
+
+pub view Forge() {
+  live offered =
+    game.fitting_words[..min(game.fitting_words.size, most_words_shown)].map(word => word)
+  live list = combobox.choices(@offered, mode: :always_open, on.pick: game.choose(value))
+
+  task follow_draft {
+    restart on game.slots
+
+    @list.start_over()
+  }
+
+  // A draft that's a listed word leads the list, so Enter sends it unless the arrows chose another.
+  fn press(key: KeyEvent) {
+    if key.key == "Enter" and game.can_charge and @list.active == 0 {
+      key.prevent_default()
+      if not key.repeat { game.send_word() }
+    } else {
+      _ = @list.press(key)
+    }
+  }
+
+  <div class="entry">
+    <div
+      id="horn"
+      class="slots"
+      role="combobox"
+      tabindex="0"
+      autofocus
+      aria-label="Your word"
+      aria-expanded="true"
+      aria-controls={@list.id}
+      aria-activedescendant={@list.active_id}
+      on.keydown={press(event)}
+    >
+      for index in 0..game.herd.limit {
+        <span class="slot" class.next={index == game.slots.size}>
+          if game.slots.get(index) is some(slot) { <Tile slot={slot}/> }
+        </span>
+      }
+    </div>
+    <button class="primary charge" disabled={not game.can_charge} on.click={game.send_word()}>
+      "Charge!"
+    </button>
+  </div>
+  <p class="advice" role="status">{advice()}</p>
+  <div class="fitting">
+    <combobox.Listbox list={@list} popup_label="Words that fit">
+      view row(word) { {word} }
+    </combobox.Listbox>
+  </div>
+  <Keyboard/>
+}
+
+fn advice() -> Text {
+  if game.slots.is_empty() {
+    return "Spell a word of up to {game.herd.limit} letters, or plan with blank stones."
+  }
+
+  if game.verdict is some(charge) {
+    beaten = charge.outcomes().count(outcome => outcome == :won)
+    return "{charge.word} beat {beaten} of the 3. Change it, and charge again."
+  }
+
+  if game.can_charge { return "That word is on the list. Ready when you are." }
+  match game.fitting_words.size {
+    0 => "No listed word begins like that."
+    1 => "1 listed word fits."
+    count if count <= most_words_shown => "{count} listed words fit."
+    count => "{count.with_commas()} listed words fit. Here are the {most_words_shown} shortest."
+  }
+}
+
+// A press on these keys leaves the focus where it was, so that Enter still sends the word.
+view Keyboard() {
+  <div class="keyboard" on.mousedown.prevent={Window.focus("horn")}>
+    for shape in Shape.all {
+      <div class="keys" role="group" aria-label="{shape.name} letters">
+        <span class="shape-name" style.color={alphabet.color(shape)} aria-hidden="true">
+          {shape.name}
+        </span>
+        <Key slot={:blank(shape)} label="Any {shape.name} letter"/>
+        for letter in shape.letters.bytes {
+          <Key slot={:letter(Letter(letter))} label="{Char(letter)}"/>
+        }
+        if shape == :straight { <Erasers/> }
+      </div>
+    }
+  </div>
+}
+
+view Key(slot: Slot, label: Str) {
+  <button class="plain key" aria-label={label} on.click={game.add_slot(slot)}>
+    <Tile slot={slot}/>
+  </button>
+}
+
+view Erasers() {
+  <button class="ghost eraser end" on.click={game.clear_slots()}>"Clear"</button>
+  <button class="ghost eraser" aria-label="Delete a letter" on.click={game.remove_slot()}>
+    <Icon name={icons.delete}/>
+  </button>
+}

@@ -1,0 +1,59 @@
+import test_tabs { css }
+import ../helpers { letters, open_game, spell, tiles }
+
+with test_tabs
+
+test "the keyboard shows every letter once, under its shape" {
+  tab = open_game()
+  expect letters(tab, ".keys[aria-label='round letters']") == "rBCDGJOPQRSU"
+  expect letters(tab, ".keys[aria-label='straight letters']") == "sEFHILT"
+  expect letters(tab, ".keys[aria-label='slanted letters']") == "sAKMNVWXYZ"
+  expect ["round", "straight", "slanted"].map(shape => tab.count(css(".key .{shape}")))
+    == [12, 7, 10]
+}
+
+test "typed and tapped letters fill the slots, up to the limit" {
+  tab = open_game()
+  spell(tab, "h")
+  tab.click("O")
+  tab.click("Any slanted letter")
+  spell(tab, "2x")
+  expect tiles(tab, ".slots") == ["H straight", "O round", "slanted", "straight"]
+  tab.press("backspace")
+  tab.click("Delete a letter")
+  expect letters(tab, ".slots") == "HO"
+  tab.press("escape")
+  tab.press("backspace")
+  tab.press("ctrl+a")
+  expect letters(tab, ".slots") == ""
+}
+
+test "a word that isn't listed can't be sent" {
+  tab = open_game()
+  expect tab.is_disabled("Charge!")
+  spell(tab, "hron")
+  tab.press("enter")
+  expect tab.is_visible("No listed word begins like that.") and tab.is_disabled("Charge!")
+  expect tab.count(css(".tried button")) == 0
+  tab.click("Clear")
+  spell(tab, "horn")
+  expect not tab.is_disabled("Charge!")
+}
+
+test "blank stones list the words that fit them, within the limit" {
+  tab = open_game()
+  spell(tab, "ho13")
+  expect tab.texts(css("[role=option]")) == ["HOOK", "HORN"]
+  expect tab.is_visible("2 listed words fit.") and tab.is_disabled("Charge!")
+  tab.click(css("[role=option]", text: "HORN"))
+  expect letters(tab, ".slots") == "HORN"
+}
+
+test "the arrows and Enter pick a word from the list without sending it" {
+  tab = open_game()
+  spell(tab, "ram")
+  expect tab.texts(css("[role=option]")) == ["RAM", "RAMP", "RAMS"]
+  tab.press("down")
+  tab.press("enter")
+  expect letters(tab, ".slots") == "RAMP" and tab.count(css(".tried button")) == 0
+}

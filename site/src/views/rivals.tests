@@ -1,0 +1,25 @@
+import test_tabs { css }
+import ../helpers { letters, open_game, spell, tiles }
+
+with test_tabs
+
+test "the first herd's words are shown with their shapes" {
+  tab = open_game()
+  expect letters(tab, ".rivals") == "BOGJAWVEX"
+  expect tiles(tab, ".coat-plum") == ["V slanted", "E straight", "X slanted"]
+}
+
+test "a word's results show once it's sent, and only while it's the draft" {
+  tab = open_game()
+  spell(tab, "horn")
+  expect tab.count(css(".result")) == 0
+  tab.press("enter")
+  results: List<Text> = ["Beaten, with N to spare", "Held on with W", "A tie isn't enough"]
+  expect tab.texts(css(".result")) == results and letters(tab, ".rivals") == ".....W..."
+  expect tab.is_visible("HORN beat 1 of the 3. Change it, and charge again.")
+
+  spell(tab, "a")
+  expect letters(tab, ".slots") == "A" and letters(tab, ".rivals") == "BOGJAWVEX"
+  tab.click(css(".tried button"))
+  expect tab.texts(css(".result")) == results
+}

@@ -1,0 +1,34 @@
+// Letters on their stones, in the markup.
+import ../alphabet
+import ../rules/bout { Word }
+import ../rules/draft { Slot, slots_of }
+import ../rules/shapes { Shape }
+
+pub view Tile(slot: Slot, is_fallen: Bool = false) {
+  <span class="tile {slot.shape().name}" class.fallen={is_fallen}>
+    <svg viewBox="-21 -21 42 42" aria-hidden="true">
+      <path d={alphabet.outline(slot.shape())} fill={alphabet.color(slot.shape())}/>
+      if slot is :letter(letter) { <path class="letter" d={alphabet.strokes(letter)}/> }
+    </svg>
+    <span class="sr-only">
+      if slot is :letter(letter) { "{Char(letter)} " }
+      {slot.shape().name}
+      if is_fallen { ", out" }
+    </span>
+  </span>
+}
+
+// A whole word, whose first `fallen` letters have been knocked out.
+pub view Tiles(word: Word, fallen: Size = 0) {
+  <span class="tiles">
+    for index, slot in slots_of(word) key index { <Tile slot={slot} is_fallen={index < fallen}/> }
+  </span>
+}
+
+// The one rule that the player has to keep in mind.
+pub view Cycle() {
+  <p class="cycle">
+    for shape in Shape.all { <Tile slot={:blank(shape)}/> " beats " }
+    <Tile slot={:blank(:round)}/>
+  </p>
+}
