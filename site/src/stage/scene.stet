@@ -1,6 +1,6 @@
 // What's on the stage at one instant, as plain values. The ground is at y = 0.
 import ../rules/draft { Slot }
-import ./motion { Point }
+import ./motion { Point, mix }
 
 pub table Coat | hide: Str | shade: Str | belly: Str | frill: Str {
   hero         | "#8cc653" | "#5f9a3e"  | "#e4eeae"  | "#f58a3c"
@@ -57,6 +57,16 @@ pub fn Actor.stone_position(self, index: Int) -> Point {
 
 // The part of the world that has to be in view.
 pub data Frame { center: F64, width: F64, height: F64 }
+
+// Glides from one frame to another as `share` goes from 0 to 1.
+pub fn Frame.toward(self, other: Frame, share: F64) -> Frame {
+  eased = share * share * (3.0 - 2.0 * share)
+  Frame {
+    center: mix(@center, other.center, eased),
+    width: mix(@width, other.width, eased),
+    height: mix(@height, other.height, eased),
+  }
+}
 
 // The actors are in order from back to front.
 pub data Scene { frame: Frame, actors: List<Actor> }
