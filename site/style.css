@@ -82,6 +82,15 @@ button.primary:enabled:hover { background: #ffa35e; }
 .tried { display: flex; flex-wrap: wrap; gap: 6px; }
 .tried button { gap: 2px; background: var(--clay); letter-spacing: .04em; }
 
+/* A bout in progress. */
+.stage { position: relative; }
+.commentary { position: absolute; top: 10px; left: 50%; translate: -50%; width: max-content; max-width: 96%; padding: 6px 18px; border-radius: 99px; background: #231715d9; font-size: clamp(.75rem, 2vw, 1.15rem); font-weight: 700; text-align: center; }
+.rival.fighting { outline: 2px solid var(--coat); }
+.standing { --tile: 54px; }
+.clashes { --tile: 100%; display: flex; gap: 3px; min-height: 104px; margin: 0; padding: 0; list-style: none; }
+.clashes li { display: flex; flex: 0 1 44px; flex-direction: column; align-items: center; justify-content: center; gap: 2px; min-width: 0; margin: 0; padding: 2px; border-radius: var(--radius); background: var(--clay); animation: pop .16s; }
+.game button[aria-pressed=true] { background: var(--cream); color: #2b1a17; }
+
 @media (max-width: 900px) {
   .panels { grid-template: "herd" "player" / minmax(0, 1fr); max-width: 620px; padding: 10px 12px 20px; }
   .panels > section { gap: 8px; }
@@ -100,5 +109,5 @@ button.primary:enabled:hover { background: #ffa35e; }
 }
 
 @media (prefers-reduced-motion: reduce) {
-  .slot .tile { animation: none; }
+  .slot .tile, .clashes li { animation: none; }
 }

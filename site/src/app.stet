@@ -1,4 +1,7 @@
+import widgets/tooltips
 import ./game
+import ./playback
+import ./views/ringside { Commentary, Ringside }
 import ./rules/draft { slot_for_key }
 import ./stage/stage { Stage }
 import ./views/forge { Forge }
@@ -7,6 +10,11 @@ import ./views/rivals { Rivals }
 // The player can type from anywhere on the page.
 fn press(key: KeyEvent) {
   if key.ctrl or key.meta or key.alt { return }
+  if playback.show is not none {
+    if key.key == "Escape" { playback.stop() }
+    return
+  }
+
   match key.key {
     "Backspace" => game.remove_slot()
     "Escape" => game.clear_slots()
@@ -20,11 +28,17 @@ fn press(key: KeyEvent) {
 view Page() {
   <div class="game dark" on.keydown={press(event)}>
     <main>
-      <Stage/>
+      <div id="stage" class="stage">
+        <Stage/>
+        if playback.show is some(show) { <Commentary show={show}/> }
+      </div>
       <div class="panels">
         <section class="herd" aria-label="The herd"><Rivals/></section>
-        <section class="player" aria-label="Your horn"><Forge/></section>
+        <section class="player" aria-label="Your horn">
+          if playback.show is some(show) { <Ringside show={show}/> } else { <Forge/> }
+        </section>
       </div>
     </main>
+    <tooltips.Tooltips/>
   </div>
 }

@@ -1,4 +1,5 @@
 // The state of the game, and everything that the player can do to it.
+import ./playback
 import ./rules/bout { Word }
 import ./rules/draft { Slot, matches, slots_of, spelled_by }
 import ./rules/herd { Charge }
@@ -6,9 +7,14 @@ import ./rules/progress { Progress }
 import ./rules/trail { Place }
 import ./stage/lineup { Lineup }
 
-pub var progress = Progress {}
+var saved = Progress {}
 pub var place = Place.trail(1)
 pub var slots: List<Slot> = []
+
+// A charge is recorded as soon as it's sent. While it plays, the page goes on showing the progress
+// from before it, so as not to give away the ending.
+var progress_before_show = Progress {}
+pub live progress = if playback.show is none { @saved } else { @progress_before_show }
 
 pub live herd = @place.herd()
 pub live record = @progress.at(@place)
@@ -49,5 +55,13 @@ pub fn choose(word: Word) { @slots = slots_of(word) }
 
 pub fn send_word() {
   charge = copy (@prospect else return)
-  @progress.note_charge(@place, charge)
+  @progress_before_show = @saved
+  @saved.note_charge(@place, charge)
+  playback.play(charge, 0, charge.bouts.size - 1)
+}
+
+pub fn replay(index: Size) {
+  charge = copy (@verdict else return)
+  @progress_before_show = @saved
+  playback.play(charge, index, index)
 }

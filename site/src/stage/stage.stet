@@ -1,6 +1,8 @@
 // The canvas, which spans the window and is painted afresh in every frame.
 import browser
 import ../game
+import ../playback
+import ./duel { Duel }
 import ./brush { Pen }
 import ./painter
 
@@ -34,7 +36,12 @@ fn animate(canvas: HTMLCanvasElement) {
 }
 
 fn paint(pen: Pen, seconds: F64) {
-  scene = game.lineup.scene(@screen.width / @screen.height, seconds)
+  scene = if playback.show is some(show) {
+    Duel { bout: show.bout(), rival_index: show.index }.scene(playback.seconds)
+  } else {
+    game.lineup.scene(@screen.width / @screen.height, seconds)
+  }
+
   (width, height) = (@screen.width * @screen.pixel_ratio, @screen.height * @screen.pixel_ratio)
   painter.paint(pen, game.place.land(), scene, width, height, seconds)
 }

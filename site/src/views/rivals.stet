@@ -1,9 +1,11 @@
 // The herd's three words to study, how each one fared, and the words that were sent before.
 import icons { Icon }
 import ../game
-import ../rules/bout { Bout, Outcome, Word }
+import ../playback
+import ../stage/schedule { fallen_after }
+import ../rules/bout { Bout, Word }
 import ../stage/scene { rival_coats }
-import ./tiles { Cycle, Tiles }
+import ./tiles { Cycle, Mark, Tiles }
 
 pub view Rivals() {
   <header>
@@ -16,13 +18,39 @@ pub view Rivals() {
   if not game.record.tried.is_empty() { <Tried/> }
 }
 
-view Rival(index: Size, word: Word) {
-  live bout: Bout? = game.verdict?.bouts.get(index)
+// A rival's bout against the draft, and how many of its clashes the player has seen.
+fn seen_of(index: Size) -> (Bout, Size)? {
+  if playback.show is some(show) and index == show.index { return (show.bout(), playback.struck) }
+  charge = if playback.show is some(show) and index < show.index {
+    show.charge
+  } else {
+    try game.verdict
+  }
 
-  <li class="rival coat-{rival_coats[index].name}">
-    <Tiles word={word} fallen={@bout?.fallen.rival else 0}/>
-    if @bout is some(bout) {
+  (charge.bouts[index], charge.bouts[index].clashes.size)
+}
+
+view Rival(index: Size, word: Word) {
+  live seen = seen_of(index)
+  live fallen: Size = if @seen is some((bout, struck)) {
+    fallen_after(bout, struck).rival
+  } else {
+    0
+  }
+
+  <li class="rival coat-{rival_coats[index].name}" class.fighting={playback.show?.index == index}>
+    <Tiles word={word} fallen={@fallen}/>
+    if @seen is some((bout, struck)) and struck == bout.clashes.size {
       <p class="result {bout.outcome.name}"><Mark outcome={bout.outcome}/> {summary(bout)}</p>
+      <button
+        class="ghost icon small"
+        aria-label="Watch the bout against {word} again"
+        data-tip="Watch again"
+        disabled={playback.show is not none}
+        on.click={game.replay(index)}
+      >
+        <Icon name={icons.rotate_ccw}/>
+      </button>
     }
   </li>
 }
@@ -35,21 +63,11 @@ fn summary(bout: Bout) -> Text {
   }
 }
 
-view Mark(outcome: Outcome) {
-  <span class="mark {outcome.name}" role="img" aria-label={outcome.name}>
-    match outcome {
-      :won => <Icon name={icons.check}/>
-      :lost => <Icon name={icons.x}/>
-      :tied => <Icon name={icons.equal}/>
-    }
-  </span>
-}
-
 view Tried() {
   <div class="tried" role="group" aria-label="Words that you've sent">
     for word in game.record.tried {
       charge = game.herd.charge(word) else continue
-      <button class="small" on.click={game.choose(word)}>
+      <button class="small" disabled={playback.show is not none} on.click={game.choose(word)}>
         {word}
         for index, outcome in charge.outcomes() key index { <Mark outcome={outcome}/> }
       </button>

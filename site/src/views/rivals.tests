@@ -14,6 +14,7 @@ test "a word's results show once it's sent, and only while it's the draft" {
   spell(tab, "horn")
   expect tab.count(css(".result")) == 0
   tab.press("enter")
+  tab.click("Skip")
   results: List<Text> = ["Beaten, with N to spare", "Held on with W", "A tie isn't enough"]
   expect tab.texts(css(".result")) == results and letters(tab, ".rivals") == ".....W..."
   expect tab.is_visible("HORN beat 1 of the 3. Change it, and charge again.")

@@ -1,6 +1,7 @@
 // Letters on their stones, in the markup.
+import icons { Icon }
 import ../alphabet
-import ../rules/bout { Word }
+import ../rules/bout { Outcome, Word }
 import ../rules/draft { Slot, slots_of }
 import ../rules/shapes { Shape }
 
@@ -31,4 +32,14 @@ pub view Cycle() {
     for shape in Shape.all { <Tile slot={:blank(shape)}/> " beats " }
     <Tile slot={:blank(:round)}/>
   </p>
+}
+
+pub view Mark(outcome: Outcome) {
+  <span class="mark {outcome.name}" role="img" aria-label={outcome.name}>
+    match outcome {
+      :won => <Icon name={icons.check}/>
+      :lost => <Icon name={icons.x}/>
+      :tied => <Icon name={icons.equal}/>
+    }
+  </span>
 }

@@ -1,0 +1,62 @@
+// What the page says while a bout plays.
+import icons { Icon }
+import ../playback { Show }
+import ../rules/bout { Bout, Clash }
+import ../rules/shapes { Letter, shape_of }
+import ../stage/schedule { fallen_after }
+import ./tiles { Mark, Tile, Tiles }
+
+// This takes the forge's place. It lists the clashes so far, with the hero's letter on top.
+pub view Ringside(show: Show) {
+  live bout = show.bout()
+
+  <header>
+    <h2>"Bout {show.index + 1} of 3: {@bout.hero} against {@bout.rival}"</h2>
+  </header>
+  <div class="standing">
+    <Tiles word={@bout.hero} fallen={fallen_after(@bout, playback.struck).hero}/>
+  </div>
+  <ol class="clashes" aria-label="The clashes so far">
+    for index, clash in @bout.clashes[..playback.struck] key index {
+      <li>
+        <Tile slot={:letter(@bout.hero[clash.before.hero])}/>
+        <Mark outcome={clash.outcome}/>
+        <Tile slot={:letter(@bout.rival[clash.before.rival])}/>
+      </li>
+    }
+  </ol>
+  <div class="row">
+    <button aria-pressed={playback.is_fast} on.click={playback.toggle_speed()}>
+      <Icon name={icons.fast_forward}/>
+      "Faster"
+    </button>
+    <button on.click={playback.stop()}><Icon name={icons.skip_forward}/>"Skip"</button>
+  </div>
+}
+
+// A caption over the stage.
+pub view Commentary(show: Show) {
+  <p class="commentary" role="status">{commentary(show.bout(), playback.struck)}</p>
+}
+
+fn commentary(bout: Bout, struck: Size) -> Text {
+  if struck == 0 { return "{bout.hero} charges {bout.rival}!" }
+  latest = describe(bout, bout.clashes[struck - 1])
+  if struck < bout.clashes.size { return latest }
+  match bout.outcome {
+    :won => "{latest}. {bout.hero} wins!"
+    :lost => "{latest}. {bout.rival} wins."
+    :tied => "{latest}. It's a tie."
+  }
+}
+
+fn describe(bout: Bout, clash: Clash) -> Text {
+  (ours, theirs) = (bout.hero[clash.before.hero], bout.rival[clash.before.rival])
+  match clash.outcome {
+    :won => "Your {with_shape(ours)} beats {with_shape(theirs)}"
+    :lost => "Your {with_shape(ours)} falls to {with_shape(theirs)}"
+    :tied => "Two {shape_of(ours).name} letters, {Char(ours)} and {Char(theirs)}, both fall"
+  }
+}
+
+fn with_shape(letter: Letter) -> Text { "{shape_of(letter).name} {Char(letter)}" }

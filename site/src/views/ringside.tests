@@ -1,0 +1,47 @@
+import test_tabs { becomes_true, css, wait }
+import ../helpers { letters, open_game, spell }
+
+with test_tabs
+
+test "a charge plays out clash by clash, and gives nothing away early" {
+  tab = open_game()
+  spell(tab, "horn")
+  tab.press("enter")
+  expect tab.is_visible("HORN charges BOG!") and tab.count(css(".result, .tried")) == 0
+
+  expect becomes_true(2s, () => tab.is_visible("Your straight H falls to round B"))
+  expect letters(tab, ".standing") == ".ORN" and letters(tab, ".rivals") == "BOGJAWVEX"
+  expect becomes_true(2s, () => tab.is_visible("Two round letters, O and B, both fall"))
+  expect becomes_true(3s, () => tab.is_visible("Your slanted N beats round G. HORN wins!"))
+  expect letters(tab, ".clashes") == "HBOBRONG" and letters(tab, ".rivals") == "...JAWVEX"
+  expect tab.texts(css(".result")) == ["Beaten, with N to spare"]
+
+  expect becomes_true(3s, () => tab.is_visible("Bout 2 of 3: HORN against JAW"))
+  expect letters(tab, ".standing") == "HORN"
+  expect becomes_true(15s, () => tab.is_visible("Charge!"))
+  expect tab.count(css(".result")) == 3 and tab.is_focused("Your word")
+}
+
+test "keys don't change the word while it fights, and Escape skips to the end" {
+  tab = open_game()
+  spell(tab, "ram")
+  tab.press("enter")
+  spell(tab, "p")
+  tab.press("backspace")
+  tab.press("backspace")
+  tab.press("enter")
+  tab.press("escape")
+  expect letters(tab, ".slots") == "RAM" and tab.count(css(".tried button")) == 1
+}
+
+test "one bout can be watched again, and faster" {
+  tab = open_game()
+  spell(tab, "horn")
+  tab.click("Charge!")
+  tab.click("Skip")
+  tab.click("Watch the bout against JAW again")
+  expect tab.is_visible("HORN charges JAW!")
+  tab.click("Faster")
+  wait(3500ms)
+  expect tab.is_visible("Charge!") and tab.count(css(".tried button")) == 1
+}
