@@ -65,9 +65,9 @@ pub fn Duel.scene(self, seconds: F64) -> Scene {
   struck = struck_by(@bout, seconds)
   since = seconds - time_of(struck - 1)
   (stance, frame) = if struck == 0 {
-    @running_up(seconds / run_up)
+    @running_up(closing(seconds, run_up))
   } else if struck < @bout.clashes.size {
-    @between(struck, since / between_clashes)
+    @between(struck, closing(since, between_clashes))
   } else {
     @aftermath(since)
   }
@@ -75,7 +75,10 @@ pub fn Duel.scene(self, seconds: F64) -> Scene {
   Scene { frame, actors: [stance.rival, stance.hero] }
 }
 
-// Here and below, `share` goes from 0 to 1 as the next clash draws near.
+// The share of the way to the next clash that the animals have come, from 0 to 1. They arrive
+// early, so that the player sees the two letters locked together before one gives.
+fn closing(elapsed: F64, allowed: F64) -> F64 { min(elapsed / (allowed - 0.2), 1.0) }
+
 fn Duel.running_up(self, share: F64) -> (Stance, Frame) {
   first = @locked(0)
   (Stance { hero: running(first.hero, share), rival: running(first.rival, share) }, framing(first))

@@ -1,6 +1,7 @@
 // The scene between charges, where the hero faces the whole herd.
 import ../rules/bout { Outcome, Word }
 import ../rules/draft { Slot, slots_of }
+import ../rules/herd { Charge }
 import ./motion { Point, arch, mix }
 import ./scene { Actor, Coat, Frame, Scene, horn_length, rival_coats }
 
@@ -62,6 +63,18 @@ fn rival(index: Int, word: Word, feet: Point, outcome: Outcome?, seconds: F64) -
     horn: slots_of(word),
     horn_angle: (if is_beaten { 0.9 } else { 1.08 }) - 0.015 * sway,
   }
+}
+
+// The rivals that watch from afar during one of a charge's bouts. Those beaten earlier lie dazed.
+pub fn onlookers(charge: Charge, fighting: Size, seconds: F64) -> List<Actor> {
+  var actors = List<Actor>()
+  for index, bout in charge.bouts {
+    if index == fighting { continue }
+    outcome: Outcome? = if index < fighting { bout.outcome } else { none }
+    actors.push(rival(index, bout.rival, Point { x: F64(index) * 210.0, y: 0.0 }, outcome, seconds))
+  }
+
+  actors
 }
 
 pub fn rival_size(index: Int) -> F64 { 0.94 + 0.05 * F64(index) }

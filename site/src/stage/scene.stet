@@ -33,7 +33,7 @@ pub const neck = Point { x: -35.0, y: -85.0 }
 const brow_from_neck = Point { x: 31.0, y: -35.0 }
 
 pub const slump_depth = 27.0
-pub const stone_spacing = 38.0
+pub const stone_spacing = 39.0
 
 // The distance from the brow to the middle of the stone at the tip.
 pub fn horn_length(stones: Int) -> F64 { 22.0 + F64(stones) * stone_spacing }
@@ -68,5 +68,18 @@ pub fn Frame.toward(self, other: Frame, share: F64) -> Frame {
   }
 }
 
-// The actors are in order from back to front.
-pub data Scene { frame: Frame, actors: List<Actor> }
+pub data LooseStone { slot: Slot, at: Point, angle: F64, size: F64 }
+pub data Puff { at: Point, radius: F64, opacity: F64 }
+
+// The flash of a clash. `share` goes from 0 to 1 as it fades.
+pub data Spark { at: Point, share: F64 }
+
+pub data Debris { stones: List<LooseStone> = [], puffs: List<Puff> = [], spark: Spark? = none }
+
+// The actors are in order from back to front. The onlookers stand far off, outside the frame.
+pub data Scene {
+  frame: Frame,
+  actors: List<Actor>,
+  onlookers: List<Actor> = [],
+  debris: Debris = Debris {},
+}

@@ -2,23 +2,29 @@
 import browser
 import ../game
 import ../playback
+import ./debris { debris_of }
 import ./duel { Duel }
-import ./brush { Pen }
-import ./painter
+import ./lineup { onlookers }
+import ./painter { Picture }
+import ./scene { Scene }
 
 // The stage leaves this many pixels of the window's height for the header and the controls.
-const room_for_controls = 430.0
+const room_for_controls = 400.0
+
+const veil_seconds = 0.4
 
 data Screen { width: F64, height: F64, pixel_ratio: F64 }
 
 fn measure() -> Screen {
   (window_width, window_height) = Window.size()
   width = F64(window_width)
-  height = min(F64(window_height) - room_for_controls, width * 0.6).clamp(200.0, 620.0).round()
+  height = min(F64(window_height) - room_for_controls, width * 0.56).clamp(200.0, 620.0).round()
   Screen { width, height, pixel_ratio: min(window.device_pixel_ratio, 2.0) }
 }
 
 var screen = measure()
+live pixels_wide = (@screen.width * @screen.pixel_ratio).round()
+live pixels_high = (@screen.height * @screen.pixel_ratio).round()
 
 task follow_window {
   loop {
@@ -27,32 +33,57 @@ task follow_window {
   }
 }
 
+// The stage cuts to a new scene whenever this changes.
+live cut = (game.place, playback.show?.index)
+
 fn animate(canvas: HTMLCanvasElement) {
   pen = canvas.get_context("2d") else return
+  var shown = @cut, cut_at = -veil_seconds
   loop {
-    now = await Window.next_frame()
-    paint(pen, now / 1000.0)
+    now = (await Window.next_frame()) / 1000.0
+    if shown != @cut { (shown, cut_at) = (@cut, now) }
+
+    // For someone who prefers less motion, nothing moves but the bouts themselves.
+    is_lively = not Window.matches_media("(prefers-reduced-motion: reduce)")
+    seconds = if is_lively { now } else { 1.0 }
+    veil = if is_lively { max(1.0 - (now - cut_at) / veil_seconds, 0.0) } else { 0.0 }
+    picture = Picture {
+      land: game.place.land(),
+      scene: scene_at(seconds),
+      seconds,
+      veil,
+      can_shake: is_lively,
+    }
+
+    painter.paint(pen, picture, @pixels_wide, @pixels_high)
   }
 }
 
-fn paint(pen: Pen, seconds: F64) {
-  scene = if playback.show is some(show) {
-    Duel { bout: show.bout(), rival_index: show.index }.scene(playback.seconds)
-  } else {
-    game.lineup.scene(@screen.width / @screen.height, seconds)
+fn scene_at(seconds: F64) -> Scene {
+  show = playback.show else return game.lineup.scene(@screen.width / @screen.height, seconds)
+  duel = Duel { bout: show.bout(), rival_index: show.index }
+  Scene {
+    ..duel.scene(playback.seconds),
+    onlookers: onlookers(show.charge, show.index, seconds),
+    debris: debris_of(duel, playback.seconds),
+  }
+}
+
+fn description() -> Text {
+  if playback.show is some(show) {
+    return "{show.bout().hero} and {show.bout().rival} lock horns"
   }
 
-  (width, height) = (@screen.width * @screen.pixel_ratio, @screen.height * @screen.pixel_ratio)
-  painter.paint(pen, game.place.land(), scene, width, height, seconds)
+  "A young triceratops faces {game.herd.rivals.join(", ")}"
 }
 
 pub view Stage() {
   <canvas
-    width={(@screen.width * @screen.pixel_ratio).to_int_clamped()}
-    height={(@screen.height * @screen.pixel_ratio).to_int_clamped()}
+    width={@pixels_wide.to_int_clamped()}
+    height={@pixels_high.to_int_clamped()}
     style.height="{@screen.height}px"
     role="img"
-    aria-label="The arena"
+    aria-label={description()}
     on.mount={await animate(element)}
   ></canvas>
 }

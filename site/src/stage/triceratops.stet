@@ -74,7 +74,7 @@ fn draw_head(pen: Pen, actor: Actor, seconds: F64) {
   fill(pen, skull, coat.hide)
   fill(pen, "M84 19C72 34 48 38 24 34C16 33 10 30 5 26C30 30 60 28 84 19Z", coat.belly)
   stroke(pen, skull, coat.shade, 2.5)
-  fill(pen, "M78-9C94-4 101 12 95 29C91 21 84 17 74 17C80 10 81 0 78-9Z", old_ivory)
+  fill(pen, "M78-9C94-4 101 12 95 29C91 21 84 17 74 17C80 10 81 0 78-9Z", coat.shade)
   oval(pen, 68.0, -2.0, 3.2, 2.2, coat.shade)
   oval(pen, 22.0, 11.0, 9.0, 6.0, "{coat.frill}55")
   stroke(pen, mouth(actor.mood), ink, 2.4)
