@@ -82,6 +82,20 @@ button.primary:enabled:hover { background: #ffa35e; }
 .tried { display: flex; flex-wrap: wrap; gap: 6px; }
 .tried button { gap: 2px; background: var(--clay); letter-spacing: .04em; }
 
+.stakes { display: flex; flex-wrap: wrap; align-items: center; gap: 8px; min-height: 34px; color: var(--faded); font-size: .9rem; }
+.stakes > button { margin-left: auto; }
+.stars, .star { display: inline-flex; gap: 2px; color: #85695e; }
+.star svg { width: var(--star, 20px); height: var(--star, 20px); }
+.star.lit { color: #ffd15c; }
+.star.lit svg { fill: currentColor; }
+
+/* A victory. */
+.victory { --tile: min(56px, 10.5vw); --star: min(38px, 8vw); display: grid; gap: 14px; }
+.victory h2 { color: var(--good); font-size: clamp(1.15rem, 3vw, 1.6rem); }
+.victory .stars { margin-left: auto; }
+.victory .star { animation: pop .5s; }
+.victory button { min-height: 46px; padding-inline: 16px; }
+
 /* A bout in progress. */
 .stage { position: relative; }
 .commentary { position: absolute; top: 10px; left: 50%; translate: -50%; width: max-content; max-width: 96%; padding: 6px 18px; border-radius: 99px; background: #231715d9; font-size: clamp(.75rem, 2vw, 1.15rem); font-weight: 700; text-align: center; }
@@ -109,5 +123,5 @@ button.primary:enabled:hover { background: #ffa35e; }
 }
 
 @media (prefers-reduced-motion: reduce) {
-  .slot .tile, .clashes li { animation: none; }
+  .slot .tile, .clashes li, .victory .star { animation: none; }
 }

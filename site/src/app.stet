@@ -1,4 +1,5 @@
 import widgets/tooltips
+import ./views/victory { Victory }
 import ./game
 import ./playback
 import ./views/ringside { Commentary, Ringside }
@@ -35,7 +36,13 @@ view Page() {
       <div class="panels">
         <section class="herd" aria-label="The herd"><Rivals/></section>
         <section class="player" aria-label="Your horn">
-          if playback.show is some(show) { <Ringside show={show}/> } else { <Forge/> }
+          if playback.show is some(show) {
+            <Ringside show={show}/>
+          } else if game.winning_word is some(word) {
+            <Victory word={word}/>
+          } else {
+            <Forge/>
+          }
         </section>
       </div>
     </main>

@@ -1,20 +1,22 @@
 // The state of the game, and everything that the player can do to it.
+import locale
+import storage
 import ./playback
 import ./rules/bout { Word }
 import ./rules/draft { Slot, matches, slots_of, spelled_by }
 import ./rules/herd { Charge }
 import ./rules/progress { Progress }
-import ./rules/trail { Place }
+import ./rules/trail { Place, last_stop }
 import ./stage/lineup { Lineup }
 
-var saved = Progress {}
-pub var place = Place.trail(1)
-pub var slots: List<Slot> = []
+live saved = storage.slot("progress", Progress {})
+pub var place = Place.trail(@saved.value.frontier())
+pub var slots = latest_word()
 
 // A charge is recorded as soon as it's sent. While it plays, the page goes on showing the progress
 // from before it, so as not to give away the ending.
 var progress_before_show = Progress {}
-pub live progress = if playback.show is none { @saved } else { @progress_before_show }
+pub live progress = if playback.show is none { @saved.value } else { @progress_before_show }
 
 pub live herd = @place.herd()
 pub live record = @progress.at(@place)
@@ -36,6 +38,12 @@ pub live verdict: Charge? = if @prospect is some(charge) and @record.tried.has(c
   none
 }
 
+pub live winning_word: Word? = if @verdict is some(charge) and charge.is_victory() {
+  charge.word
+} else {
+  none
+}
+
 pub live lineup = Lineup {
   horn: @slots,
   limit: @herd.limit,
@@ -44,8 +52,9 @@ pub live lineup = Lineup {
 }
 
 pub fn add_slot(slot: Slot) {
-  // Typing after a word that was sent and can't grow begins the next word.
-  if @verdict is not none and @slots.size == @herd.limit { @slots = [] }
+  // Typing begins a new word if this one has been sent, and has either won or has no room to grow.
+  is_finished = @winning_word is not none or @slots.size == @herd.limit
+  if @verdict is not none and is_finished { @slots = [] }
   if @slots.size < @herd.limit { @slots.push(slot) }
 }
 
@@ -55,13 +64,36 @@ pub fn choose(word: Word) { @slots = slots_of(word) }
 
 pub fn send_word() {
   charge = copy (@prospect else return)
-  @progress_before_show = @saved
-  @saved.note_charge(@place, charge)
+  @progress_before_show = @saved.value
+  here = @place
+  @saved.change(it => it.note_charge(here, charge))
   playback.play(charge, 0, charge.bouts.size - 1)
 }
 
 pub fn replay(index: Size) {
   charge = copy (@verdict else return)
-  @progress_before_show = @saved
+  @progress_before_show = @saved.value
   playback.play(charge, index, index)
+}
+
+// A player who comes back to a herd finds the last word that they sent against it.
+fn latest_word() -> List<Slot> {
+  if @saved.value.at(@place).tried.last() is some(word) { slots_of(word) } else { [] }
+}
+
+pub fn visit(destination: Place) {
+  playback.stop()
+  @place = destination
+  @slots = latest_word()
+}
+
+pub fn todays_place() -> Place {
+  :daily(locale.local_date(Clock.now()) else panic("the clock is beyond the calendar"))
+}
+
+pub fn move_on() {
+  visit(match @place {
+    :trail(stop) => if stop < last_stop { :trail(stop + 1) } else { todays_place() }
+    :daily(_) => :trail(@progress.frontier())
+  })
 }

@@ -19,3 +19,10 @@ pub fn tiles(tab: BrowserTab, selector: Str) -> List<Text> { tab.texts(css("{sel
 pub fn letters(tab: BrowserTab, selector: Str) -> Text {
   tiles(tab, selector).map(tile => if tile.ends_with("out") { "." } else { tile[..1] }).join("")
 }
+
+// Types a word, sends it, and skips its bouts.
+pub fn send(tab: BrowserTab, word: Str) {
+  spell(tab, word)
+  tab.press("enter")
+  tab.click("Skip")
+}

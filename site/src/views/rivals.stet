@@ -5,7 +5,8 @@ import ../playback
 import ../stage/schedule { fallen_after }
 import ../rules/bout { Bout, Word }
 import ../stage/scene { rival_coats }
-import ./tiles { Cycle, Mark, Tiles }
+import ./tiles { Cycle, Mark, StarRow, Tiles }
+import ./victory { Onward }
 
 pub view Rivals() {
   <header>
@@ -15,7 +16,20 @@ pub view Rivals() {
   <ol class="rivals">
     for index, word in game.herd.rivals key index { <Rival index={index} word={word}/> }
   </ol>
+  <Stakes/>
   if not game.record.tried.is_empty() { <Tried/> }
+}
+
+view Stakes() {
+  <div class="stakes">
+    <StarRow count={game.record.stars_in_reach()}/>
+    if game.record.stars is none {
+      <span>"to win"</span>
+    } else {
+      <span>"won"</span>
+      if game.winning_word is none { <Onward/> }
+    }
+  </div>
 }
 
 // A rival's bout against the draft, and how many of its clashes the player has seen.

@@ -43,3 +43,11 @@ pub view Mark(outcome: Outcome) {
     }
   </span>
 }
+
+pub view StarRow(count: Int) {
+  <span class="stars" role="img" aria-label="{count} of 3 stars">
+    for star in 1..=3 {
+      <span class="star" class.lit={star <= count}><Icon name={icons.star}/></span>
+    }
+  </span>
+}

@@ -1,0 +1,52 @@
+// What the player sees once a word has beaten the whole herd.
+import icons { Icon }
+import ../game
+import ../rules/bout { Word }
+import ../rules/trail { last_stop }
+import ./tiles { StarRow, Tiles }
+
+const most_others_shown = 10
+
+pub view Victory(word: Word) {
+  live winners = game.herd.winners
+
+  <div class="victory">
+    <div class="row"><Tiles word={word}/><StarRow count={game.record.stars else 0}/></div>
+    <h2 role="status">"{word} outlasts the whole herd!"</h2>
+    <p class="advice">
+      "{@winners.size.with_commas()} of the {game.herd.playable.size.with_commas()} words within the limit can do it. "
+      "Others include {spread(@winners.filter(other => other != word)).join(", ")}."
+    </p>
+    if game.place == :trail(last_stop) {
+      <p>
+        "That's the end of the trail, with {game.progress.trail_stars()} of {3 * last_stop} stars. The valley is yours."
+      </p>
+    }
+    <div class="row">
+      <Onward is_main/>
+      <button on.click={game.clear_slots()}>"Try another word"</button>
+    </div>
+  </div>
+}
+
+// A few of the words, taken evenly from A to Z.
+fn spread(words: [Word]) -> List<Word> {
+  count = min(words.size, most_others_shown)
+  List.filled_by(count, index => words[index * words.size / count])
+}
+
+// The way on from a herd that's been beaten.
+pub view Onward(is_main: Bool = false) {
+  <button
+    class.primary={is_main}
+    class.small={not is_main}
+    autofocus={is_main}
+    on.click={game.move_on()}
+  >
+    match game.place {
+      :trail(stop) => if stop < last_stop { "Next herd" } else { "On to the daily herd" }
+      :daily(_) => "Back to the trail"
+    }
+    <Icon name={icons.arrow_right}/>
+  </button>
+}

@@ -1,0 +1,64 @@
+import test_tabs { BrowserTab, css }
+import ../helpers { letters, open_game, send, spell }
+
+with test_tabs
+
+fn stars(tab: BrowserTab, selector: Str) -> Int { tab.count(css("{selector} .star.lit")) }
+
+test "a word that beats all three wins three stars, and leads on to the next herd" {
+  tab = open_game()
+  send(tab, "able")
+  expect tab.is_visible("ABLE outlasts the whole herd!") and stars(tab, ".victory") == 3
+  expect tab.has_text(css(".victory"), "553 of the 2,061 words")
+  expect tab.texts(css(".result"))
+    == ["Beaten, with ABLE to spare", "Beaten, with LE to spare", "Beaten, with LE to spare"]
+  tab.press("enter")
+  expect letters(tab, ".rivals") == "FOGKEGJOLT" and letters(tab, ".slots") == ""
+  expect tab.count(css(".tried button")) == 0
+}
+
+test "a miss costs a star once it has played out, and a reload doesn't dodge it" {
+  tab = open_game()
+  spell(tab, "horn")
+  tab.press("enter")
+  expect stars(tab, ".stakes") == 3
+  tab.reload()
+  expect stars(tab, ".stakes") == 2 and letters(tab, ".slots") == "HORN"
+  send(tab, "able")
+  expect stars(tab, ".victory") == 2
+}
+
+test "more words can be tried after a win, at no cost" {
+  tab = open_game()
+  send(tab, "ace")
+  send(tab, "horn")
+  expect not tab.is_visible("ACE outlasts the whole herd!") and stars(tab, ".stakes") == 3
+  tab.click("Next herd")
+  tab.reload()
+  expect letters(tab, ".rivals") == "FOGKEGJOLT"
+}
+
+test "two tabs that play at the same time keep each other's words" {
+  (first, second) = (open_game(), open_game())
+  spell(first, "horn")
+  first.press("enter")
+  send(second, "able")
+  first.click("Skip")
+  for tab in [first, second] {
+    expect tab.count(css(".tried button")) == 2 and stars(tab, ".stakes") == 2
+  }
+}
+
+test "the game goes on when nothing can be saved" {
+  tab = open_game()
+  tab.set_storage_full(true)
+  send(tab, "able")
+  expect tab.is_visible("ABLE outlasts the whole herd!")
+}
+
+test "a damaged save starts the trail afresh" {
+  tab = open_game()
+  tab.store(:local, "progress", `{"records":{"trail 1":{"tried":["??"],"stars":9}}}`)
+  tab.reload()
+  expect letters(tab, ".rivals") == "BOGJAWVEX" and stars(tab, ".stakes") == 3
+}
