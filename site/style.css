@@ -23,6 +23,13 @@ canvas { display: block; width: 100%; }
 button.primary:enabled { background: #f58a3c; color: #2b1a17; font-weight: 800; }
 button.primary:enabled:hover { background: #ffa35e; }
 
+.masthead { display: flex; align-items: center; gap: 24px; height: 52px; padding: 0 12px 0 20px; }
+.masthead h1 { display: flex; gap: 9px; margin: 0; }
+.masthead h1 svg { height: 24px; fill: none; stroke-width: 2.7; stroke-linecap: round; stroke-linejoin: round; }
+.masthead nav { display: flex; margin-left: auto; }
+.whereabouts { display: flex; gap: 0 10px; white-space: nowrap; }
+.whereabouts span { color: var(--faded); }
+
 /* The panels mirror the stage, with the hero on the left. On a phone, the herd comes first. */
 .panels {
   display: grid;
@@ -89,6 +96,22 @@ button.primary:enabled:hover { background: #ffa35e; }
 .star.lit { color: #ffd15c; }
 .star.lit svg { fill: currentColor; }
 
+/* The dialogs. */
+.game dialog { width: min(640px, 100vw - 16px); max-width: none; border: 1px solid var(--edge); background: var(--earth); color: var(--cream); }
+.sheet { display: grid; gap: 12px; }
+.sheet > header { display: flex; align-items: center; gap: 14px; }
+.sheet > header button { margin-left: auto; }
+.land { --star: 14px; display: grid; grid-template-columns: repeat(6, minmax(0, 1fr)); gap: 6px; padding: 10px; border-radius: 14px; }
+.land h3 { grid-column: 1 / -1; margin: 0; font-size: 1rem; }
+.land-ferns { background: linear-gradient(110deg, #2f6b52, #8fbf8a); }
+.land-canyon { background: linear-gradient(110deg, #96432a, #eba468); }
+.land-ash { background: linear-gradient(110deg, #43285a, #d4705a); }
+.land-ridge { background: linear-gradient(110deg, #131b47, #4a5f9e); }
+.stop { display: grid; place-items: center; gap: 2px; height: 56px; padding: 6px 0; border-radius: var(--radius); background: #231715e0; text-align: center; }
+.stop .stars { gap: 0; }
+.stop:disabled { background: #23171570; }
+.stop[aria-current], .stop:enabled:hover { box-shadow: inset 0 0 0 2px var(--cream); }
+
 /* A victory. */
 .victory { --tile: min(56px, 10.5vw); --star: min(38px, 8vw); display: grid; gap: 14px; }
 .victory h2 { color: var(--good); font-size: clamp(1.15rem, 3vw, 1.6rem); }
@@ -106,11 +129,18 @@ button.primary:enabled:hover { background: #ffa35e; }
 .game button[aria-pressed=true] { background: var(--cream); color: #2b1a17; }
 
 @media (max-width: 900px) {
+  .whereabouts { flex-direction: column; font-size: .8rem; line-height: 1.3; }
   .panels { grid-template: "herd" "player" / minmax(0, 1fr); max-width: 620px; padding: 10px 12px 20px; }
   .panels > section { gap: 8px; }
 }
 
 @media (max-width: 520px) {
+  .masthead { gap: 12px; height: 46px; padding: 0 4px 0 12px; }
+  .masthead h1 { flex-direction: column; align-items: start; gap: 1px; }
+  .masthead h1 svg { height: 14px; }
+  .masthead button { padding-inline: 9px; }
+  .whereabouts { font-size: .72rem; }
+  .land { --star: 12px; gap: 4px; padding: 8px; }
   .rivals { --tile: 32px; gap: 4px; }
   .rival { gap: 4px; padding: 3px 6px; }
   .result { font-size: .75rem; }

@@ -1,4 +1,5 @@
 import widgets/tooltips
+import ./views/masthead { Masthead }
 import ./views/victory { Victory }
 import ./game
 import ./playback
@@ -28,6 +29,7 @@ fn press(key: KeyEvent) {
 
 view Page() {
   <div class="game dark" on.keydown={press(event)}>
+    <Masthead/>
     <main>
       <div id="stage" class="stage">
         <Stage/>

@@ -1,16 +1,17 @@
 // The state of the game, and everything that the player can do to it.
 import locale
+import router
 import storage
 import ./playback
 import ./rules/bout { Word }
 import ./rules/draft { Slot, matches, slots_of, spelled_by }
 import ./rules/herd { Charge }
 import ./rules/progress { Progress }
-import ./rules/trail { Place, last_stop }
+import ./rules/trail { Place, Stop, last_stop }
 import ./stage/lineup { Lineup }
 
 live saved = storage.slot("progress", Progress {})
-pub var place = Place.trail(@saved.value.frontier())
+pub var place = place_in_address()
 pub var slots = latest_word()
 
 // A charge is recorded as soon as it's sent. While it plays, the page goes on showing the progress
@@ -81,10 +82,24 @@ fn latest_word() -> List<Slot> {
   if @saved.value.at(@place).tried.last() is some(word) { slots_of(word) } else { [] }
 }
 
+// The address names the herd, so that a reload comes back to it and the daily one can be linked to.
+fn place_in_address() -> Place {
+  asked = router.query("herd") else ""
+  if asked == "daily" { return todays_place() }
+  frontier = @saved.value.frontier()
+  :trail(if Stop.of(asked.to_int() else 0) is some(stop) { min(stop, frontier) } else { frontier })
+}
+
 pub fn visit(destination: Place) {
   playback.stop()
   @place = destination
   @slots = latest_word()
+  router.replace(match destination {
+    :trail(stop) => "?herd={stop}"
+    :daily(_) => "?herd=daily"
+  })
+
+  if @winning_word is none { Window.focus("horn") }
 }
 
 pub fn todays_place() -> Place {

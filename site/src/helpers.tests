@@ -1,9 +1,20 @@
 import test_tabs { BrowserTab, css, open_tab }
 
 // Opens the game at a low frame rate, since a test has to paint every frame that it waits through.
-pub fn open_game() -> BrowserTab {
-  tab = open_tab("/")
+pub fn open_game_at(address: Str) -> BrowserTab {
+  tab = open_tab(address)
   tab.set_frame_rate(4)
+  tab
+}
+
+pub fn open_game() -> BrowserTab { open_game_at("/") }
+
+// Opens the game with one star won at each earlier stop.
+pub fn open_game_at_stop(stop: Int) -> BrowserTab {
+  tab = open_game()
+  records = List.filled_by(stop - 1, index => `"trail ` + "{index + 1}" + `":{"stars":1}`)
+  tab.store(:local, "progress", `{"records":{` + records.join(",") + "}}")
+  tab.reload()
   tab
 }
 

@@ -1,0 +1,58 @@
+import test_tabs { css, wait }
+import ../helpers { letters, open_game, open_game_at, open_game_at_stop, send, spell }
+
+with test_tabs
+
+test "the map shows the stars, and opens only as far as the first unbeaten herd" {
+  tab = open_game()
+  send(tab, "horn")
+  send(tab, "able")
+  tab.click("Trail")
+  expect tab.is_visible("2 of 72 stars")
+  expect tab.is_disabled("Herd 3, 0 of 3 stars")
+  tab.click("Herd 2, 0 of 3 stars")
+  expect letters(tab, ".rivals") == "FOGKEGJOLT" and tab.is_visible("Herd 2 of 24")
+  expect tab.is_focused("Your word")
+  tab.click("Trail")
+  tab.click("Herd 1, 2 of 3 stars")
+  tab.reload()
+  expect tab.is_visible("ABLE outlasts the whole herd!")
+}
+
+test "typing while the map is open leaves the word alone" {
+  tab = open_game()
+  spell(tab, "ho")
+  tab.click("Trail")
+  spell(tab, "r")
+  tab.press("escape")
+  expect letters(tab, ".slots") == "HO"
+}
+
+test "an address can't skip ahead on the trail" {
+  for address in ["/?herd=9", "/?herd=0", "/?herd=junk"] {
+    expect open_game_at(address).is_visible("Herd 1 of 24")
+  }
+}
+
+test "the daily herd can be reached in mid-bout, survives a reload, and changes with the day" {
+  tab = open_game()
+  spell(tab, "horn")
+  tab.press("enter")
+  tab.click("Daily")
+  today = letters(tab, ".rivals")
+  expect tab.count(css(".slot")) == 5 and tab.count(css(".commentary, .tried")) == 0
+  tab.reload()
+  expect letters(tab, ".rivals") == today
+  tab.close()
+  wait(24h)
+  expect letters(open_game_at("/?herd=daily"), ".rivals") != today
+}
+
+test "the last herd ends the trail" {
+  tab = open_game_at_stop(24)
+  expect tab.is_visible("Starfall Ridge") and letters(tab, ".rivals") == "TYPHOONWHIRLERINFERNO"
+  send(tab, "jigsaw")
+  expect tab.has_text(css(".victory"), "the end of the trail, with 26 of 72 stars")
+  tab.click("On to the daily herd")
+  expect tab.has_text(css(".whereabouts"), "Daily herd")
+}
