@@ -90,7 +90,8 @@ button.primary:enabled:hover { background: #ffa35e; }
 .tried button { gap: 2px; background: var(--clay); letter-spacing: .04em; }
 
 .stakes { display: flex; flex-wrap: wrap; align-items: center; gap: 8px; min-height: 34px; color: var(--faded); font-size: .9rem; }
-.stakes > button { margin-left: auto; }
+.stakes > button, .hints { margin-left: auto; }
+.hints { --tile: 22px; display: flex; gap: 4px; }
 .stars, .star { display: inline-flex; gap: 2px; color: #85695e; }
 .star svg { width: var(--star, 20px); height: var(--star, 20px); }
 .star.lit { color: #ffd15c; }

@@ -6,6 +6,7 @@ import ./playback
 import ./rules/bout { Word }
 import ./rules/draft { Slot, matches, slots_of, spelled_by }
 import ./rules/herd { Charge }
+import ./rules/hints { hints_for }
 import ./rules/progress { Progress }
 import ./rules/trail { Place, Stop, last_stop }
 import ./stage/lineup { Lineup }
@@ -45,6 +46,10 @@ pub live winning_word: Word? = if @verdict is some(charge) and charge.is_victory
   none
 }
 
+live all_hints = hints_for(@herd)
+pub live hints_given: List<Slot> = @all_hints[..min(@record.hints, @all_hints.size)]
+pub live has_more_hints = @record.hints < @all_hints.size
+
 pub live lineup = Lineup {
   horn: @slots,
   limit: @herd.limit,
@@ -62,6 +67,17 @@ pub fn add_slot(slot: Slot) {
 pub fn remove_slot() { _ = @slots.pop() }
 pub fn clear_slots() { @slots = [] }
 pub fn choose(word: Word) { @slots = slots_of(word) }
+
+pub fn take_hint() {
+  here = @place
+  @saved.change(it => it.note_hint(here))
+  use_hints()
+}
+
+pub fn use_hints() {
+  @slots = @hints_given
+  Window.focus("horn")
+}
 
 pub fn send_word() {
   charge = copy (@prospect else return)

@@ -5,7 +5,7 @@ import ../playback
 import ../stage/schedule { fallen_after }
 import ../rules/bout { Bout, Word }
 import ../stage/scene { rival_coats }
-import ./tiles { Cycle, Mark, StarRow, Tiles }
+import ./tiles { Cycle, Mark, StarRow, Tile, Tiles }
 import ./victory { Onward }
 
 pub view Rivals() {
@@ -25,9 +25,34 @@ view Stakes() {
     <StarRow count={game.record.stars_in_reach()}/>
     if game.record.stars is none {
       <span>"to win"</span>
+      <Hints/>
     } else {
       <span>"won"</span>
       if game.winning_word is none { <Onward/> }
+    }
+  </div>
+}
+
+view Hints() {
+  <div class="hints">
+    if not game.hints_given.is_empty() {
+      <button class="ghost small" disabled={playback.show is not none} on.click={game.use_hints()}>
+        if game.has_more_hints { "A winner begins" } else { "These win" }
+        <span class="tiles">
+          for index, slot in game.hints_given key index { <Tile slot={slot}/> }
+        </span>
+      </button>
+    }
+    if game.has_more_hints {
+      <button
+        class="small"
+        data-tip="Shows one shape of a winning word, and counts as a miss"
+        disabled={playback.show is not none}
+        on.click={game.take_hint()}
+      >
+        <Icon name={icons.lightbulb}/>
+        "Hint"
+      </button>
     }
   </div>
 }

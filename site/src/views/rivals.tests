@@ -24,3 +24,22 @@ test "a word's results show once it's sent, and only while it's the draft" {
   tab.click(css(".tried button"))
   expect tab.texts(css(".result")) == results
 }
+
+test "hints cost stars, and lead shape by shape to words that win" {
+  tab = open_game()
+  tab.click("Hint")
+  expect tiles(tab, ".hints") == ["slanted"] and tiles(tab, ".slots") == ["slanted"]
+  expect tab.count(css(".stakes .star.lit")) == 2
+  tab.click("Hint")
+  tab.reload()
+  tab.click("Hint")
+  expect tiles(tab, ".slots") == ["slanted", "round", "straight"] and not tab.is_visible("Hint")
+
+  tab.press("escape")
+  tab.click(css(".hints button"))
+  tab.press("enter")
+  tab.press("enter")
+  tab.click("Skip")
+  expect tab.is_visible("ACE outlasts the whole herd!")
+  expect tab.count(css(".victory .star.lit")) == 1
+}
