@@ -20,8 +20,10 @@ h2, p { margin: 0; }
 h2 { font-size: 1.15rem; }
 canvas { display: block; width: 100%; }
 
-button.primary:enabled { background: #f58a3c; color: #2b1a17; font-weight: 800; }
-button.primary:enabled:hover { background: #ffa35e; }
+button:not(.ghost, .plain) { background: #43302a; color: var(--cream); }
+button:not(.ghost, .plain):enabled:hover { background: var(--edge); }
+.game button.primary:enabled { background: #f58a3c; color: #2b1a17; font-weight: 800; }
+.game button.primary:enabled:hover { background: #ffa35e; }
 
 .masthead { display: flex; align-items: center; gap: 24px; height: 52px; padding: 0 12px 0 20px; }
 .masthead h1 { display: flex; gap: 9px; margin: 0; }
@@ -58,11 +60,12 @@ button.primary:enabled:hover { background: #ffa35e; }
 .slot .tile { animation: pop .16s; }
 .slots:focus .slot { border-color: #8a6c60; }
 .slots:focus .slot.next { border-color: var(--cream); }
-.charge { height: 54px; padding-inline: 24px; font-size: 1.15rem; }
+.charge { height: 54px; padding-inline: 24px; font-size: 1.15rem; font-weight: 800; }
 .advice { color: var(--faded); font-size: .95rem; }
 @keyframes pop { from { scale: .5; } }
 
 .fitting { height: 76px; }
+.primer { display: grid; align-content: center; height: 100%; padding: 0 12px; line-height: 1.3; border: 1px dashed var(--edge); border-radius: var(--radius); font-size: clamp(.8rem, 1.3vw, .92rem); }
 .fitting [role=listbox] { display: flex; flex-wrap: wrap; gap: 4px; max-height: 76px; margin: 0; padding: 0; overflow-y: auto; }
 .fitting [role=option] { width: auto; min-height: 0; padding: 4px 9px; border-radius: 7px; background: var(--clay); font-size: .88rem; font-weight: 600; letter-spacing: .04em; cursor: pointer; }
 .fitting [role=option][aria-selected=true] { background: var(--cream); color: #2b1a17; }
@@ -87,7 +90,7 @@ button.primary:enabled:hover { background: #ffa35e; }
 .won { color: var(--good); }
 .lost, .tied { color: var(--bad); }
 .tried { display: flex; flex-wrap: wrap; gap: 6px; }
-.tried button { gap: 2px; background: var(--clay); letter-spacing: .04em; }
+.tried button { gap: 2px; letter-spacing: .04em; }
 
 .stakes { display: flex; flex-wrap: wrap; align-items: center; gap: 8px; min-height: 34px; color: var(--faded); font-size: .9rem; }
 .stakes > button, .hints { margin-left: auto; }
@@ -102,6 +105,13 @@ button.primary:enabled:hover { background: #ffa35e; }
 .sheet { display: grid; gap: 12px; }
 .sheet > header { display: flex; align-items: center; gap: 14px; }
 .sheet > header button { margin-left: auto; }
+.help { --tile: 32px; font-size: .95rem; }
+.help ul { display: grid; gap: 2px; margin: 0; padding: 0; list-style: none; }
+.help li { display: flex; align-items: center; gap: 10px; margin: 0; }
+.help li strong { text-transform: capitalize; }
+.help figure { display: grid; gap: 8px; margin: 0; padding: 12px; border: 1px dashed var(--edge); border-radius: var(--radius); }
+.help .clashes { width: 200px; }
+.help figcaption { flex: 1 1 200px; color: var(--faded); font-size: .9rem; }
 .land { --star: 14px; display: grid; grid-template-columns: repeat(6, minmax(0, 1fr)); gap: 6px; padding: 10px; border-radius: 14px; }
 .land h3 { grid-column: 1 / -1; margin: 0; font-size: 1rem; }
 .land-ferns { background: linear-gradient(110deg, #2f6b52, #8fbf8a); }

@@ -55,6 +55,12 @@ pub view Forge() {
   </div>
   <p class="advice" role="status">{advice()}</p>
   <div class="fitting">
+    if game.slots.is_empty() {
+      <p class="primer">
+        "Find one word that outlasts all three rivals. Letters meet from the front. The winner stays "
+        "in, and matching shapes knock each other out."
+      </p>
+    }
     <combobox.Listbox list={@list} popup_label="Words that fit">
       view row(word) { {word} }
     </combobox.Listbox>

@@ -4,10 +4,12 @@ import ../alphabet
 import ../game
 import ../rules/bout { Word }
 import ../rules/shapes { Letter, shape_of }
+import ./help { Help }
 import ./trail_map { TrailMap }
 
 pub view Masthead() {
   var is_map_open = false
+  var is_help_open = false
 
   <header class="masthead">
     <h1 aria-label="Locking Horns"><Lettering word="LOCKING"/><Lettering word="HORNS"/></h1>
@@ -21,8 +23,12 @@ pub view Masthead() {
       <button class="ghost" aria-label="Daily" on.click={game.visit(game.todays_place())}>
         <Icon name={icons.calendar_days}/><span class="wide-only">"Daily"</span>
       </button>
+      <button class="ghost" aria-label="How to play" on.click={@is_help_open = true}>
+        <Icon name={icons.circle_question_mark}/><span class="wide-only">"How to play"</span>
+      </button>
     </nav>
   </header>
+  if @is_help_open { <Help on.close={@is_help_open = false}/> }
   if @is_map_open { <TrailMap on.close={@is_map_open = false}/> }
 }
 

@@ -6,7 +6,7 @@ import ../rules/shapes { Letter, shape_of }
 import ../stage/schedule { fallen_after }
 import ./tiles { Mark, Tile, Tiles }
 
-// This takes the forge's place. It lists the clashes so far, with the hero's letter on top.
+// This takes the forge's place.
 pub view Ringside(show: Show) {
   live bout = show.bout()
 
@@ -16,15 +16,7 @@ pub view Ringside(show: Show) {
   <div class="standing">
     <Tiles word={@bout.hero} fallen={fallen_after(@bout, playback.struck).hero}/>
   </div>
-  <ol class="clashes" aria-label="The clashes so far">
-    for index, clash in @bout.clashes[..playback.struck] key index {
-      <li>
-        <Tile slot={:letter(@bout.hero[clash.before.hero])}/>
-        <Mark outcome={clash.outcome}/>
-        <Tile slot={:letter(@bout.rival[clash.before.rival])}/>
-      </li>
-    }
-  </ol>
+  <Clashes bout={@bout} count={playback.struck}/>
   <div class="row">
     <button aria-pressed={playback.is_fast} on.click={playback.toggle_speed()}>
       <Icon name={icons.fast_forward}/>
@@ -32,6 +24,19 @@ pub view Ringside(show: Show) {
     </button>
     <button on.click={playback.stop()}><Icon name={icons.skip_forward}/>"Skip"</button>
   </div>
+}
+
+// A bout's first clashes, each with the hero's letter on top.
+pub view Clashes(bout: Bout, count: Size) {
+  <ol class="clashes" aria-label="The clashes">
+    for index, clash in bout.clashes[..count] key index {
+      <li>
+        <Tile slot={:letter(bout.hero[clash.before.hero])}/>
+        <Mark outcome={clash.outcome}/>
+        <Tile slot={:letter(bout.rival[clash.before.rival])}/>
+      </li>
+    }
+  </ol>
 }
 
 // A caption over the stage.

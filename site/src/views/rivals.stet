@@ -24,7 +24,7 @@ view Stakes() {
   <div class="stakes">
     <StarRow count={game.record.stars_in_reach()}/>
     if game.record.stars is none {
-      <span>"to win"</span>
+      <span>"still in reach"</span>
       <Hints/>
     } else {
       <span>"won"</span>

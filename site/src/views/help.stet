@@ -1,0 +1,60 @@
+// The rules, with an example that the real rules fight.
+import icons { Icon }
+import widgets/dialog
+import ../rules/bout { fight }
+import ../rules/shapes { Shape }
+import ./ringside { Clashes }
+import ./tiles { Tile, Tiles }
+
+const example = fight("HORN", "MAUL")
+
+pub view Help(on.close) {
+  <dialog.Dialog aria-label="How to play" on.close={on.close()}>
+    <div class="sheet help">
+      <header>
+        <h2>"How to play"</h2>
+        <button class="ghost icon" aria-label="Close" on.click={on.close()}>
+          <Icon name={icons.x}/>
+        </button>
+      </header>
+      <p>
+        "Find "
+        <strong>"one word"</strong>
+        " that outlasts all three rivals. Every letter has a shape."
+      </p>
+      <ul>
+        for shape in Shape.all {
+          <li>
+            <Tile slot={:blank(shape)}/>
+            <span>
+              <strong>{shape.name}</strong> " ({shape.description}) beats {shape.prey().name}"
+            </span>
+          </li>
+        }
+      </ul>
+      <p>
+        "The two front letters meet. The winner stays to face the next letter, and matching shapes knock "
+        "each other out. You win a bout if you have a letter left when the rival has none."
+      </p>
+      <figure>
+        <div class="row"><Tiles word={example.hero}/> "against" <Tiles word={example.rival}/></div>
+        <div class="row">
+          <Clashes bout={example} count={example.clashes.size}/>
+          <figcaption>
+            "H beats M and A, and falls to U. O and U both fall. R beats L, so HORN wins."
+          </figcaption>
+        </div>
+      </figure>
+      <p>
+        "Your word starts each bout whole. It has to be on the game's list, and fit the slots. To plan in "
+        "shapes, put down "
+        <strong>"blank stones"</strong>
+        " (the keys 1, 2 and 3), and pick from the words that fit."
+      </p>
+      <p>
+        "Win with your first word and no hints for three stars. One or two misses or hints leave you two "
+        "stars, and any more leave you one."
+      </p>
+    </div>
+  </dialog.Dialog>
+}

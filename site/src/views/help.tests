@@ -1,0 +1,13 @@
+import test_tabs { css }
+import ../helpers { letters, open_game }
+
+with test_tabs
+
+test "the help gives the rules, and its example goes the way that its caption says" {
+  tab = open_game()
+  tab.click("How to play")
+  expect tab.has_text(css(".help"), "round (has a curve) beats straight")
+  expect letters(tab, ".help .clashes") == "HMHAHUOURL"
+  tab.click("Close")
+  expect tab.count(css(".help")) == 0
+}
