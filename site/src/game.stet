@@ -9,6 +9,7 @@ import ./rules/herd { Charge }
 import ./rules/hints { hints_for }
 import ./rules/progress { Progress }
 import ./rules/trail { Place, Stop, last_stop }
+import ./sound
 import ./stage/lineup { Lineup }
 
 live saved = storage.slot("progress", Progress {})
@@ -61,7 +62,9 @@ pub fn add_slot(slot: Slot) {
   // Typing begins a new word if this one has been sent, and has either won or has no room to grow.
   is_finished = @winning_word is not none or @slots.size == @herd.limit
   if @verdict is not none and is_finished { @slots = [] }
-  if @slots.size < @herd.limit { @slots.push(slot) }
+  if @slots.size == @herd.limit { return }
+  @slots.push(slot)
+  sound.stone(slot.shape())
 }
 
 pub fn remove_slot() { _ = @slots.pop() }

@@ -1,7 +1,10 @@
 // Plays a charge's bouts, one after another.
 import ./rules/bout { Bout }
 import ./rules/herd { Charge }
+import ./sound
 import ./stage/schedule
+
+const fast_speed = 2.5
 
 // `index` says which of the charge's bouts is on the stage.
 pub data Show { charge: Charge, index: Size }
@@ -25,18 +28,27 @@ pub action play(charge: Charge, first: Size, last: Size) {
   Window.scroll_into_view("stage")
   for index in first..=last {
     @show = Show { charge, index }
-    @seconds = 0.0
-    var last_frame = await Window.next_frame()
-    while @seconds < schedule.duration(charge.bouts[index]) {
-      now = await Window.next_frame()
-
-      // A hidden tab gets no frames, so a long gap counts as a short one.
-      @seconds += min(now - last_frame, 250.0) / (if @is_fast { 400.0 } else { 1000.0 })
-      last_frame = now
-    }
+    await run_clock(charge.bouts[index])
   }
 
   @show = none
+}
+
+fn run_clock(bout: Bout) {
+  @seconds = 0.0
+  var last_frame = await Window.next_frame()
+  while @seconds < schedule.duration(bout) {
+    now = await Window.next_frame()
+    heard = @struck
+
+    // A hidden tab gets no frames, so a long gap counts as a short one.
+    @seconds += min(now - last_frame, 250.0) / 1000.0 * (if @is_fast { fast_speed } else { 1.0 })
+    last_frame = now
+    if @struck > heard {
+      sound.clash(bout.clashes[@struck - 1].outcome)
+      if @struck == bout.clashes.size { sound.ending(bout.outcome) }
+    }
+  }
 }
 
 pub fn stop() {

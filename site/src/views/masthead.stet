@@ -4,6 +4,7 @@ import ../alphabet
 import ../game
 import ../rules/bout { Word }
 import ../rules/shapes { Letter, shape_of }
+import ../sound
 import ./help { Help }
 import ./trail_map { TrailMap }
 
@@ -25,6 +26,13 @@ pub view Masthead() {
       </button>
       <button class="ghost" aria-label="How to play" on.click={@is_help_open = true}>
         <Icon name={icons.circle_question_mark}/><span class="wide-only">"How to play"</span>
+      </button>
+      <button
+        class="ghost"
+        aria-label={if sound.is_muted { "Turn sound on" } else { "Turn sound off" }}
+        on.click={sound.toggle()}
+      >
+        <Icon name={if sound.is_muted { icons.volume_x } else { icons.volume_2 }}/>
       </button>
     </nav>
   </header>
