@@ -1,3 +1,4 @@
+import widgets/toasts
 import widgets/tooltips
 import ./views/masthead { Masthead }
 import ./views/victory { Victory }
@@ -48,6 +49,7 @@ view Page() {
         </section>
       </div>
     </main>
+    <toasts.ToastList/>
     <tooltips.Tooltips/>
   </div>
 }

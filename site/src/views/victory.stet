@@ -1,6 +1,9 @@
 // What the player sees once a word has beaten the whole herd.
+import browser
 import icons { Icon }
+import widgets/toasts
 import ../game
+import ../rules/boast { boast }
 import ../rules/bout { Word }
 import ../rules/trail { last_stop }
 import ./tiles { StarRow, Tiles }
@@ -24,9 +27,20 @@ pub view Victory(word: Word) {
     }
     <div class="row">
       <Onward is_main/>
+      if game.place is :daily(_) {
+        <button on.click={await copy_result()}><Icon name={icons.share_2}/>"Copy result"</button>
+      }
       <button on.click={game.clear_slots()}>"Try another word"</button>
     </div>
   </div>
+}
+
+fn copy_result() {
+  if await Clipboard.write("{boast(game.place, game.herd, game.record)}\n{window.location.href}") {
+    toasts.show("Copied. It doesn't give your word away.", kind: :success)
+  } else {
+    toasts.show("This browser wouldn't copy it.", kind: :error)
+  }
 }
 
 // A few of the words, taken evenly from A to Z.

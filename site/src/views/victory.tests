@@ -62,3 +62,19 @@ test "a damaged save starts the trail afresh" {
   tab.reload()
   expect letters(tab, ".rivals") == "BOGJAWVEX" and stars(tab, ".stakes") == 3
 }
+
+test "a daily result can be copied, with a link and without the word" {
+  tab = open_game()
+  tab.click("Daily")
+  while tab.is_visible("Hint") { tab.click("Hint") }
+  tab.press("enter")
+  word = letters(tab, ".slots")
+  send(tab, "")
+  tab.click("Copy result")
+  copied = tab.copied() else panic("nothing was copied")
+  expect copied.contains(" ⭐\n🟩🟩🟩\n")
+    and copied.ends_with("/?herd=daily")
+    and not copied.contains(word)
+  tab.click("Back to the trail")
+  expect tab.is_visible("Herd 1 of 24")
+}
