@@ -2,8 +2,9 @@
 import ../rules/bout { Outcome, Word }
 import ../rules/draft { Slot, slots_of }
 import ../rules/herd { Charge }
-import ./motion { Point, arch, mix }
-import ./scene { Actor, Coat, Frame, Scene, horn_length, rival_coats }
+import ../rules/shapes { Shape }
+import ./motion { Point, arch, mix, scatter }
+import ./scene { Actor, Debris, Frame, LooseStone, Scene, horn_length, rival_coats }
 
 pub const hero_size = 0.82
 
@@ -29,11 +30,30 @@ pub fn Lineup.scene(self, aspect: F64, seconds: F64) -> Scene {
     height: 150.0 + horn_length(longest),
   }
 
-  Scene { frame, actors }
+  stones = if @is_victory() { confetti(frame, seconds) } else { [] }
+  Scene { frame, actors, debris: Debris { stones } }
+}
+
+fn Lineup.is_victory(self) -> Bool {
+  not @outcomes.is_empty() and @outcomes.all(outcome => outcome == :won)
+}
+
+// Little blank stones rain down on a victory, and shrink away as they reach the ground.
+fn confetti(frame: Frame, seconds: F64) -> List<LooseStone> {
+  List.filled_by(42, i => {
+    fall = (seconds * mix(0.14, 0.26, scatter(i, 1)) + scatter(i, 2)).floor_mod(1.0)
+    x = frame.center + (scatter(i, 3) - 0.5) * frame.width + 24.0 * (seconds * 1.7 + F64(i)).sin()
+    LooseStone {
+      slot: :blank(Shape.all[i % 3]),
+      at: Point { x, y: (fall - 1.0) * 640.0 },
+      angle: seconds * 2.0 + F64(i),
+      size: 0.36 * min(arch(fall) * 4.0, 1.0),
+    }
+  })
 }
 
 fn Lineup.hero(self, x: F64, seconds: F64) -> Actor {
-  is_champion = not @outcomes.is_empty() and @outcomes.all(outcome => outcome == :won)
+  is_champion = @is_victory()
   hop = if is_champion { arch((seconds * 1.6).floor_mod(1.0) * 1.4) } else { 0.0 }
   sway = (seconds * 1.5).sin()
   Actor {

@@ -11,7 +11,9 @@ test "each animal carries its own word, and only the beaten ones lie down" {
 
 test "the hero celebrates only when all three are beaten" {
   expect lineup_after([]).scene(3.0, 0.0).actors[0].mood == :calm
-  expect lineup_after([:won, :won, :won]).scene(3.0, 0.0).actors[0].mood == :happy
+  expect lineup_after([:won, :tied, :won]).scene(3.0, 0.0).debris.stones.is_empty()
+  victory = lineup_after([:won, :won, :won]).scene(3.0, 0.0)
+  expect victory.actors[0].mood == :happy and not victory.debris.stones.is_empty()
 }
 
 test "every letter is in the frame, on a phone and on a wide screen" {
