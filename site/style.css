@@ -29,7 +29,8 @@ button:not(.ghost, .plain):enabled:hover { background: var(--edge); }
 .masthead h1 { display: flex; gap: 9px; margin: 0; }
 .masthead h1 svg { height: 24px; fill: none; stroke-width: 2.7; stroke-linecap: round; stroke-linejoin: round; }
 .masthead nav { display: flex; margin-left: auto; }
-.whereabouts { display: flex; gap: 0 10px; white-space: nowrap; }
+.whereabouts { display: flex; gap: 0 10px; min-width: 0; white-space: nowrap; }
+.whereabouts > * { overflow: hidden; text-overflow: ellipsis; }
 .whereabouts span { color: var(--faded); }
 
 /* The panels mirror the stage, with the hero on the left. On a phone, the herd comes first. */
@@ -66,8 +67,8 @@ button:not(.ghost, .plain):enabled:hover { background: var(--edge); }
 
 .fitting { height: 76px; }
 .primer { display: grid; align-content: center; height: 100%; padding: 0 12px; line-height: 1.3; border: 1px dashed var(--edge); border-radius: var(--radius); font-size: clamp(.8rem, 1.3vw, .92rem); }
-.fitting [role=listbox] { display: flex; flex-wrap: wrap; gap: 4px; max-height: 76px; margin: 0; padding: 0; overflow-y: auto; }
-.fitting [role=option] { width: auto; min-height: 0; padding: 4px 9px; border-radius: 7px; background: var(--clay); font-size: .88rem; font-weight: 600; letter-spacing: .04em; cursor: pointer; }
+.fitting [role=listbox] { display: grid; grid-template-columns: repeat(auto-fill, minmax(5.1em, 1fr)); gap: 4px; max-height: 76px; margin: 0; padding: 0; overflow-y: auto; }
+.fitting [role=option] { justify-content: center; min-height: 0; padding: 4px 0; border-radius: 7px; background: var(--clay); font-size: .88rem; font-weight: 600; letter-spacing: .04em; cursor: pointer; }
 .fitting [role=option][aria-selected=true] { background: var(--cream); color: #2b1a17; }
 
 .keyboard { --tile: 100%; display: grid; gap: 2px; }
@@ -139,6 +140,14 @@ button:not(.ghost, .plain):enabled:hover { background: var(--edge); }
 .clashes li { display: flex; flex: 0 1 44px; flex-direction: column; align-items: center; justify-content: center; gap: 2px; min-width: 0; margin: 0; padding: 2px; border-radius: var(--radius); background: var(--clay); animation: pop .16s; }
 .game button[aria-pressed=true] { background: var(--cream); color: #2b1a17; }
 
+@media (max-width: 1100px) {
+  .rivals { --tile: 36px; }
+  .shape-name { font-size: .7rem; }
+
+  /* The advice may take two lines here, and the keys mustn't move under a typing finger. */
+  .player > .advice { min-height: 34px; font-size: 13px; line-height: 17px; }
+}
+
 @media (max-width: 900px) {
   .whereabouts { flex-direction: column; font-size: .8rem; line-height: 1.3; }
   .panels { grid-template: "herd" "player" / minmax(0, 1fr); max-width: 620px; padding: 10px 12px 20px; }
@@ -146,19 +155,24 @@ button:not(.ghost, .plain):enabled:hover { background: var(--edge); }
 }
 
 @media (max-width: 520px) {
-  .masthead { gap: 12px; height: 46px; padding: 0 4px 0 12px; }
+  .masthead { gap: 10px; height: 46px; padding: 0 4px 0 12px; }
   .masthead h1 { flex-direction: column; align-items: start; gap: 1px; }
   .masthead h1 svg { height: 14px; }
-  .masthead button { padding-inline: 9px; }
+  .masthead button { padding-inline: 7px; }
   .whereabouts { font-size: .72rem; }
   .land { --star: 12px; gap: 4px; padding: 8px; }
-  .rivals { --tile: 32px; gap: 4px; }
-  .rival { gap: 4px; padding: 3px 6px; }
-  .result { font-size: .75rem; }
+  h2 { font-size: 1rem; }
+  .cycle { --tile: 20px; gap: 3px; font-size: .75rem; }
+  .rivals { --tile: 7.6vw; gap: 4px; }
+  .result { font-size: .7rem; line-height: 1.1; text-align: right; }
   .result .mark { display: none; }
   .entry { gap: 8px; }
   .charge { height: 46px; padding-inline: 14px; font-size: 1rem; }
-  .advice { font-size: .85rem; }
+  .fitting [role=listbox] { font-size: .92rem; }
+
+  /* A row keeps its height whatever its result, so that the keys below it don't move. */
+  .rival { gap: 2px; height: 40px; padding: 0 2px 0 4px; }
+
   .shape-name { display: none; }
   .key { flex-basis: 8.33%; padding-block: 4px; }
 }

@@ -13,6 +13,9 @@ import ./views/rivals { Rivals }
 // The player can type from anywhere on the page.
 fn press(key: KeyEvent) {
   if key.ctrl or key.meta or key.alt { return }
+
+  // An Escape that's held down would skip a bout and then clear its results too.
+  if key.repeat and key.key == "Escape" { return }
   if playback.show is not none {
     if key.key == "Escape" { playback.stop() }
     return

@@ -66,6 +66,6 @@ pub fn Place.land(self) -> Land {
 pub fn Place.title(self) -> Text {
   match self {
     :trail(stop) => "Herd {stop} of {last_stop}"
-    :daily(day) => "Daily herd, {day}"
+    :daily(day) => "Daily {day}"
   }
 }

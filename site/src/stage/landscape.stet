@@ -112,7 +112,7 @@ fn draw_stars(pen: Pen, width: F64, seconds: F64) {
     )
   }
 
-  placed(pen, width * 0.36, 70.0, angle: -0.35, () => {
+  placed(pen, width * 0.25, 62.0, angle: -0.35, () => {
     fill(pen, "M0-6L170 0L0 6Z", "#ffd9a050")
     fill(pen, "M0-4L90 0L0 4Z", "#ffe9c490")
     disc(pen, 0.0, 0.0, 6.0, "#fff6e0")

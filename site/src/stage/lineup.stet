@@ -22,12 +22,15 @@ pub fn Lineup.scene(self, aspect: F64, seconds: F64) -> Scene {
     actors.push(rival(index, word, feet, @outcomes.get(index), seconds))
   }
 
+  // The horns stand more upright where there's less room, so that they don't cross.
+  for edit actor in actors { actor.horn_angle += 0.22 * (1.0 - room) }
+
   (left, right) = (hero_x - mix(170.0, 270.0, room), 2.0 * spacing + mix(130.0, 310.0, room))
   longest = max(@limit, @rivals.map(word => word.size).max() else 0)
   frame = Frame {
     center: (left + right) / 2.0,
     width: right - left,
-    height: 150.0 + horn_length(longest),
+    height: 165.0 + horn_length(longest),
   }
 
   stones = if @is_victory() { confetti(frame, seconds) } else { [] }

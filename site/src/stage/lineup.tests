@@ -24,3 +24,15 @@ test "every letter is in the frame, on a phone and on a wide screen" {
     expect 20.0 - tip.y < shown.frame.height
   }
 }
+
+test "the longest horns don't cross, even on a phone" {
+  crowded = Lineup {
+    horn: slots_of("GLOOMY"),
+    limit: 6,
+    rivals: ["TYPHOON", "WHIRLER", "INFERNO"],
+    outcomes: List.filled(3, each(Outcome.won, Outcome.lost)),
+  }
+
+  actors = crowded.scene(each(1.2, 1.8, 2.4, 5.0), 0.0).actors
+  expect actors[0].stone_position(0).x + 40.0 < actors[1].stone_position(0).x
+}

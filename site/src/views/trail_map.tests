@@ -54,5 +54,5 @@ test "the last herd ends the trail" {
   send(tab, "jigsaw")
   expect tab.has_text(css(".victory"), "the end of the trail, with 26 of 72 stars")
   tab.click("On to the daily herd")
-  expect tab.has_text(css(".whereabouts"), "Daily herd")
+  expect tab.has_text(css(".whereabouts"), "Daily 20")
 }
