@@ -12,6 +12,29 @@ test "the stage is painted from edge to edge, and follows the window's size" {
   expect sky.b > sky.r and ground.r > ground.b
 }
 
+// The shape whose color is at this point of the canvas.
+fn shape_at(tab: BrowserTab, x: F64, y: F64) -> Str {
+  color = tab.color_at(css("canvas"), x, y)
+  match (color.r, color.g, color.b) {
+    (111, 211, 242) => "round"
+    (255, 209, 92) => "straight"
+    (255, 143, 163) => "slanted"
+    else => "none"
+  }
+}
+
+test "the hero's horn shows the draft, with its first letter at the tip" {
+  tab = open_game()
+  tab.resize(1280, 800)
+  spell(tab, "321")
+  wait(500ms)
+  horn = [(278.0, 175.0), (268.0, 207.0), (256.0, 238.0)]
+  expect horn.map(((x, y)) => shape_at(tab, x, y)) == ["slanted", "straight", "round"]
+  tab.press("escape")
+  wait(500ms)
+  expect horn.all(((x, y)) => shape_at(tab, x, y) == "none")
+}
+
 test "the longest words fit on a small phone, and the keys stay still while a word is typed" {
   tab = open_game_at_stop(24)
   tab.resize(each(340, 600, 920), 700)
