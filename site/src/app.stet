@@ -1,14 +1,15 @@
+// The page: the stage on top, with the player's panel and the herd's below it.
 import widgets/toasts
 import widgets/tooltips
-import ./views/masthead { Masthead }
-import ./views/victory { Victory }
 import ./game
 import ./playback
-import ./views/ringside { Commentary, Ringside }
 import ./rules/draft { slot_for_key }
 import ./stage/stage { Stage }
 import ./views/forge { Forge }
+import ./views/masthead { Masthead }
+import ./views/ringside { Commentary, Ringside }
 import ./views/rivals { Rivals }
+import ./views/victory { Victory }
 
 // The player can type from anywhere on the page.
 fn press(key: KeyEvent) {
@@ -24,6 +25,9 @@ fn press(key: KeyEvent) {
   match key.key {
     "Backspace" => game.remove_slot()
     "Escape" => game.clear_slots()
+
+    // A button has its own use for Enter, so this is only for when no control has the focus.
+    "Enter" if key.target_is_self => return game.send_word()
     else => game.add_slot(slot_for_key(key.key) else return)
   }
 

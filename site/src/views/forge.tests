@@ -57,3 +57,11 @@ test "the arrows and Enter pick a word from the list without sending it" {
   tab.press("enter")
   expect letters(tab, ".slots") == "RAMP" and tab.count(css(".tried button")) == 0
 }
+
+test "Enter still sends the word after a click on the stage or on a listed word" {
+  tab = open_game()
+  spell(tab, "horn")
+  tab.click(each(css("canvas"), css("[role=option]")))
+  tab.press("enter")
+  expect tab.is_visible("HORN charges BOG!")
+}
