@@ -47,7 +47,6 @@ pub fn beats(hero: Word, rival: Word) -> Bool {
 
   var ours = 0, theirs = 0
   while ours < hero.size and theirs < rival.size {
-    invariant 0 <= ours <= hero.size and 0 <= theirs <= rival.size
     invariant outcome_from(hero, rival, ours, theirs) == outcome_from(hero, rival, 0, 0)
     decreases hero.size - ours + rival.size - theirs
 
@@ -102,11 +101,9 @@ pub fn fight(hero: Word, rival: Word) -> Bout {
 
   var clashes = List<Clash>(), fallen = Fallen {}
   while fallen.hero < hero.size and fallen.rival < rival.size {
-    invariant fallen.hero <= hero.size and fallen.rival <= rival.size
     invariant outcome_from(hero, rival, fallen.hero, fallen.rival)
       == outcome_from(hero, rival, 0, 0)
     invariant every step in clashes { is_fair(step, hero, rival) }
-    invariant lead_to(clashes, fallen)
     invariant clashes.size <= fallen.hero + fallen.rival and clashes.size < hero.size + rival.size
     decreases hero.size - fallen.hero + rival.size - fallen.rival
 

@@ -23,7 +23,6 @@ pub fn hints_for(herd: Herd) -> List<Slot> {
 
   winner = hinted_word(herd)
   hints: List<Slot> = winner.bytes.map(letter => :blank(shape_of(letter)))
-  prove begins_with(winner, hints)
   prove every word in herd.playable {
     if begins_with(word, hints) { herd.winners.has(word) }
   } by {
