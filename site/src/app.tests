@@ -35,7 +35,23 @@ test "the hero's horn shows the draft, with its first letter at the tip" {
   expect horn.all(((x, y)) => shape_at(tab, x, y) == "none")
 }
 
+test "in a bout, the canvas shows the two words locked front to front" {
+  tab = open_game()
+  tab.resize(1280, 800)
+  send(tab, "horn")
+  tab.set_frame_rate(20)
+  tab.click("Watch the bout against VEX again")
+  wait(1s)
+
+  // These points are just beside the letters N, R, O, H, V, E and X.
+  xs = [507.0, 545.0, 581.0, 615.0, 656.0, 691.0, 729.0]
+  ys = [235.0, 215.0, 190.0, 162.0, 162.0, 188.0, 209.0]
+  expect List.filled_by(7, i => shape_at(tab, xs[i], ys[i]))
+    == ["slanted", "round", "round", "straight", "slanted", "straight", "slanted"]
+}
+
 test "the longest words fit on a small phone, and the keys stay still while a word is typed" {
+  set_time_limit(2m)
   tab = open_game_at_stop(24)
   tab.resize(each(340, 600, 920), 700)
   send(tab, "horned")

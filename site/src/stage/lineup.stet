@@ -94,7 +94,9 @@ pub fn onlookers(charge: Charge, fighting: Size, seconds: F64) -> List<Actor> {
   for index, bout in charge.bouts {
     if index == fighting { continue }
     outcome: Outcome? = if index < fighting { bout.outcome } else { none }
-    actors.push(rival(index, bout.rival, Point { x: F64(index) * 210.0, y: 0.0 }, outcome, seconds))
+    actors.push(
+      rival(index, bout.rival, Point { x: F64(actors.size) * 230.0, y: 0.0 }, outcome, seconds)
+    )
   }
 
   actors

@@ -36,3 +36,13 @@ test "the longest horns don't cross, even on a phone" {
   actors = crowded.scene(each(1.2, 1.8, 2.4, 5.0), 0.0).actors
   expect actors[0].stone_position(0).x + 40.0 < actors[1].stone_position(0).x
 }
+
+test "the onlookers are the other two rivals, and don't give away a bout that's still to come" {
+  charge = Charge {
+    word: "CUB",
+    bouts: ["HIT", "LIFT", "THE"].map(word => bout.fight("CUB", word)),
+  }
+
+  expect onlookers(charge, 1, 0.0).map(actor => (actor.coat, actor.mood))
+    == [(:rust, :dazed), (:plum, :fierce)]
+}

@@ -27,7 +27,7 @@ pub fn paint(pen: Pen, picture: Picture, pixels_wide: F64, pixels_high: F64) {
   pen.line_cap = :round
   pen.line_join = :round
   landscape.draw(pen, picture.land, width, picture.seconds)
-  placed(pen, width * 0.93 - 150.0, 310.0, size: 0.27, () => {
+  placed(pen, width - 150.0, 310.0, size: 0.27, () => {
     for actor in picture.scene.onlookers { triceratops.draw(pen, actor, picture.seconds) }
   })
 
