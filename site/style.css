@@ -86,8 +86,8 @@ button:not(.ghost, .plain):enabled:hover { background: var(--edge); }
 .coat-rust { --coat: #cf5f55; }
 .coat-slate { --coat: #7a92b8; }
 .coat-plum { --coat: #9a6fb0; }
-.result { display: flex; align-items: center; gap: 6px; margin-left: auto; font-size: .85rem; line-height: 1.2; }
-.mark { display: inline-flex; }
+.outcome { display: flex; align-items: center; gap: 6px; margin-left: auto; font-size: .85rem; line-height: 1.2; }
+.mark { position: relative; display: inline-flex; }
 .won { color: var(--good); }
 .lost, .tied { color: var(--bad); }
 .tried { display: flex; flex-wrap: wrap; gap: 6px; }
@@ -164,8 +164,8 @@ button:not(.ghost, .plain):enabled:hover { background: var(--edge); }
   h2 { font-size: 1rem; }
   .cycle { --tile: 20px; gap: 3px; font-size: .75rem; }
   .rivals { --tile: 7.6vw; gap: 4px; }
-  .result { font-size: .7rem; line-height: 1.1; text-align: right; }
-  .result .mark { display: none; }
+  .outcome { font-size: .7rem; line-height: 1.1; text-align: right; }
+  .outcome .mark { position: relative; display: none; }
   .entry { gap: 8px; }
   .charge { height: 46px; padding-inline: 14px; font-size: 1rem; }
   .fitting [role=listbox] { font-size: .92rem; }

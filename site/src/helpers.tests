@@ -37,3 +37,6 @@ pub fn send(tab: BrowserTab, word: Str) {
   tab.press("enter")
   tab.click("Skip")
 }
+
+// The ticks, crosses and equals signs inside an element, as "won", "lost" and "tied".
+pub fn marks(tab: BrowserTab, selector: Str) -> List<Text> { tab.texts(css("{selector} .mark")) }

@@ -1,5 +1,5 @@
 import test_tabs { becomes_true, css, wait }
-import ../helpers { letters, open_game, spell }
+import ../helpers { letters, marks, open_game, spell }
 
 with test_tabs
 
@@ -14,6 +14,7 @@ test "a charge plays out clash by clash, and gives nothing away early" {
   expect becomes_true(2s, () => tab.is_visible("Two round letters, O and B, both fall"))
   expect becomes_true(3s, () => tab.is_visible("Your slanted N beats round G. HORN wins!"))
   expect letters(tab, ".clashes") == "HBOBRONG" and letters(tab, ".rivals") == "...JAWVEX"
+  expect marks(tab, ".clashes") == ["lost", "tied", "tied", "won"]
   expect tab.texts(css(".result")) == ["Beaten, with N to spare"]
 
   expect becomes_true(3s, () => tab.is_visible("Bout 2 of 3: HORN against JAW"))

@@ -80,7 +80,10 @@ view Rival(index: Size, word: Word) {
   <li class="rival coat-{rival_coats[index].name}" class.fighting={playback.show?.index == index}>
     <Tiles word={word} fallen={@fallen}/>
     if @seen is some((bout, struck)) and struck == bout.clashes.size {
-      <p class="result {bout.outcome.name}"><Mark outcome={bout.outcome}/> {summary(bout)}</p>
+      <p class="outcome {bout.outcome.name}">
+        <Mark outcome={bout.outcome}/>
+        <span class="result">{summary(bout)}</span>
+      </p>
       <button
         class="ghost icon small"
         aria-label="Watch the bout against {word} again"

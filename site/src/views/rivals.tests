@@ -1,5 +1,5 @@
 import test_tabs { css }
-import ../helpers { letters, open_game, spell, tiles }
+import ../helpers { letters, marks, open_game, spell, tiles }
 
 with test_tabs
 
@@ -21,6 +21,7 @@ test "a word's results show once it's sent, and only while it's the draft" {
 
   spell(tab, "a")
   expect letters(tab, ".slots") == "A" and letters(tab, ".rivals") == "BOGJAWVEX"
+  expect marks(tab, ".tried") == ["won", "lost", "tied"]
   tab.click(css(".tried button"))
   expect tab.texts(css(".result")) == results
 }

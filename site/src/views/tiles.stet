@@ -35,7 +35,8 @@ pub view Cycle() {
 }
 
 pub view Mark(outcome: Outcome) {
-  <span class="mark {outcome.name}" role="img" aria-label={outcome.name}>
+  <span class="mark {outcome.name}">
+    <span class="sr-only">{outcome.name}</span>
     match outcome {
       :won => <Icon name={icons.check}/>
       :lost => <Icon name={icons.x}/>

@@ -53,6 +53,8 @@ test "the last herd ends the trail" {
   expect tab.is_visible("Starfall Ridge") and letters(tab, ".rivals") == "TYPHOONWHIRLERINFERNO"
   send(tab, "jigsaw")
   expect tab.has_text(css(".victory"), "the end of the trail, with 26 of 72 stars")
+  others = "GLOOMY, HEYDAY, PLUCKY, SHRUNK, SLOGAN, STOCKY, STORMY, THORAX, THORNY, THROWN"
+  expect tab.has_text(css(".victory"), "Others include {others}.")
   tab.click("On to the daily herd")
   expect tab.has_text(css(".whereabouts"), "Daily 20")
 }
