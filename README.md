@@ -62,7 +62,7 @@ other out. A word wins if it has a letter left when the other has none.
 
 - That a herd is found at all, from the built-in list. The search is tried for all 24 stops, for 60
   days in a row and for two far-off dates. It's also tested that each stop is as hard as intended.
-- How many stars a win earns, and how far the trail is open.
+- How many stars a win earns, which herd a charge is filed under, and how far the trail is open.
 - Everything that's shown: the tiles, results, commentary and map, and the staging of a bout. Tests
   check where the letters are in each scene, and read the stones' colors back from the canvas.
 - The keys, saving, two tabs at once, a full or damaged store, and fitting a phone.
