@@ -60,8 +60,28 @@ pub fn beats(hero: Word, rival: Word) -> Bool {
 
 pub data Clash { before: Fallen, outcome: Outcome, after: Fallen }
 
-// The record of a bout, which the page plays back.
-pub data Bout { hero: Word, rival: Word, clashes: List<Clash>, fallen: Fallen, outcome: Outcome }
+// The record of a bout, which the page plays back. Other files can't make or change one, so every
+// bout that a player watches went by the rules.
+pub type Bout {
+  pub readonly hero: Word,
+  pub readonly rival: Word,
+  pub readonly clashes: List<Clash>,
+  pub readonly fallen: Fallen,
+  pub readonly outcome: Outcome,
+}
+  claim @follows_the_rules()
+
+// The clashes and the outcome are the ones that the rules give for these two words, and a word has
+// letters left at the end exactly when it's the winner.
+pub spec fn Bout.follows_the_rules(self) -> Bool {
+  @outcome == outcome_from(@hero, @rival, 0, 0)
+    and (every step in @clashes { is_fair(step, @hero, @rival) })
+    and lead_to(@clashes, @fallen)
+    and @fallen.hero <= @hero.size
+    and @fallen.rival <= @rival.size
+    and (@fallen.hero < @hero.size) == (@outcome == :won)
+    and (@fallen.rival < @rival.size) == (@outcome == :lost)
+}
 
 // The two front letters meet. The loser falls and the winner stays, or in a tie both fall.
 spec fn is_fair(step: Clash, hero: Word, rival: Word) -> Bool {
@@ -82,9 +102,6 @@ spec fn lead_to(clashes: [Clash], end: Fallen) -> Bool {
 
 pub fn fight(hero: Word, rival: Word) -> Bout {
   claim result.hero == hero and result.rival == rival
-  claim result.outcome == outcome_from(hero, rival, 0, 0)
-  claim every step in result.clashes { is_fair(step, hero, rival) }
-  claim lead_to(result.clashes, result.fallen)
 
   // Each clash removes at least one letter, so a bout can't drag on.
   claim every step in result.clashes {
@@ -93,11 +110,6 @@ pub fn fight(hero: Word, rival: Word) -> Bout {
 
   claim 1 <= result.clashes.size < hero.size + rival.size
   claim terminates
-
-  // A word has letters left at the end exactly when it's the winner.
-  claim result.fallen.hero <= hero.size and result.fallen.rival <= rival.size
-  claim (result.fallen.hero < hero.size) == (result.outcome == :won)
-  claim (result.fallen.rival < rival.size) == (result.outcome == :lost)
 
   var clashes = List<Clash>(), fallen = Fallen {}
   while fallen.hero < hero.size and fallen.rival < rival.size {

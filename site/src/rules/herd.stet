@@ -1,5 +1,5 @@
 // A herd is three rivals and a limit on the length of the word that's sent against them.
-import ./bout { Bout, Outcome, Word, beats, fight }
+import ./bout { Bout, Outcome, Word, beats, fight, outcome_from }
 
 pub const size = 3
 
@@ -7,7 +7,7 @@ pub const size = 3
 pub const fewest_winners = 5
 
 pub fn beats_all(word: Word, rivals: [Word]) -> Bool {
-  claim result == every rival in rivals { bout.outcome_from(word, rival, 0, 0) == :won }
+  claim result == every rival in rivals { outcome_from(word, rival, 0, 0) == :won }
 
   rivals.all(rival => beats(word, rival))
 }
@@ -53,15 +53,27 @@ pub fn Herd.of(rivals: [Word], limit: Size, listed: [Word]) -> Herd? {
 // One word's bouts against the whole herd. The word starts each of them whole.
 pub data Charge { word: Word, bouts: List<Bout> }
 
-pub fn Charge.outcomes(self) -> List<Outcome> { @bouts.map(bout => bout.outcome) }
-pub fn Charge.is_victory(self) -> Bool { @bouts.all(bout => bout.outcome == :won) }
+pub fn Charge.outcomes(self) -> List<Outcome> {
+  claim result.size == @bouts.size
+  claim every i, bout in @bouts { result[i] == outcome_from(bout.hero, bout.rival, 0, 0) }
+
+  @bouts.map(bout => bout.outcome)
+}
+
+pub fn Charge.is_victory(self) -> Bool {
+  claim result == every bout in @bouts { outcome_from(bout.hero, bout.rival, 0, 0) == :won }
+
+  @bouts.all(bout => bout.outcome == :won)
+}
 
 // Returns none for a word that isn't listed, or is too long.
 pub fn Herd.charge(self, word: Word) -> Charge? {
   claim (result is not none) == @playable.has(word)
   claim if result is some(charge) { charge.word == word and charge.bouts.size == size }
   claim if result is some(charge) {
-    every i, bout in charge.bouts { bout.hero == word and bout.rival == @rivals[i] }
+    every i, bout in charge.bouts {
+      bout.hero == word and bout.rival == @rivals[i] and bout.follows_the_rules()
+    }
   }
 
   claim if result is some(charge) { charge.is_victory() == @winners.has(word) }
