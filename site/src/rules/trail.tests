@@ -1,3 +1,4 @@
+import ./hints { hints_for }
 import ./words
 
 fn expect_fair(found: Herd) {
@@ -34,3 +35,49 @@ test "a clock that's far out still gets a herd" {
 
 expect [1, 6, 7, 18, 19, 24].map(stop => Place.trail(stop).land())
   == [:ferns, :ferns, :canyon, :ash, :ridge, :ridge]
+
+// All that a saved try or hint depends on. Each hint is written as the key for its blank stone.
+fn as_saved_against(found: Herd) -> Text {
+  keys = hints_for(found).map(hint => "{Int(hint.shape()) + 1}").join("")
+  "{found.rivals.join(" ")}, limit {found.limit}, hints {keys}"
+}
+
+fn herd_at_stop(stop: Stop) -> Text { as_saved_against(Place.trail(stop).herd()) }
+fn herd_on_day(day: Str) -> Text { as_saved_against(Place.daily(date(day)).herd()) }
+
+// Players have saved tries and hints against these very herds. If an edit to a word list, the terms
+// or the search fails a row here, it would swap a herd under them. So change the edit, not the row.
+test herd_at_stop {
+  1  => "BOG JAW VEX, limit 4, hints 312"
+  2  => "FOG KEG JOLT, limit 4, hints 313"
+  3  => "MOB HOOF GNAW, limit 4, hints 3231"
+  4  => "MANE LASH FIST, limit 4, hints 1231"
+  5  => "VINE PEAK GRUFF, limit 4, hints 3122"
+  6  => "KNOCK TALON SNORT, limit 4, hints 1231"
+  7  => "LAVA GNASH SHOVE, limit 5, hints 1231"
+  8  => "BOLT RIDGE CLASH, limit 5, hints 31311"
+  9  => "AMBER CRUSH CHOMP, limit 5, hints 32313"
+  10 => "BRAWN STOMP IVORY, limit 5, hints 31231"
+  11 => "GRUFF CLANG IVORY, limit 5, hints 31231"
+  12 => "TITAN MENACE CANYON, limit 5, hints 31231"
+  13 => "MAGMA CHARGE THWACK, limit 6, hints 12331"
+  14 => "LUNGE METEOR CLOBBER, limit 6, hints 31311"
+  15 => "TREMOR QUARTZ METEOR, limit 6, hints 31123"
+  16 => "BELLOW TWISTER TYPHOON, limit 6, hints 131131"
+  17 => "TRAMPLE BRUISER RAMPAGE, limit 6, hints 321231"
+  18 => "WRESTLE INFERNO MONSOON, limit 6, hints 131231"
+  19 => "THORN SHOVE CHOMP, limit 4, hints 1123"
+  20 => "CRASH WHACK CRACKLE, limit 4, hints 2331"
+  21 => "JOSTLE FOSSIL CYCLONE, limit 5, hints 31231"
+  22 => "BRAMBLE OUTRAGE RAMPART, limit 5, hints 32311"
+  23 => "WARRIOR WRANGLE INFERNO, limit 6, hints 231231"
+  24 => "TYPHOON WHIRLER INFERNO, limit 6, hints 121133"
+}
+
+test herd_on_day {
+  "2027-01-01" => "QUARTZ GRUMPY BEDROCK, limit 5, hints 31322"
+  "2027-01-09" => "CLANG SAVAGE TUSSLE, limit 5, hints 31231"
+  "2027-12-31" => "BRAWL CHOMP MONSOON, limit 5, hints 31231"
+  "2028-02-29" => "SLATE FRENZY WRESTLE, limit 5, hints 31121"
+  "2030-06-15" => "FLAME CRATER TORNADO, limit 5, hints 31123"
+}
