@@ -12,6 +12,10 @@ pub fn beats_all(word: Word, rivals: [Word]) -> Bool {
   rivals.all(rival => beats(word, rival))
 }
 
+fn are_three_different(rivals: [Word]) -> Bool {
+  rivals is [a, b, c] and a != b and a != c and b != c
+}
+
 // Only `Herd.of` can make one, so a herd that can't be beaten can't exist.
 pub type Herd {
   pub readonly rivals: List<Word>,
@@ -20,6 +24,9 @@ pub type Herd {
   pub readonly winners: List<Word>,
 }
   claim @rivals.size == size
+  claim every later in 0..@rivals.size {
+    every earlier in 0..later { @rivals[earlier] != @rivals[later] }
+  }
   claim every word in @playable { word.size <= @limit }
   // The winners are exactly the playable words that beat every rival.
   claim every word in @winners { @playable.has(word) and beats_all(word, @rivals) }
@@ -32,7 +39,8 @@ pub type Herd {
     every earlier in 0..later { @winners[earlier] != @winners[later] }
   }
 
-// Returns none unless there are three rivals, and enough of the listed words can beat them.
+// Returns none unless there are three different rivals, and enough of the listed words can beat
+// them.
 pub fn Herd.of(rivals: [Word], limit: Size, listed: [Word]) -> Herd? {
   claim if result is some(herd) {
     herd.rivals == rivals
@@ -46,8 +54,14 @@ pub fn Herd.of(rivals: [Word], limit: Size, listed: [Word]) -> Herd? {
     if beats_all(word, rivals) and not winners.has(word) { winners.push(word) }
   }
 
-  if rivals.size != size or winners.size < fewest_winners { return none }
+  if not are_three_different(rivals) or winners.size < fewest_winners { return none }
   Herd { rivals, limit, playable, winners }
+}
+
+// This is stated for any list, since the built-in one is too large for the prover to look through.
+pub proof fn winners_are_listed(herd: Herd, listed: [Word]) {
+  require herd.playable == listed.filter(word => word.size <= herd.limit)
+  claim every word in herd.winners { listed.has(word) and word.size <= herd.limit }
 }
 
 // One word's bouts against the whole herd. The word starts each of them whole.

@@ -36,6 +36,13 @@ test "a herd has three rivals" {
   expect Herd.of(["RAM", "JAB", "HIT", "BOP"], 4, words.all) is none
 }
 
+test "no rival stands in a herd twice" {
+  expect Herd.of(["RAM", "JAB", "HIT"], 4, words.all) is not none
+  expect Herd.of(["RAM", "RAM", "HIT"], 4, words.all) is none
+  expect Herd.of(["RAM", "HIT", "RAM"], 4, words.all) is none
+  expect Herd.of(["HIT", "RAM", "RAM"], 4, words.all) is none
+}
+
 test "a charge takes a listed word within the limit, and fights every rival even after a loss" {
   herd = Herd.of(["AXE", "HIT", "BOP"], 4, words.all) else panic("this herd can be beaten")
   expect herd.charge("HORNS") is none and herd.charge("HRON") is none

@@ -20,6 +20,7 @@ pub fn Terms.are_met_by(self, candidate: Herd) -> Bool {
 // terms, so the tests try all the terms that the game uses.
 pub fn muster(terms: Terms, seed: Int) -> Herd {
   claim result.limit == terms.limit
+  claim result.playable == words.all.filter(word => word.size <= terms.limit)
 
   pool = rival_words.filter(word => terms.shortest_rival <= word.size <= terms.longest_rival)
   var rng = random.new(seed)

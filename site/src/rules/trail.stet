@@ -1,7 +1,8 @@
 // The places where a herd waits: the stops along the trail, and one for each day.
 import time { Date }
-import ./herd { Herd }
+import ./herd { Herd, beats_all }
 import ./muster { Terms, muster }
+import ./words
 
 pub table Land | title: Str {
   ferns        | "Fern Flats"
@@ -49,11 +50,40 @@ table terms_at(stop: Stop) -> Terms {
   24 => terms(6, (7, 7), 2)
 }
 
-pub fn Place.herd(self) -> Herd {
+fn Place.terms(self) -> Terms {
   match self {
-    :trail(stop) => muster(terms_at(stop), stop)
-    :daily(day) => muster(terms(5, (5, 7), 20), day.year * 10_000 + day.month * 100 + day.day)
+    :trail(stop) => terms_at(stop)
+    :daily(_) => terms(5, (5, 7), 20)
   }
+}
+
+fn Place.seed(self) -> Int {
+  match self {
+    :trail(stop) => stop
+    :daily(day) => day.year * 10_000 + day.month * 100 + day.day
+  }
+}
+
+// The most letters that a word may have here.
+pub fn Place.limit(self) -> Size {
+  claim 4 <= result <= 6
+
+  @terms().limit
+}
+
+// The herd that the page plays.
+pub fn Place.herd(self) -> Herd {
+  claim result.limit == @limit()
+  claim result.playable == words.all.filter(word => word.size <= result.limit)
+
+  // The brief's promise, about the built-in list itself. A Herd has several winners.
+  claim every word in result.winners {
+    words.all.has(word) and word.size <= result.limit and beats_all(word, result.rivals)
+  }
+
+  found = muster(@terms(), @seed())
+  proof herd.winners_are_listed(found, words.all)
+  found
 }
 
 pub fn Place.land(self) -> Land {
