@@ -48,20 +48,15 @@ pub fn Herd.of(rivals: [Word], limit: Size, listed: [Word]) -> Herd? {
       and herd.playable == listed.filter(word => word.size <= limit)
   }
 
+  if not are_three_different(rivals) { return none }
   playable = listed.filter(word => word.size <= limit)
   var winners = List<Word>()
   for word in playable {
     if beats_all(word, rivals) and not winners.has(word) { winners.push(word) }
   }
 
-  if not are_three_different(rivals) or winners.size < fewest_winners { return none }
+  if winners.size < fewest_winners { return none }
   Herd { rivals, limit, playable, winners }
-}
-
-// This is stated for any list, since the built-in one is too large for the prover to look through.
-pub proof fn winners_are_listed(herd: Herd, listed: [Word]) {
-  require herd.playable == listed.filter(word => word.size <= herd.limit)
-  claim every word in herd.winners { listed.has(word) and word.size <= herd.limit }
 }
 
 // One word's bouts against the whole herd. The word starts each of them whole.

@@ -1,7 +1,7 @@
 // The places where a herd waits: the stops along the trail, and one for each day.
 import time { Date }
 import ./herd { Herd, beats_all }
-import ./muster { Terms, muster }
+import ./muster { Limit, Odds, Terms, muster, reserve_herd }
 import ./words
 
 pub table Land | title: Str {
@@ -17,7 +17,7 @@ pub const last_stop = 24
 pub type Stop = Int where 1 <= it <= last_stop
 pub type Place = trail(stop: Stop) | daily(day: Date)
 
-fn terms(limit: Size, rivals: (Size, Size), odds: Size) -> Terms {
+fn terms(limit: Limit, rivals: (Size, Size), odds: Odds) -> Terms {
   Terms { limit, shortest_rival: rivals.0, longest_rival: rivals.1, odds }
 }
 
@@ -65,11 +65,7 @@ fn Place.seed(self) -> Int {
 }
 
 // The most letters that a word may have here.
-pub fn Place.limit(self) -> Size {
-  claim 4 <= result <= 6
-
-  @terms().limit
-}
+pub fn Place.limit(self) -> Limit { @terms().limit }
 
 // The herd that the page plays.
 pub fn Place.herd(self) -> Herd {
@@ -81,9 +77,11 @@ pub fn Place.herd(self) -> Herd {
     words.all.has(word) and word.size <= result.limit and beats_all(word, result.rivals)
   }
 
-  found = muster(@terms(), @seed())
-  proof herd.winners_are_listed(found, words.all)
-  found
+  // No stop and no date can freeze the page, or leave it without a herd.
+  claim terminates
+  claim never panics except [reserve_herd]
+
+  muster(@terms(), @seed(), words.all)
 }
 
 pub fn Place.land(self) -> Land {

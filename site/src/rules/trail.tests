@@ -33,6 +33,18 @@ test "a clock that's far out still gets a herd" {
   expect_fair(Place.daily(date("9999-12-31")).herd())
 }
 
+test "any date gets a herd that meets the daily terms" (day: Date) {
+  set_time_limit(2m)
+  found = Place.daily(day).herd()
+  expect_fair(found)
+  expect Place.daily(day).terms().are_met_by(found)
+}
+
+test "the reserve is as hard as any other daily herd" {
+  daily_terms = Place.daily(date("2027-01-01")).terms()
+  expect daily_terms.are_met_by(reserve_herd(daily_terms.limit, words.all))
+}
+
 expect [1, 6, 7, 18, 19, 24].map(stop => Place.trail(stop).land())
   == [:ferns, :ferns, :canyon, :ash, :ridge, :ridge]
 
