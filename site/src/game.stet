@@ -12,13 +12,13 @@ import ./rules/trail { Place, Stop, last_stop }
 import ./sound
 import ./stage/lineup { Lineup }
 
-live saved = storage.slot("progress", Progress {})
+live saved = storage.slot("progress", Progress())
 pub var place = place_in_address()
 pub var slots = latest_word()
 
 // A charge is recorded as soon as it's sent. While it plays, the page goes on showing the progress
 // from before it, so as not to give away the ending.
-var progress_before_show = Progress {}
+var progress_before_show = Progress()
 pub live progress = if playback.show is none { @saved.value } else { @progress_before_show }
 
 pub live herd = @place.herd()

@@ -1,3 +1,4 @@
+import time { Date }
 import ./bout { fight }
 
 // Against TILT, a word wins if it begins with a round letter, and MAN loses.
@@ -29,4 +30,16 @@ test "the trail opens one stop at a time, and ends at the last" {
   expect progress.frontier() == 2 and progress.trail_stars() == 2
   for stop in 2..=last_stop { progress.note_charge(:trail(stop), charge("CUB")) }
   expect progress.frontier() == 24 and progress.trail_stars() == 71
+}
+
+// Players' browsers hold this text, so a key that's spelled anew would lose their progress.
+test "each herd's record is saved under the key that it has always had" {
+  day = Place.daily(Date.parse("2027-03-01") else panic("that isn't a date"))
+  var progress = Progress()
+  progress.note_charge(:trail(12), charge("CUB"))
+  progress.note_hint(day)
+  progress.note_charge(day, charge("MAN"))
+  saved = `{"records":{"trail 12":{"tried":["CUB"],"stars":3},`
+    + `"daily 2027-03-01":{"tried":["MAN"],"hints":1}}}`
+  expect json.try_decode<Progress>(saved) == progress
 }

@@ -58,3 +58,18 @@ test "the last herd ends the trail" {
   tab.click("On to the daily herd")
   expect tab.has_text(css(".whereabouts"), "Daily 20")
 }
+
+test "a charge and a hint count against the herd that's on the stage, and no other" {
+  tab = open_game_at_stop(2)
+  tab.click("Hint")
+  tab.click("Daily")
+  expect tab.count(css(".hints .tile")) == 0 and tab.count(css(".stakes .star.lit")) == 3
+  send(tab, "horn")
+  expect tab.count(css(".tried button")) == 1
+  tab.click("Trail")
+  tab.click("Herd 2, 0 of 3 stars")
+  expect tab.count(css(".hints .tile")) == 1 and tab.count(css(".tried button")) == 0
+  tab.click("Trail")
+  tab.click("Herd 1, 1 of 3 stars")
+  expect tab.count(css(".tried button")) == 0
+}
