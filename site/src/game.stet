@@ -9,12 +9,14 @@ import ./rules/herd { Charge }
 import ./rules/hints { hints_for }
 import ./rules/progress { Progress }
 import ./rules/trail { Place, Stop, last_stop }
+import ./rules/visit { Visit }
 import ./sound
 import ./stage/lineup { Lineup }
 
 live saved = storage.slot("progress", Progress())
-pub var place = place_in_address()
-pub var slots = latest_word()
+var current = Visit(place_in_address(), @saved.value)
+pub live place = @current.place
+pub live slots = @current.slots
 
 // A charge is recorded as soon as it's sent. While it plays, the page goes on showing the progress
 // from before it, so as not to give away the ending.
@@ -60,16 +62,14 @@ pub live lineup = Lineup {
 
 pub fn add_slot(slot: Slot) {
   // Typing begins a new word if this one has been sent, and has either won or has no room to grow.
-  is_finished = @winning_word is not none or @slots.size == @herd.limit
-  if @verdict is not none and is_finished { @slots = [] }
-  if @slots.size == @herd.limit { return }
-  @slots.push(slot)
-  sound.stone(slot.shape())
+  is_finished = @winning_word is not none or @current.is_full()
+  if @verdict is not none and is_finished { clear_slots() }
+  if @current.add(slot) { sound.stone(slot.shape()) }
 }
 
-pub fn remove_slot() { _ = @slots.pop() }
-pub fn clear_slots() { @slots = [] }
-pub fn choose(word: Word) { @slots = slots_of(word) }
+pub fn remove_slot() { @current.remove_last() }
+pub fn clear_slots() { @current.start_with([]) }
+pub fn choose(word: Word) { @current.start_with(slots_of(word)) }
 
 pub fn take_hint() {
   here = @place
@@ -78,7 +78,7 @@ pub fn take_hint() {
 }
 
 pub fn use_hints() {
-  @slots = @hints_given
+  @current.start_with(@hints_given)
   Window.focus("horn")
 }
 
@@ -96,11 +96,6 @@ pub fn replay(index: Size) {
   playback.play(charge, index, index)
 }
 
-// A player who comes back to a herd finds the last word that they sent against it.
-fn latest_word() -> List<Slot> {
-  if @saved.value.at(@place).tried.last() is some(word) { slots_of(word) } else { [] }
-}
-
 // The address names the herd, so that a reload comes back to it and the daily one can be linked to.
 fn place_in_address() -> Place {
   asked = router.query("herd") else ""
@@ -111,8 +106,7 @@ fn place_in_address() -> Place {
 
 pub fn visit(destination: Place) {
   playback.stop()
-  @place = destination
-  @slots = latest_word()
+  @current = Visit(destination, @saved.value)
   router.replace(match destination {
     :trail(stop) => "?herd={stop}"
     :daily(_) => "?herd=daily"

@@ -23,10 +23,20 @@ pub fn slot_for_key(key: Str) -> Slot? {
   :letter(try Letter.of(byte))
 }
 
-pub fn slots_of(word: Word) -> List<Slot> { word.bytes.map(letter => :letter(letter)) }
+pub fn slots_of(word: Word) -> List<Slot> {
+  claim result.size == word.size and every i, slot in result { slot == :letter(word[i]) }
+
+  word.bytes.map(letter => :letter(letter))
+}
 
 // Returns none if there are no slots, or if one of them is still a shape.
 pub fn spelled_by(slots: [Slot]) -> Word? {
+  // The word that's sent is the one that the player sees.
+  claim (result is none) == (slots.is_empty() or any slot in slots { slot is :blank(_) })
+  claim if result is some(word) {
+    word.size == slots.size and every i, slot in slots { slot == :letter(word[i]) }
+  }
+
   var text = ""
   for slot in slots {
     :letter(letter) = slot else return none

@@ -63,6 +63,17 @@ test "a damaged save starts the trail afresh" {
   expect letters(tab, ".rivals") == "BOGJAWVEX" and stars(tab, ".stakes") == 3
 }
 
+test "a saved word that's longer than the limit isn't put on the horn" {
+  tab = open_game()
+  word = each("HORNS", "ZZZZZZZZZ")
+  tab.store(:local, "progress", `{"records":{"trail 1":{"tried":["` + word + `"]}}}`)
+  tab.reload()
+  expect letters(tab, ".slots") == ""
+  spell(tab, "hornets")
+  tab.press("backspace")
+  expect letters(tab, ".slots") == "HOR"
+}
+
 test "a daily result can be copied, with a link and without the word" {
   tab = open_game()
   tab.click("Daily")
