@@ -37,7 +37,7 @@ live prospect: Charge? = if spelled_by(@slots) is some(word) { @herd.charge(word
 pub live can_charge = @prospect is not none
 
 // The page shows how a word fares only once it has been sent.
-pub live verdict: Charge? = if @prospect is some(charge) and @record.tried.has(charge.word) {
+pub live verdict: Charge? = if @prospect is some(charge) and @record.has_settled(charge) {
   charge
 } else {
   none
@@ -100,14 +100,13 @@ pub fn replay(index: Size) {
 fn place_in_address() -> Place {
   asked = router.query("herd") else ""
   if asked == "daily" { return todays_place() }
-  frontier = @saved.value.frontier()
-  :trail(if Stop.of(asked.to_int() else 0) is some(stop) { min(stop, frontier) } else { frontier })
+  :trail(Stop.of(asked.to_int() else 0) else @saved.value.frontier())
 }
 
 pub fn visit(destination: Place) {
   playback.stop()
   @current = Visit(destination, @saved.value)
-  router.replace(match destination {
+  router.replace(match @place {
     :trail(stop) => "?herd={stop}"
     :daily(_) => "?herd=daily"
   })

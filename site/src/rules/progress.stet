@@ -29,6 +29,15 @@ pub fn Record.stars_in_reach(self) -> Stars {
   @stars else stars_after(@tried.size + @hints)
 }
 
+// Whether the player has been through this charge. A save that was edited, or made against another
+// herd, can list a winning word and no stars. That word has to be sent again to win them.
+pub fn Record.has_settled(self, charge: Charge) -> Bool {
+  claim if result { @tried.has(charge.word) }
+  claim if result and charge.is_victory() { @stars is not none }
+
+  @tried.has(charge.word) and (@stars is not none or not charge.is_victory())
+}
+
 // Whether `now` is `was` with this charge noted in it.
 spec fn is_noted(charge: Charge, was: Record, now: Record) -> Bool {
   // Sending a word again costs nothing.
@@ -39,7 +48,8 @@ spec fn is_noted(charge: Charge, was: Record, now: Record) -> Bool {
 }
 
 pub fn Record.note_charge(edit self, charge: Charge) {
-  claim @tried.has(charge.word) and is_noted(charge, old self, self)
+  claim is_noted(charge, old self, self)
+  claim @has_settled(charge)
 
   if charge.is_victory() { @stars = @stars_in_reach() }
   if not @tried.has(charge.word) { @tried.push(charge.word) }
@@ -108,11 +118,30 @@ pub fn Progress.note_hint(edit self, place: Place) {
   @records.get_or_insert(key(place), Record {}).hints += 1
 }
 
+fn Progress.is_beaten(self, stop: Stop) -> Bool { @at(:trail(stop)).stars is not none }
+
+pub fn Progress.is_open(self, place: Place) -> Bool {
+  claim result == match place {
+    :trail(stop) => every earlier: Stop {
+      earlier >= stop or @at(:trail(earlier)).stars is not none
+    }
+    :daily(_) => true
+  }
+
+  match place {
+    :trail(stop) => stop <= @frontier()
+    :daily(_) => true
+  }
+}
+
 // The first stop that's still to be beaten, or the last if they all have been. The trail is open
 // up to here.
 pub fn Progress.frontier(self) -> Stop {
+  claim every stop: Stop { stop >= result or @is_beaten(stop) }
+  claim result == last_stop or not @is_beaten(result)
+
   for stop in 1..last_stop {
-    if @at(:trail(stop)).stars is none { return stop }
+    if not @is_beaten(stop) { return stop }
   }
 
   last_stop

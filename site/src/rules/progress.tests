@@ -32,6 +32,13 @@ test "the trail opens one stop at a time, and ends at the last" {
   expect progress.frontier() == 24 and progress.trail_stars() == 71
 }
 
+test "stars further along don't open the trail past a stop that's unbeaten" {
+  var progress = Progress()
+  for stop in [1, 3, 4] { progress.note_charge(:trail(Stop(stop)), charge("CUB")) }
+  expect [1, 2, 3, 4, 5].map(stop => progress.is_open(:trail(stop)))
+    == [true, true, false, false, false]
+}
+
 // Players' browsers hold this text, so a key that's spelled anew would lose their progress.
 test "each herd's record is saved under the key that it has always had" {
   day = Place.daily(Date.parse("2027-03-01") else panic("that isn't a date"))

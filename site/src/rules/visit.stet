@@ -8,14 +8,18 @@ pub type Visit { pub readonly place: Place, pub readonly slots: List<Slot> }
   claim @slots.size <= @place.limit()
   claim every method { @place == old @place }
 
-// A player who comes back to a herd finds the last word that they sent against it.
-pub fn Visit.new(place: Place, progress: Progress) -> Visit {
-  claim result.place == place
-  claim match progress.at(place).tried.last() {
-    some(word) if word.size <= place.limit() => result.slots == slots_of(word)
+// This is the only way to a herd. Asking for one that isn't open leads to the furthest that is.
+pub fn Visit.new(asked: Place, progress: Progress) -> Visit {
+  claim progress.is_open(result.place)
+  claim result.place == if progress.is_open(asked) { asked } else { :trail(progress.frontier()) }
+
+  // A player who comes back to a herd finds the last word that they sent against it.
+  claim match progress.at(result.place).tried.last() {
+    some(word) if word.size <= result.place.limit() => result.slots == slots_of(word)
     else => result.slots.is_empty()
   }
 
+  place: Place = if progress.is_open(asked) { asked } else { :trail(progress.frontier()) }
   var visit = Visit { place, slots: [] }
   if progress.at(place).tried.last() is some(word) { visit.start_with(slots_of(word)) }
   visit
@@ -44,9 +48,9 @@ pub fn Visit.start_with(edit self, slots: [Slot]) {
 }
 
 test "a draft stops at the limit, and has room again once a letter is deleted" {
-  var visit = Visit(:trail(7), Progress())
-  visit.start_with(slots_of("FERN"))
+  var visit = Visit(:trail(1), Progress())
+  visit.start_with(slots_of("RAM"))
   expect visit.add(:letter('S')) and not visit.add(:blank(:round))
   visit.remove_last()
-  expect visit.add(:letter('Y')) and visit.slots == slots_of("FERNY")
+  expect visit.add(:letter('P')) and visit.slots == slots_of("RAMP")
 }

@@ -28,7 +28,7 @@ pub view TrailMap(on.close) {
 }
 
 view StopButton(stop: Stop, on.visit) {
-  live is_open = stop <= game.progress.frontier()
+  live is_open = game.progress.is_open(:trail(stop))
   live is_here = game.place == :trail(stop)
   live stars: Int = game.progress.at(:trail(stop)).stars else 0
 

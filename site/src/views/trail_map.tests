@@ -34,6 +34,29 @@ test "an address can't skip ahead on the trail" {
   }
 }
 
+test "an address leads to an open stop, or else to the furthest one" {
+  _ = open_game_at_stop(3)
+  expect open_game_at("/?herd=2").is_visible("Herd 2 of 24")
+  expect open_game_at("/?herd=4").is_visible("Herd 3 of 24")
+}
+
+test "a winning word that's saved without stars opens nothing until it's sent again" {
+  tab = open_game()
+  tab.store(:local, "progress", `{"records":{"trail 1":{"tried":["ACE"]}}}`)
+  tab.reload()
+  expect letters(tab, ".slots") == "ACE" and not tab.is_visible("Next herd")
+  send(tab, "")
+  tab.click("Next herd")
+  expect tab.is_visible("Herd 2 of 24")
+}
+
+test "Next herd doesn't pass a stop whose stars another tab has erased" {
+  tab = open_game_at_stop(3)
+  tab.store(:local, "progress", `{"records":{"trail 1":{"stars":1},"trail 3":{"stars":1}}}`)
+  tab.click("Next herd")
+  expect tab.is_visible("Herd 2 of 24") and tab.address() == "/?herd=2"
+}
+
 test "the daily herd can be reached in mid-bout, survives a reload, and changes with the day" {
   tab = open_game()
   spell(tab, "horn")
