@@ -2,6 +2,7 @@
 import browser
 import math { tau }
 import ../rules/trail { Land }
+import ./ambience { Ambience }
 import ./brush { Pen, disc, placed, stroke }
 import ./landscape
 import ./motion { ease_out }
@@ -11,8 +12,8 @@ import ./triceratops
 // The animals' feet are this far down the landscape.
 const ground_line = 366.0
 
-// One frame's worth of painting. `veil` is how thickly dust hides a change of scene, from 0 to 1.
-pub data Picture { land: Land, scene: Scene, seconds: F64, veil: F64, can_shake: Bool }
+// One frame's worth of painting.
+pub data Picture { land: Land, scene: Scene, ambience: Ambience }
 
 // The most that the world can be enlarged with all of the frame still in view.
 fn zoom_for(frame: Frame, width: F64) -> F64 {
@@ -26,29 +27,25 @@ pub fn paint(pen: Pen, picture: Picture, pixels_wide: F64, pixels_high: F64) {
   pen.scale(scale, scale)
   pen.line_cap = :round
   pen.line_join = :round
-  landscape.draw(pen, picture.land, width, picture.seconds)
+  landscape.draw(pen, picture.land, width, picture.ambience.seconds)
   placed(pen, width - 150.0, 310.0, size: 0.27, () => {
-    for actor in picture.scene.onlookers { triceratops.draw(pen, actor, picture.seconds) }
+    for actor in picture.scene.onlookers { triceratops.draw(pen, actor, picture.ambience.seconds) }
   })
 
   zoom = zoom_for(picture.scene.frame, width)
   left = width / 2.0 - picture.scene.frame.center * zoom
-  placed(pen, left + shake(picture), ground_line, size: zoom, () => draw_action(pen, picture))
+  shake = picture.ambience.shake(picture.scene.debris.spark)
+  placed(pen, left + shake, ground_line, size: zoom, () => draw_action(pen, picture))
 
-  pen.global_alpha = picture.veil
+  pen.global_alpha = picture.ambience.veil
   pen.fill_style = landscape.dust_color(picture.land)
   pen.fill_rect(0, 0, width, landscape.height)
   pen.global_alpha = 1.0
 }
 
-fn shake(picture: Picture) -> F64 {
-  spark = picture.scene.debris.spark else return 0.0
-  if picture.can_shake { 6.0 * (1.0 - spark.share) * (spark.share * 16.0).sin() } else { 0.0 }
-}
-
 fn draw_action(pen: Pen, picture: Picture) {
   Scene { actors, debris, .. } = picture.scene
-  for actor in actors { triceratops.draw(pen, actor, picture.seconds) }
+  for actor in actors { triceratops.draw(pen, actor, picture.ambience.seconds) }
   draw_dust(pen, debris, landscape.dust_color(picture.land))
   if debris.spark is some(spark) { draw_spark(pen, spark) }
   for actor in actors { triceratops.draw_horn(pen, actor) }

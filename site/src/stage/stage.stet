@@ -2,6 +2,7 @@
 import browser
 import ../game
 import ../playback
+import ./ambience { Ambience, veil_seconds }
 import ./debris { debris_of }
 import ./duel { Duel }
 import ./lineup { onlookers }
@@ -10,8 +11,6 @@ import ./scene { Scene }
 
 // The stage leaves this many pixels of the window's height for the header and the controls.
 const room_for_controls = 400.0
-
-const veil_seconds = 0.4
 
 data Screen { width: F64, height: F64, pixel_ratio: F64 }
 
@@ -43,18 +42,9 @@ fn animate(canvas: HTMLCanvasElement) {
     now = (await Window.next_frame()) / 1000.0
     if shown != @cut { (shown, cut_at) = (@cut, now) }
 
-    // For someone who prefers less motion, nothing moves but the bouts themselves.
-    is_lively = not Window.matches_media("(prefers-reduced-motion: reduce)")
-    seconds = if is_lively { now } else { 1.0 }
-    veil = if is_lively { max(1.0 - (now - cut_at) / veil_seconds, 0.0) } else { 0.0 }
-    picture = Picture {
-      land: game.place.land(),
-      scene: scene_at(seconds),
-      seconds,
-      veil,
-      can_shake: is_lively,
-    }
-
+    is_calm = Window.matches_media("(prefers-reduced-motion: reduce)")
+    ambience = Ambience.at(now, now - cut_at, is_calm)
+    picture = Picture { land: game.place.land(), scene: scene_at(ambience.seconds), ambience }
     painter.paint(pen, picture, @pixels_wide, @pixels_high)
   }
 }
