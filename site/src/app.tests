@@ -1,5 +1,5 @@
-import test_tabs { BrowserTab, css, open_tab, wait }
-import ./helpers { open_game, open_game_at_stop, send, spell }
+import test_tabs { css, open_tab, wait }
+import ./helpers { open_game, open_game_at_stop, send, shape_at, spell }
 
 with test_tabs
 
@@ -10,17 +10,6 @@ test "the stage is painted from edge to edge, and follows the window's size" {
   sky = tab.color_at(css("canvas"), 895.0, 2.0)
   ground = tab.color_at(css("canvas"), 895.0, 366.0)
   expect sky.b > sky.r and ground.r > ground.b
-}
-
-// The shape whose color is at this point of the canvas.
-fn shape_at(tab: BrowserTab, x: F64, y: F64) -> Str {
-  color = tab.color_at(css("canvas"), x, y)
-  match (color.r, color.g, color.b) {
-    (111, 211, 242) => "round"
-    (255, 209, 92) => "straight"
-    (255, 143, 163) => "slanted"
-    else => "none"
-  }
 }
 
 test "the hero's horn shows the draft, with its first letter at the tip" {

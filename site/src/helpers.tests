@@ -40,3 +40,14 @@ pub fn send(tab: BrowserTab, word: Str) {
 
 // The ticks, crosses and equals signs inside an element, as "won", "lost" and "tied".
 pub fn marks(tab: BrowserTab, selector: Str) -> List<Text> { tab.texts(css("{selector} .mark")) }
+
+// The shape whose color is at this point of the canvas.
+pub fn shape_at(tab: BrowserTab, x: F64, y: F64) -> Str {
+  color = tab.color_at(css("canvas"), x, y)
+  match (color.r, color.g, color.b) {
+    (111, 211, 242) => "round"
+    (255, 209, 92) => "straight"
+    (255, 143, 163) => "slanted"
+    else => "none"
+  }
+}

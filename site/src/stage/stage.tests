@@ -1,5 +1,5 @@
-import test_tabs { BrowserTab, TestColor, css, wait }
-import ../helpers { open_game, send, spell }
+import test_tabs { BrowserTab, TestColor, becomes_true, css, wait }
+import ../helpers { open_game, send, shape_at }
 
 with test_tabs
 
@@ -43,10 +43,16 @@ test "with reduced motion, no veil of dust comes down when the scene changes" {
 test "with reduced motion, a bout still plays out on the stage" {
   set_time_limit(2m)
   tab = open_stage(true)
-  spell(tab, "horn")
-  tab.press("enter")
+  send(tab, "horn")
+  tab.set_frame_rate(20)
+  tab.click("Watch the bout against VEX again")
+
+  // These points are on V, E and X as the horns first meet. All three have fallen by the end.
+  stones = [(656.0, 162.0), (691.0, 188.0), (729.0, 209.0)]
   wait(1s)
-  locked = glimpse(tab)
-  wait(3500ms)
-  expect tab.is_visible("Your slanted N beats round G. HORN wins!") and glimpse(tab) != locked
+  expect stones.map(((x, y)) => shape_at(tab, x, y)) == ["slanted", "straight", "slanted"]
+  tab.set_frame_rate(4)
+  expect becomes_true(5s, () => tab.has_text(css(".commentary"), "It's a tie."))
+  wait(1s)
+  expect stones.all(((x, y)) => shape_at(tab, x, y) == "none") and tab.is_visible("Skip")
 }

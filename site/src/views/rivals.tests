@@ -44,3 +44,10 @@ test "hints cost stars, and lead shape by shape to words that win" {
   expect tab.is_visible("ACE outlasts the whole herd!")
   expect tab.count(css(".victory .star.lit")) == 1
 }
+
+test "a save with more hints than the herd has shows just the ones that there are" {
+  tab = open_game()
+  tab.store(:local, "progress", `{"records":{"trail 1":{"hints":99}}}`)
+  tab.reload()
+  expect tiles(tab, ".hints") == ["slanted", "round", "straight"] and not tab.is_visible("Hint")
+}

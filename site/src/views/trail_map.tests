@@ -1,4 +1,4 @@
-import test_tabs { css, wait }
+import test_tabs { css, open_blank_tab, wait }
 import ../helpers { letters, open_game, open_game_at, open_game_at_stop, send, spell }
 
 with test_tabs
@@ -69,6 +69,18 @@ test "the daily herd can be reached in mid-bout, survives a reload, and changes 
   tab.close()
   wait(24h)
   expect letters(open_game_at("/?herd=daily"), ".rivals") != today
+}
+
+// A test's clock starts at 09:00 UTC on March 1, when it's still February in Honolulu.
+test "the daily herd follows the player's own date" {
+  (zone, title, rivals) = each(
+    ("Asia/Tokyo", "Daily 2027-03-01", "GNASHFRENZYTIMBER"),
+    ("Pacific/Honolulu", "Daily 2027-02-28", "CRASHMENACEBRAMBLE"),
+  )
+  tab = open_blank_tab()
+  tab.set_time_zone(zone)
+  tab.visit("/?herd=daily")
+  expect tab.is_visible(title) and letters(tab, ".rivals") == rivals
 }
 
 test "the last herd ends the trail" {
