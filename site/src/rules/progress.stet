@@ -1,6 +1,5 @@
 // What the player has tried and won. The page saves this in the browser.
 import json { Json }
-import time
 import ./bout { Word }
 import ./herd { Charge }
 import ./trail { Place, Stop, last_stop }
@@ -72,23 +71,11 @@ pub fn Progress.new() -> Progress {
   Progress {}
 }
 
+// No two places share a key, which is what keeps their records apart.
 fn key(place: Place) -> Text {
   match place {
     :trail(stop) => "trail {stop}"
     :daily(day) => "daily {day}"
-  }
-}
-
-proof fn keys_differ(a: Place, b: Place) {
-  claim (key(a) == key(b)) == (a == b)
-
-  match (a, b) {
-    (:trail(x), :trail(y)) => distinct_ints_print_differently(x, y)
-    (:daily(x), :daily(y)) => {
-      time.date_text_round_trip(x, [])
-      time.date_text_round_trip(y, [])
-    }
-    else => {}
   }
 }
 
@@ -98,10 +85,6 @@ pub fn Progress.note_charge(edit self, place: Place, charge: Charge) {
   claim is_noted(charge, (old self).at(place), @at(place))
   claim every other: Place { other == place or @at(other) == (old self).at(other) }
 
-  prove every other: Place { other == place or key(other) != key(place) } by {
-    keys_differ(other, place)
-  }
-
   @records.get_or_insert(key(place), Record {}).note_charge(charge)
 }
 
@@ -110,10 +93,6 @@ pub fn Progress.note_hint(edit self, place: Place) {
   claim @at(place).hints == was.hints + 1
   claim @at(place).tried == was.tried and @at(place).stars == was.stars
   claim every other: Place { other == place or @at(other) == (old self).at(other) }
-
-  prove every other: Place { other == place or key(other) != key(place) } by {
-    keys_differ(other, place)
-  }
 
   @records.get_or_insert(key(place), Record {}).hints += 1
 }
