@@ -37,8 +37,13 @@ other out. A word wins if it has a letter left when the other has none.
   one. A repeated word costs nothing, and stars don't change once they're won.
 - A word counts as soon as it's sent, so a reload doesn't take back a miss.
 - Beating a herd opens the next. The daily herd follows the player's own date.
-- Progress is saved in the browser. Herds come from fixed seeds, so a change to words.txt or
-  rivals.txt can change them. Stars that were won are kept.
+- Herds come from fixed seeds. If 250 draws found none that's as hard as intended, a reserve herd
+  (GIANT, THUMP and BOULDER) would stand in. No stop needs it, and a date takes about eight draws.
+- Progress is saved in the browser. An edit to words.txt or rivals.txt can change a herd under a
+  player's saved tries and hints, so a test names all 24 and fails if one changes.
+- A saved word that's over the herd's limit isn't put back on the horn. A winning word that's saved
+  without stars has to be sent again, and counts as one miss.
+- With reduced motion, only the bouts move on the stage, and a clash doesn't shake it.
 
 ## What's proved
 
@@ -47,35 +52,53 @@ other out. A word wins if it has a letter left when the other has none.
 - **Every letter has one shape.** It's in exactly one shape's list of letters, which the keyboard is
   drawn from, and that's the shape that it fights with.
 - **A bout follows the rules above,** clash by clash from the front. Its result depends only on the
-  two words, and the same word wins if they change sides.
+  two words, and the same word wins if they change sides. No record of a bout can exist with other
+  clashes or another outcome, so this covers each bout of a charge.
 - **Each clash removes at least one letter,** so every bout ends, in fewer clashes than it has letters.
-- **A herd can be beaten.** No herd can exist unless five different words within its limit, from the
-  list that it was made with, beat all three rivals. The winners that it counts are all such words.
-- **A charge is fair.** It takes just the herd's listed words within the limit, and is a victory
-  exactly when the word is one of those winners.
+- **A herd can be beaten.** No herd can exist unless its three rivals differ, and five different
+  words within its limit beat them all. The winners that it counts are all such words. At every stop
+  and on every date, its playable words are exactly those of the built-in list within the limit.
+- **The search for a herd ends,** for every stop and date, with a herd that meets its terms or else
+  the reserve. It can't panic, unless too few listed words beat the reserve, which a test rules out.
+- **The draft stays within the herd's limit,** whatever is typed or saved, and takes a letter
+  whenever there's room. The word that it spells is exactly the letters in its slots.
+- **A charge is fair.** It takes just the herd's listed words within the limit, fights each rival in
+  turn, and is a victory exactly when the word is one of those winners.
 - **Hints don't mislead.** Some listed word begins with all of a herd's hinted shapes, and every
   playable word that does so wins.
 - **The search for words that fit a draft** finds them all and no others, shortest first.
-- **Recording a charge** awards stars only for a victory, and never changes ones already won.
+- **Recording a charge or a hint** changes its own herd's record, and no other. Only a victory wins
+  stars, and it wins as many as the rule above gives. Stars that were won never change.
+- **A stop is open exactly when all those before it are beaten.** Asking for an open herd leads to
+  it, and asking for any other leads to the furthest open stop.
+
+The proofs stop at the edge of site/src/rules. They don't say that game.stet hands those rules the
+right place, word and progress, or that the views draw what the rules return.
 
 ## What's only tested
 
-- That a herd is found at all, from the built-in list. The search is tried for all 24 stops, for 60
-  days in a row and for two far-off dates. It's also tested that each stop is as hard as intended.
-- How many stars a win earns, which herd a charge is filed under, and how far the trail is open.
+- Which herd is where. The rivals, limit and hints are named for all 24 stops and for five dates.
+  The other dates' herds aren't pinned.
+- That the search finds a herd without the reserve. That's tried for all 24 stops and 60 days in a
+  row. Generated dates get a herd of the intended hardness, and the reserve is tried at each limit.
+- That the built-in list is read as it's written: over 9,000 words, in order, with none twice.
+- That the page files a charge or a hint under the herd on the stage, goes by the player's own date,
+  and adds up the trail's stars.
 - Everything that's shown: the tiles, results, commentary and map, and the staging of a bout. Tests
   check where the letters are in each scene, and read the stones' colors back from the canvas.
-- The keys, saving, two tabs at once, a full or damaged store, and fitting a phone.
+- The stage for reduced motion. Its stillness, its changes of scene and a bout are read back from
+  the canvas. The shake is tested only as a number.
+- The keys, saving, two tabs at once, a full, damaged or edited store, and fitting a phone.
 
-The artwork was checked by eye. The sounds run in the tests, but nobody has listened to them, and
-the calmer stage for those who prefer reduced motion is untested.
+A save is checked as it's read, and one with a malformed word or star count starts the trail afresh.
+The artwork was checked by eye. The sounds run in the tests, but nobody has listened to them.
 
 ## The code
 
 | In site/src | |
 |-|-|
 | rules/ | The game itself, with no vars or views |
-| stage/ | The canvas. lineup, duel and debris work out a scene as plain values, and painter paints it |
+| stage/ | The canvas. lineup, duel, debris and ambience work out a scene as plain values, and painter paints it |
 | views/ | The markup around the canvas |
 | game.stet, playback.stet | The state, and the clock that plays the bouts |
 | alphabet.stet, sound.stet | The capitals and their stones, and the tones |

@@ -22,6 +22,7 @@ test "each day has a herd of its own" {
   for days in 0..60 {
     found = Place.daily(date("2027-01-01").plus_days(days) else panic("too late")).herd()
     expect_fair(found)
+    expect found.rivals != reserve_herd(found.limit, words.all).rivals
     seen.add(found.rivals.map(rival => Text(rival)))
   }
 
