@@ -38,6 +38,13 @@ test "more words can be tried after a win, at no cost" {
   expect letters(tab, ".rivals") == "FOGKEGJOLT"
 }
 
+test "a word that begins with an earlier winner can be typed to its end" {
+  tab = open_game()
+  send(tab, "ace")
+  spell(tab, "aces")
+  expect letters(tab, ".slots") == "ACES"
+}
+
 test "two tabs that play at the same time keep each other's words" {
   (first, second) = (open_game(), open_game())
   spell(first, "horn")
