@@ -1,5 +1,6 @@
 import test_tabs { css }
 import ../helpers { letters, open_game, spell, tiles }
+import ../rules/words
 
 with test_tabs
 
@@ -26,6 +27,27 @@ test "typed and tapped letters fill the slots, up to the limit" {
   tab.press("backspace")
   tab.press("ctrl+a")
   expect letters(tab, ".slots") == ""
+}
+
+// The drawn word and its first three letters have both been sent, and either may have won or lost.
+test "the horn shows just what's typed, whichever words were sent before" (pick: u16) {
+  set_time_limit(2m)
+  short = words.all.filter(word => word.size == 3)
+  long = words.all.filter(word => word.size == 4 and short.any(start => word.starts_with(start)))
+  word = long[pick % long.size]
+  tab = open_game()
+  tried = `["` + word[..3] + `","` + word + `"]`
+  tab.store(:local, "progress", `{"records":{"trail 1":{"stars":1,"tried":` + tried + "}}}")
+  for count in 1..=4 {
+    spell(tab, word[count - 1..count].lower_ascii())
+    expect letters(tab, ".slots") == word[..count]
+  }
+
+  spell(tab, "x")
+  expect letters(tab, ".slots") == word
+  tab.press("backspace")
+  tab.click("Q")
+  expect letters(tab, ".slots") == "{word[..3]}Q"
 }
 
 test "a word that isn't listed can't be sent" {
