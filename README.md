@@ -35,6 +35,8 @@ other out. A word wins if it has a letter left when the other has none.
   whole dictionary. A herd's limit is four, five or six letters, and its rivals may be longer.
 - A first word with no hints wins three stars. One or two misses or hints leave two, and more leave
   one. A repeated word costs nothing, and stars don't change once they're won.
+- A letter starts a new word if the one on the horn was just sent or picked, and has either won or
+  missed with every slot full. A word that's being typed is never cleared.
 - A word counts as soon as it's sent, so a reload doesn't take back a miss.
 - Beating a herd opens the next. The daily herd follows the player's own date.
 - Herds come from fixed seeds. If 250 draws found none that's as hard as intended, a reserve herd

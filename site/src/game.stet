@@ -43,11 +43,9 @@ pub live verdict: Charge? = if @prospect is some(charge) and @record.has_settled
   none
 }
 
-pub live winning_word: Word? = if @verdict is some(charge) and charge.is_victory() {
-  charge.word
-} else {
-  none
-}
+// A victory takes the keyboard's place, so it isn't shown for a word that's still being typed.
+live is_triumphant = not @current.is_typing and @verdict?.is_victory() == true
+pub live winning_word: Word? = if @is_triumphant { @verdict?.word } else { none }
 
 live all_hints = hints_for(@herd)
 pub live hints_given: List<Slot> = @all_hints[..min(@record.hints, @all_hints.size)]
@@ -61,10 +59,7 @@ pub live lineup = Lineup {
 }
 
 pub fn add_slot(slot: Slot) {
-  // Typing begins a new word if this one has been sent, and has either won or has no room to grow.
-  is_finished = @winning_word is not none or @current.is_full()
-  if @verdict is not none and is_finished { clear_slots() }
-  if @current.add(slot) { sound.stone(slot.shape()) }
+  if @current.add(slot, @verdict) { sound.stone(slot.shape()) }
 }
 
 pub fn remove_slot() { @current.remove_last() }
@@ -87,6 +82,7 @@ pub fn send_word() {
   @progress_before_show = @saved.value
   here = @place
   @saved.change(it => it.note_charge(here, charge))
+  @current.note_sent()
   playback.play(charge, 0, charge.bouts.size - 1)
 }
 

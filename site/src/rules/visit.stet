@@ -1,10 +1,17 @@
 // Where the player is, and the draft that they're building there. The two are one value, so that
 // nothing can leave a draft at a herd whose limit it's over.
 import ./draft { Slot, slots_of }
+import ./herd { Charge }
 import ./progress { Progress }
 import ./trail { Place }
 
-pub type Visit { pub readonly place: Place, pub readonly slots: List<Slot> }
+pub type Visit {
+  pub readonly place: Place,
+  pub readonly slots: List<Slot>,
+  // This is true from a typed or deleted letter until the draft is sent or replaced. Meanwhile, any
+  // word that the draft spells may be only the start of a longer one.
+  pub readonly is_typing: Bool = false,
+}
   claim @slots.size <= @place.limit()
   claim every method { @place == old @place }
 
@@ -25,32 +32,60 @@ pub fn Visit.new(asked: Place, progress: Progress) -> Visit {
   visit
 }
 
-pub fn Visit.is_full(self) -> Bool { @slots.size == @place.limit() }
+fn Visit.is_full(self) -> Bool { @slots.size == @place.limit() }
 
-// Returns false if there's no room.
-pub fn Visit.add(edit self, slot: Slot) -> Bool {
-  claim result == (old @slots.size < @place.limit())
-  claim if result { @slots == old @slots + [slot] } else { @slots == old @slots }
+// Returns false if there's no room. `verdict` is how the draft fared, if it has been sent. Typing
+// begins a new word after one that has either won or has no room to grow.
+pub fn Visit.add(edit self, slot: Slot, verdict: Charge?) -> Bool {
+  spec had_room = old @slots.size < (old @place).limit()
+  spec is_done = verdict is some(charge) and (charge.is_victory() or not had_room)
 
+  // A word that's being typed is never thrown away.
+  claim if old @is_typing or not is_done {
+    result == had_room and @slots == (if had_room { old @slots + [slot] } else { old @slots })
+  } else {
+    result and @slots == [slot]
+  }
+
+  claim @is_typing
+
+  if not @is_typing and verdict is some(charge) and (charge.is_victory() or @is_full()) {
+    @slots = []
+  }
+
+  @is_typing = true
   if @is_full() { return false }
   @slots.push(slot)
   true
 }
 
-pub fn Visit.remove_last(edit self) { _ = @slots.pop() }
+pub fn Visit.remove_last(edit self) {
+  claim @slots == (old @slots)[..max(old @slots.size - 1, 0)] and @is_typing
+
+  _ = @slots.pop()
+  @is_typing = true
+}
+
+pub fn Visit.note_sent(edit self) {
+  claim @slots == old @slots and not @is_typing
+
+  @is_typing = false
+}
 
 // Replaces the draft. A save can hold a word of any length, and one that's too long leaves it
 // empty.
 pub fn Visit.start_with(edit self, slots: [Slot]) {
   claim if slots.size <= @place.limit() { @slots == slots } else { @slots.is_empty() }
+  claim not @is_typing
 
   @slots = if slots.size <= @place.limit() { slots } else { [] }
+  @is_typing = false
 }
 
 test "a draft stops at the limit, and has room again once a letter is deleted" {
   var visit = Visit(:trail(1), Progress())
   visit.start_with(slots_of("RAM"))
-  expect visit.add(:letter('S')) and not visit.add(:blank(:round))
+  expect visit.add(:letter('S'), none) and not visit.add(:blank(:round), none)
   visit.remove_last()
-  expect visit.add(:letter('P')) and visit.slots == slots_of("RAMP")
+  expect visit.add(:letter('P'), none) and visit.slots == slots_of("RAMP")
 }

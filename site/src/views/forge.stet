@@ -74,6 +74,7 @@ fn advice() -> Text {
   }
 
   if game.verdict is some(charge) {
+    if charge.is_victory() { return "{charge.word} has already beaten the whole herd." }
     beaten = charge.outcomes().count(outcome => outcome == :won)
     return "{charge.word} beat {beaten} of the 3. Change it, and charge again."
   }

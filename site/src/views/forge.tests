@@ -1,6 +1,5 @@
 import test_tabs { css }
 import ../helpers { letters, open_game, spell, tiles }
-import ../rules/words
 
 with test_tabs
 
@@ -29,12 +28,11 @@ test "typed and tapped letters fill the slots, up to the limit" {
   expect letters(tab, ".slots") == ""
 }
 
-// The drawn word and its first three letters have both been sent, and either may have won or lost.
-test "the horn shows just what's typed, whichever words were sent before" (pick: u16) {
-  set_time_limit(2m)
-  short = words.all.filter(word => word.size == 3)
-  long = words.all.filter(word => word.size == 4 and short.any(start => word.starts_with(start)))
-  word = long[pick % long.size]
+// The word and its first three letters have both been sent. ACE and ACES both won, ARM lost and
+// ARMS won, and AWE and AWED both lost. There's no fourth case, since letters on the end never
+// hurt.
+test "the horn shows just what's typed, whichever words were sent before" {
+  word = each("ACES", "ARMS", "AWED")
   tab = open_game()
   tried = `["` + word[..3] + `","` + word + `"]`
   tab.store(:local, "progress", `{"records":{"trail 1":{"stars":1,"tried":` + tried + "}}}")

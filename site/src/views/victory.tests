@@ -41,8 +41,10 @@ test "more words can be tried after a win, at no cost" {
 test "a word that begins with an earlier winner can be typed to its end" {
   tab = open_game()
   send(tab, "ace")
-  spell(tab, "aces")
-  expect letters(tab, ".slots") == "ACES"
+  spell(tab, "ace")
+  expect tab.is_visible("ACE has already beaten the whole herd.")
+  send(tab, "s")
+  expect tab.is_visible("ACES outlasts the whole herd!")
 }
 
 test "two tabs that play at the same time keep each other's words" {
