@@ -72,6 +72,18 @@ test "a damaged save starts the trail afresh" {
   expect letters(tab, ".rivals") == "BOGJAWVEX" and stars(tab, ".stakes") == 3
 }
 
+test "one damaged record doesn't cost the stars of other herds" {
+  tab = open_game()
+  damaged = `"daily 2027-01-01":{"tried":["horn"]}`
+  tab.store(:local, "progress", `{"records":{"trail 1":{"stars":3},` + damaged + "}}")
+  tab.reload()
+  expect tab.is_visible("Herd 2 of 24")
+  send(tab, "horn")
+  tab.reload()
+  tab.click("Trail")
+  expect tab.is_visible("3 of 72 stars")
+}
+
 test "a saved word that's longer than the limit isn't put on the horn" {
   tab = open_game()
   word = each("HORNS", "ZZZZZZZZZ")
