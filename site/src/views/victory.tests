@@ -84,6 +84,24 @@ test "one damaged record doesn't cost the stars of other herds" {
   expect tab.is_visible("3 of 72 stars")
 }
 
+test "sound records are kept, however another is damaged and wherever it stands among them" {
+  tab = open_game()
+  tab.click("Trail")
+  for damaged in [
+    `{"tried":["horn"]}`, `{"tried":[""]}`, `{"tried":"HORN"}`, `{"stars":0}`, `{"stars":4}`,
+    `{"stars":"3"}`, `{"hints":-1}`, `{"hints":1e99}`, `null`, `[]`,
+  ] {
+    for position in 0..=2 {
+      var records: List<Text> = [`"trail 1":{"stars":3}`, `"trail 3":{"stars":2}`]
+      records.insert(position, `"trail 2":` + damaged)
+      tab.store(:local, "progress", none)
+      expect tab.is_visible("0 of 72 stars")
+      tab.store(:local, "progress", `{"records":{` + records.join(",") + "}}")
+      expect tab.is_visible("5 of 72 stars")
+    }
+  }
+}
+
 test "a saved word that's longer than the limit isn't put on the horn" {
   tab = open_game()
   word = each("HORNS", "ZZZZZZZZZ")
