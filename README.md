@@ -92,7 +92,8 @@ right place, word and progress, or that the views draw what the rules return.
   the canvas. The shake is tested only as a number.
 - The keys, saving, two tabs at once, a full, damaged or edited store, and fitting a phone.
 
-A save is checked as it's read, and one with a malformed word or star count starts the trail afresh.
+A save is checked as it's read. A malformed word or count loses that herd's record and no other, and
+a save that isn't JSON starts the trail afresh.
 The artwork was checked by eye. The sounds run in the tests, but nobody has listened to them.
 
 ## The code

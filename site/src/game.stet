@@ -7,13 +7,13 @@ import ./rules/bout { Word }
 import ./rules/draft { Slot, matches, slots_of, spelled_by }
 import ./rules/herd { Charge }
 import ./rules/hints { hints_for }
-import ./rules/progress { Progress }
+import ./rules/progress { Progress, read_save }
 import ./rules/trail { Place, Stop, last_stop }
 import ./rules/visit { Visit }
 import ./sound
 import ./stage/lineup { Lineup }
 
-live saved = storage.slot("progress", Progress())
+live saved = storage.slot("progress", Progress(), from_text: read_save)
 var current = Visit(place_in_address(), @saved.value)
 pub live place = @current.place
 pub live slots = @current.slots

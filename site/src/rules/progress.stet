@@ -71,6 +71,22 @@ pub fn Progress.new() -> Progress {
   Progress {}
 }
 
+// A save whose records haven't been read yet.
+data Unread { records: Map<Text, json.RawJson> = Map() }
+Unread is Json
+
+// A damaged save is read one record at a time, so that the malformed ones are all that's lost.
+pub fn read_save(text: Str) -> Progress? {
+  if json.try_decode<Progress>(text) is some(whole) { return whole }
+  unread = try json.try_decode<Unread>(text)
+  var records = Map<Text, Record>()
+  for name, raw in unread.records {
+    if json.try_decode<Record>(raw.text()) is some(record) { records[name] = record }
+  }
+
+  Progress { records }
+}
+
 // No two places share a key, which is what keeps their records apart.
 fn key(place: Place) -> Text {
   match place {

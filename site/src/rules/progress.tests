@@ -48,5 +48,9 @@ test "each herd's record is saved under the key that it has always had" {
   progress.note_charge(day, charge("MAN"))
   saved = `{"records":{"trail 12":{"tried":["CUB"],"stars":3},`
     + `"daily 2027-03-01":{"tried":["MAN"],"hints":1}}}`
-  expect json.try_decode<Progress>(saved) == progress
+  expect read_save(saved) == progress
+}
+
+test "whatever is saved is read back whole" (progress: Progress) {
+  expect read_save(json.encode(progress)) == progress
 }

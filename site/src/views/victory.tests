@@ -65,9 +65,10 @@ test "the game goes on when nothing can be saved" {
   expect tab.is_visible("ABLE outlasts the whole herd!")
 }
 
-test "a damaged save starts the trail afresh" {
+test "a save with no sound record starts the trail afresh" {
   tab = open_game()
-  tab.store(:local, "progress", `{"records":{"trail 1":{"tried":["??"],"stars":9}}}`)
+  save = each(`{"records":{"trail 1":{"tried":["??"],"stars":9}}}`, `{"records":{"trail 1":{"sta`)
+  tab.store(:local, "progress", save)
   tab.reload()
   expect letters(tab, ".rivals") == "BOGJAWVEX" and stars(tab, ".stakes") == 3
 }
