@@ -28,6 +28,15 @@ test "typing while the map is open leaves the word alone" {
   expect letters(tab, ".slots") == "HO"
 }
 
+test "choosing the herd that's already on the stage leaves the word alone" {
+  (address, button) = each(("/", "Trail"), ("/?herd=daily", "Daily"))
+  tab = open_game_at(address)
+  spell(tab, "ho1")
+  tab.click(button)
+  if button == "Trail" { tab.click("Herd 1, 0 of 3 stars") }
+  expect letters(tab, ".slots") == "HOr" and tab.is_focused("Your word")
+}
+
 test "an address can't skip ahead on the trail" {
   for address in ["/?herd=9", "/?herd=0", "/?herd=junk"] {
     expect open_game_at(address).is_visible("Herd 1 of 24")
