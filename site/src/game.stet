@@ -101,7 +101,7 @@ fn place_in_address() -> Place {
 
 pub fn visit(destination: Place) {
   playback.stop()
-  @current = Visit(destination, @saved.value)
+  @current = @current.toward(destination, @saved.value)
   router.replace(match @place {
     :trail(stop) => "?herd={stop}"
     :daily(_) => "?herd=daily"

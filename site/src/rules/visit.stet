@@ -32,6 +32,16 @@ pub fn Visit.new(asked: Place, progress: Progress) -> Visit {
   visit
 }
 
+// The visit that follows this one, when the player asks for a herd.
+pub fn Visit.toward(self, asked: Place, progress: Progress) -> Visit {
+  spec fresh = Visit(asked, progress)
+
+  // A player who ends up where they were keeps their draft.
+  claim result == if fresh.place == @place { self } else { fresh }
+
+  Visit(asked, progress)
+}
+
 fn Visit.is_full(self) -> Bool { @slots.size == @place.limit() }
 
 // Returns false if there's no room. `verdict` is how the draft fared, if it has been sent. Typing
