@@ -39,7 +39,8 @@ pub fn Visit.toward(self, asked: Place, progress: Progress) -> Visit {
   // A player who ends up where they were keeps their draft.
   claim result == if fresh.place == @place { self } else { fresh }
 
-  Visit(asked, progress)
+  next = Visit(asked, progress)
+  if next.place == @place { self } else { next }
 }
 
 fn Visit.is_full(self) -> Bool { @slots.size == @place.limit() }
