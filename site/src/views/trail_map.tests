@@ -49,6 +49,14 @@ test "an address leads to an open stop, or else to the furthest one" {
   expect open_game_at("/?herd=4").is_visible("Herd 3 of 24")
 }
 
+test "a reload in the middle of a winning charge comes back to that victory" {
+  tab = open_game()
+  spell(tab, "able")
+  tab.press("enter")
+  tab.reload()
+  expect tab.is_visible("ABLE outlasts the whole herd!")
+}
+
 test "a winning word that's saved without stars opens nothing until it's sent again" {
   tab = open_game()
   tab.store(:local, "progress", `{"records":{"trail 1":{"tried":["ACE"]}}}`)
