@@ -49,6 +49,20 @@ test "an address leads to an open stop, or else to the furthest one" {
   expect open_game_at("/?herd=4").is_visible("Herd 3 of 24")
 }
 
+test "once a word is sent, the address names its herd, however the player came there" {
+  (asked, named) = each(
+    ("/", "/?herd=3"),
+    ("/?herd=junk", "/?herd=3"),
+    ("/?herd=9", "/?herd=3"),
+    ("/?herd=2", "/?herd=2"),
+    ("/?herd=daily", "/?herd=daily"),
+  )
+  tab = open_game_at_stop(3)
+  tab.visit(asked)
+  send(tab, "horn")
+  expect tab.address() == named
+}
+
 test "a reload in the middle of a winning charge comes back to that victory" {
   tab = open_game()
   spell(tab, "able")
