@@ -83,6 +83,7 @@ pub fn send_word() {
   here = @place
   @saved.change(it => it.note_charge(here, charge))
   @current.note_sent()
+  put_place_in_address()
   playback.play(charge, 0, charge.bouts.size - 1)
 }
 
@@ -99,14 +100,18 @@ fn place_in_address() -> Place {
   :trail(Stop.of(asked.to_int() else 0) else @saved.value.frontier())
 }
 
-pub fn visit(destination: Place) {
-  playback.stop()
-  @current = @current.toward(destination, @saved.value)
+// A page that has only been opened keeps its plain address, which is the one to bookmark.
+fn put_place_in_address() {
   router.replace(match @place {
     :trail(stop) => "?herd={stop}"
     :daily(_) => "?herd=daily"
   })
+}
 
+pub fn visit(destination: Place) {
+  playback.stop()
+  @current = @current.toward(destination, @saved.value)
+  put_place_in_address()
   if @winning_word is none { Window.focus("horn") }
 }
 
