@@ -52,6 +52,14 @@ test "the longest words fit on a small phone, and the keys stay still while a wo
   }
 }
 
+test "the Hint button stays on the narrowest phone's screen beside five hints" {
+  tab = open_game_at_stop(24)
+  tab.resize(320, 568)
+  for _ in 0..5 { tab.click("Hint") }
+  button = tab.bounding_box("Hint")
+  expect button.x + button.width <= 320.0
+}
+
 test "no run of clicks and keys breaks the page" {
   set_time_limit(2m)
   tab = open_game()
