@@ -52,6 +52,24 @@ test "the longest words fit on a small phone, and the keys stay still while a wo
   }
 }
 
+test "no screen of the longest herd scrolls sideways on the narrowest phone" {
+  set_time_limit(2m)
+  tab = open_game_at_stop(24)
+  tab.resize(320, 568)
+  var too_wide = List<Text>()
+  for step in [
+    "Hint", "Hint", "Hint", "Hint", "Hint", "Hint", "Clear", "H", "O", "R", "N", "E", "D",
+    "Charge!", "Skip", "J", "I", "G", "S", "A", "W", "Charge!", "Skip", "Try another word",
+    "Trail", "Close", "How to play", "Close", "Daily",
+  ] {
+    tab.click(step)
+    outermost = if tab.is_visible("Close") { css("dialog") } else { css("html") }
+    if tab.overflows_horizontally(outermost) { too_wide.push(step) }
+  }
+
+  expect too_wide == []
+}
+
 test "the Hint button stays on the narrowest phone's screen beside five hints" {
   tab = open_game_at_stop(24)
   tab.resize(320, 568)
