@@ -95,7 +95,7 @@ button:not(.ghost, .plain):enabled:hover { background: var(--edge); }
 
 .stakes { display: flex; flex-wrap: wrap; align-items: center; gap: 8px; min-height: 34px; color: var(--faded); font-size: .9rem; }
 .stakes > button, .hints { margin-left: auto; }
-.hints { --tile: 22px; display: flex; gap: 4px; }
+.hints { --tile: min(22px, 5.5vw); display: flex; gap: 4px; }
 .stars, .star { display: inline-flex; gap: 2px; color: #85695e; }
 .star svg { width: var(--star, 20px); height: var(--star, 20px); }
 .star.lit { color: #ffd15c; }
@@ -135,7 +135,7 @@ button:not(.ghost, .plain):enabled:hover { background: var(--edge); }
 .stage { position: relative; }
 .commentary { position: absolute; top: 10px; left: 50%; translate: -50%; width: max-content; max-width: 96%; padding: 6px 18px; border-radius: 99px; background: #231715d9; font-size: clamp(.75rem, 2vw, 1.15rem); font-weight: 700; text-align: center; }
 .rival.fighting { outline: 2px solid var(--coat); }
-.standing { --tile: 54px; }
+.standing { --tile: min(54px, 15vw); }
 .clashes { --tile: 100%; display: flex; gap: 3px; min-height: 104px; margin: 0; padding: 0; list-style: none; }
 .clashes li { display: flex; flex: 0 1 44px; flex-direction: column; align-items: center; justify-content: center; gap: 2px; min-width: 0; margin: 0; padding: 2px; border-radius: var(--radius); background: var(--clay); animation: pop .16s; }
 .game button[aria-pressed=true] { background: var(--cream); color: #2b1a17; }
