@@ -60,6 +60,12 @@ test "a word that isn't listed can't be sent" {
   expect not tab.is_disabled("Charge!")
 }
 
+test "a listed word that's too long for the herd isn't called unlisted" {
+  tab = open_game()
+  spell(tab, "quick")
+  expect tab.is_visible("No listed word of up to 4 letters begins like that.")
+}
+
 test "blank stones list the words that fit them, within the limit" {
   tab = open_game()
   spell(tab, "ho13")
