@@ -81,7 +81,7 @@ fn advice() -> Text {
 
   if game.can_charge { return "That word is on the list. Ready when you are." }
   match game.fitting_words.size {
-    0 => "No listed word begins like that."
+    0 => "No listed word of up to {game.herd.limit} letters begins like that."
     1 => "1 listed word fits."
     count if count <= most_words_shown => "{count} listed words fit."
     count => "{count.with_commas()} listed words fit. Here are the {most_words_shown} shortest."

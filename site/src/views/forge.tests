@@ -53,7 +53,8 @@ test "a word that isn't listed can't be sent" {
   expect tab.is_disabled("Charge!")
   spell(tab, "hron")
   tab.press("enter")
-  expect tab.is_visible("No listed word begins like that.") and tab.is_disabled("Charge!")
+  expect tab.is_visible("No listed word of up to 4 letters begins like that.")
+    and tab.is_disabled("Charge!")
   expect tab.count(css(".tried button")) == 0
   tab.click("Clear")
   spell(tab, "horn")
