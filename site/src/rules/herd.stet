@@ -34,10 +34,17 @@ pub type Herd {
     if beats_all(word, @rivals) { @winners.has(word) }
   }
   // There are several, and none is counted twice.
-  claim @winners.size >= fewest_winners
+  claim @winners.size >= 5
   claim every later in 0..@winners.size {
     every earlier in 0..later { @winners[earlier] != @winners[later] }
   }
+
+// Whether these are different listed words, each within the limit and able to beat every rival.
+spec fn all_win(chosen: [Word], rivals: [Word], limit: Size, listed: [Word]) -> Bool {
+  chosen.all_distinct(word => word) and every word in chosen {
+    listed.has(word) and word.size <= limit and beats_all(word, rivals)
+  }
+}
 
 // Returns none unless there are three different rivals, and enough of the listed words can beat
 // them.
@@ -48,11 +55,24 @@ pub fn Herd.of(rivals: [Word], limit: Size, listed: [Word]) -> Herd? {
       and herd.playable == listed.filter(word => word.size <= limit)
   }
 
+  // Three different rivals are refused only if there aren't five words that beat them.
+  claim if result is none and rivals.size == 3 and rivals.all_distinct(rival => rival) {
+    every chosen: List<Word> {
+      if all_win(chosen, rivals, limit, listed) { chosen.size < 5 }
+    }
+  }
+
   if not are_three_different(rivals) { return none }
   playable = listed.filter(word => word.size <= limit)
   var winners = List<Word>()
   for word in playable {
     if beats_all(word, rivals) and not winners.has(word) { winners.push(word) }
+  }
+
+  prove every chosen: List<Word> {
+    if all_win(chosen, rivals, limit, listed) { chosen.size <= winners.size }
+  } by {
+    if all_win(chosen, rivals, limit, listed) { pigeonhole(chosen, word => word, winners) }
   }
 
   if winners.size < fewest_winners { return none }
