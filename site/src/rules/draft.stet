@@ -5,7 +5,11 @@ import ./shapes { Letter, Shape, shape_of }
 
 pub type Slot = letter(Letter) | blank(Shape)
 
+// The shape of the stone that the page draws for this slot.
 pub fn Slot.shape(self) -> Shape {
+  claim if self is :letter(letter) { result.letters.has(letter) }
+  claim if self is :blank(shape) { result == shape }
+
   match self {
     :letter(letter) => shape_of(letter)
     :blank(shape) => shape
