@@ -79,8 +79,11 @@ pub fn Herd.of(rivals: [Word], limit: Size, listed: [Word]) -> Herd? {
   Herd { rivals, limit, playable, winners }
 }
 
-// One word's bouts against the whole herd. The word starts each of them whole.
-pub data Charge { word: Word, bouts: List<Bout> }
+// One word's bouts against the whole herd. The word starts each of them whole. Other files can't
+// make or change one, so a victory can't leave a rival out.
+pub type Charge { pub readonly word: Word, pub readonly bouts: List<Bout> }
+  claim @bouts.size == 3
+  claim every bout in @bouts { bout.hero == @word }
 
 pub fn Charge.outcomes(self) -> List<Outcome> {
   claim result.size == @bouts.size

@@ -1,8 +1,11 @@
 import time { Date }
-import ./bout { fight }
+import ./herd { Herd }
 
-// Against TILT, a word wins if it begins with a round letter, and MAN loses.
-fn charge(word: Word) -> Charge { Charge { word, bouts: [fight(word, "TILT")] } }
+// Against this herd, a word wins if it begins with a round letter, and MAN and YAK lose.
+fn charge(word: Word) -> Charge {
+  listed: List<Word> = ["COD", "COG", "CUB", "CUP", "DOG", "MAN", "YAK"]
+  Herd.of(["HIT", "LIFT", "TILT"], 3, listed)?.charge(word) else panic("that word isn't listed")
+}
 
 fn stars_for(tried: [Word], hints: Size) -> Stars? {
   var record = Record { hints }

@@ -1,3 +1,5 @@
+import ../rules/herd { Herd }
+
 fn lineup_after(outcomes: List<Outcome>) -> Lineup {
   Lineup { horn: slots_of("HORN"), limit: 6, rivals: ["RAM", "STOMP", "THUNDER"], outcomes }
 }
@@ -38,11 +40,8 @@ test "the longest horns don't cross, even on a phone" {
 }
 
 test "the onlookers are the other two rivals, and don't give away a bout that's still to come" {
-  charge = Charge {
-    word: "CUB",
-    bouts: ["HIT", "LIFT", "THE"].map(word => bout.fight("CUB", word)),
-  }
-
+  rivals = Herd.of(["HIT", "LIFT", "THE"], 3, ["COD", "COG", "CUB", "CUP", "DOG"])
+  charge = rivals?.charge("CUB") else panic("CUB is listed")
   expect onlookers(charge, 1, 0.0).map(actor => (actor.coat, actor.mood))
     == [(:rust, :dazed), (:plum, :fierce)]
 }
