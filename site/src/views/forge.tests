@@ -85,6 +85,15 @@ test "the arrows and Enter pick a word from the list without sending it" {
   expect letters(tab, ".slots") == "RAMP" and tab.count(css(".tried button")) == 0
 }
 
+test "a winner that's picked but not sent can be typed on, and doesn't give itself away" {
+  tab = open_game()
+  spell(tab, "ac")
+  tab.click(css("[role=option]", text: "ACE"))
+  expect tab.is_visible("That word is on the list. Ready when you are.")
+  spell(tab, "s")
+  expect letters(tab, ".slots") == "ACES"
+}
+
 test "Enter still sends the word after a click on the stage or on a listed word" {
   tab = open_game()
   spell(tab, "horn")
