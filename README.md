@@ -11,6 +11,20 @@ trail of 24 herds across four lands, and a new herd every day.
 
 It's written in Stet, whose pages are experimental. It has only been tried in Chromium.
 
+## Questions for the owner
+
+- **Should a daily herd's address carry its date?** `?herd=daily` means the reader's own today. So a
+  copied result links to another herd the next day, and a reload after midnight leaves an unfinished
+  one for good. A dated address would mend both, and let anyone play other days' herds.
+- **Should a draft that isn't sent be kept?** A reload, a move to another herd or a hint replaces it.
+  It could be saved with each herd's record.
+- **Should the list grow?** It lacks common words such as COP, APP, OAF, COLORS and FLATS. An edit
+  can change a herd under a player's saved tries, and tests would notice that only for the stops and
+  five dates. Writing the herds into a table would free the list.
+- **Should a saved try that doesn't fit its herd cost a star?** An edited save or a changed herd can
+  leave one that's unlisted, too long, or a winner without stars. Each counts as a miss, and could
+  be ignored.
+
 ## How to play
 
 Type a word or tap its letters, and press Enter or **Charge!** To plan in shapes, put down blank
@@ -41,6 +55,8 @@ other out. A word wins if it has a letter left when the other has none.
 - Beating a herd opens the next. The daily herd follows the player's own date.
 - Herds come from fixed seeds. If 250 draws found none that's as hard as intended, a reserve herd
   (GIANT, THUMP and BOULDER) would stand in. No stop needs it, and a date takes about eight draws.
+- A player who comes back to a herd finds the last new word that they sent. The address names the
+  herd after a move or a charge, and the plain address leads to the furthest open stop.
 - Progress is saved in the browser. An edit to words.txt or rivals.txt can change a herd under a
   player's saved tries and hints, so a test names all 24 and fails if one changes.
 - A saved word that's over the herd's limit isn't put back on the horn. A winning word that's saved
@@ -52,7 +68,7 @@ other out. A word wins if it has a letter left when the other has none.
 `stet prove` proves these of the code in site/src/rules, for every input.
 
 - **Every letter has one shape.** It's in exactly one shape's list of letters, which the keyboard is
-  drawn from, and that's the shape that it fights with.
+  drawn from. That's the shape that it fights with, and that the rules give its stone.
 - **A bout follows the rules above,** clash by clash from the front. Its result depends only on the
   two words, and the same word wins if they change sides. No record of a bout can exist with other
   clashes or another outcome, so this covers each bout of a charge.
@@ -61,11 +77,14 @@ other out. A word wins if it has a letter left when the other has none.
   words within its limit beat them all. The winners that it counts are all such words. At every stop
   and on every date, its playable words are exactly those of the built-in list within the limit.
 - **The search for a herd ends,** for every stop and date, with a herd that meets its terms or else
-  the reserve. It can't panic, unless too few listed words beat the reserve, which a test rules out.
-- **The draft stays within the herd's limit,** whatever is typed or saved, and takes a letter
-  whenever there's room. The word that it spells is exactly the letters in its slots.
+  the reserve. Three different rivals are refused only if five words can't beat them. The search
+  can't panic, except in making the reserve, which is only tested.
+- **The draft stays within the herd's limit,** whatever is typed or saved. While a word is being
+  typed, a letter goes on its end if there's room, and otherwise changes nothing. Asking for the herd
+  that's on the stage keeps the draft. The word that it spells is exactly the letters in its slots.
 - **A charge is fair.** It takes just the herd's listed words within the limit, fights each rival in
-  turn, and is a victory exactly when the word is one of those winners.
+  turn, and is a victory exactly when the word is one of those winners. No record of a charge can
+  exist without three bouts of its own word.
 - **Hints don't mislead.** Some listed word begins with all of a herd's hinted shapes, and every
   playable word that does so wins.
 - **The search for words that fit a draft** finds them all and no others, shortest first.
@@ -75,7 +94,8 @@ other out. A word wins if it has a letter left when the other has none.
   it, and asking for any other leads to the furthest open stop.
 
 The proofs stop at the edge of site/src/rules. They don't say that game.stet hands those rules the
-right place, word and progress, or that the views draw what the rules return.
+right place, word and progress, that it clears the draft or the save only when it should, or that the
+views draw what the rules return.
 
 ## What's only tested
 
@@ -90,7 +110,8 @@ right place, word and progress, or that the views draw what the rules return.
   check where the letters are in each scene, and read the stones' colors back from the canvas.
 - The stage for reduced motion. Its stillness, its changes of scene and a bout are read back from
   the canvas. The shake is tested only as a number.
-- The keys, saving, two tabs at once, a full, damaged or edited store, and fitting a phone.
+- The keys, the address, saving, two tabs at once, a full, damaged or edited store, and fitting a
+  phone down to 320 pixels wide.
 
 A save is checked as it's read. A malformed word or count loses that herd's record and no other, and
 a save that isn't JSON starts the trail afresh.

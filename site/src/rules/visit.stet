@@ -20,7 +20,7 @@ pub fn Visit.new(asked: Place, progress: Progress) -> Visit {
   claim progress.is_open(result.place)
   claim result.place == if progress.is_open(asked) { asked } else { :trail(progress.frontier()) }
 
-  // A player who comes back to a herd finds the last word that they sent against it.
+  // A player who comes back to a herd finds the last new word that they sent against it.
   claim match progress.at(result.place).tried.last() {
     some(word) if word.size <= result.place.limit() => result.slots == slots_of(word)
     else => result.slots.is_empty()
