@@ -94,3 +94,10 @@ test herd_on_day {
   "2028-02-29" => "SLATE FRENZY WRESTLE, limit 5, hints 31121"
   "2030-06-15" => "FLAME CRATER TORNADO, limit 5, hints 31123"
 }
+
+// Both herds were already as easy as their terms allow.
+test "a herd stays as it was when a new word beats it" {
+  expect herd_on_day("2027-03-13") == "BRAWN METEOR TUNDRA, limit 5, hints 31231"
+  expect Place.daily(date("2027-05-23")).herd().rivals == ["AMBER", "FRILL", "BOULDER"]
+  expect Place.daily(date(each("2027-03-13", "2027-05-23"))).herd().winners.has("EMOJI")
+}
