@@ -1,6 +1,8 @@
 // The places where a herd waits: the stops along the trail, and one for each day.
 import time { Date }
+import ./bout { Word }
 import ./herd { Herd, beats_all }
+import ./hints { hints_for }
 import ./muster { Limit, Odds, Terms, muster, reserve_herd }
 import ./words
 
@@ -81,7 +83,19 @@ pub fn Place.herd(self) -> Herd {
   claim terminates
   claim never panics except [reserve_herd]
 
-  muster(@terms(), @seed(), words.all)
+  @herd_with([])
+}
+
+fn Place.herd_with(self, added: [Word]) -> Herd {
+  muster(@terms(), @seed(), (words.all + added).sorted())
+}
+
+// Players have saved tries and hints against each herd, so no word that's added may move one.
+pub proof fn added_words_move_no_herd(place: Place, added: [Word]) {
+  spec before = place.herd_with([])
+  spec after = place.herd_with(added)
+  claim after.rivals == before.rivals and after.limit == before.limit
+  claim hints_for(after) == hints_for(before)
 }
 
 pub fn Place.land(self) -> Land {

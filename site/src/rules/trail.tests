@@ -1,4 +1,5 @@
-import ./hints { hints_for }
+import codec
+import sha256
 import ./words
 
 fn expect_fair(found: Herd) {
@@ -93,6 +94,25 @@ test herd_on_day {
   "2027-12-31" => "BRAWL CHOMP MONSOON, limit 5, hints 31231"
   "2028-02-29" => "SLATE FRENZY WRESTLE, limit 5, hints 31121"
   "2030-06-15" => "FLAME CRATER TORNADO, limit 5, hints 31123"
+}
+
+fn fingerprint(lines: [Text]) -> Text { codec.hex(sha256.sha256(lines.join("\n"))[..8]) }
+
+// The herds of 366 dates that are `step` days apart.
+fn herds_from(first: Str, step: Int) -> Text {
+  days = List.filled_by(366, i => date(first).plus_days(i * step) else panic("too late"))
+  fingerprint(days.map(day => as_saved_against(Place.daily(day).herd())))
+}
+
+test "the daily herds of three years, and of dates across the calendar, are as they were" {
+  set_time_limit(2m)
+  (first, step, expected) = each(
+    ("2027-01-01", 1, "f18a96942a75523a"),
+    ("2028-01-01", 1, "097c52141be7d6bf"),
+    ("2029-01-01", 1, "14816bc05499d592"),
+    ("0000-01-01", 10_000, "2b1109817ec2ca63"),
+  )
+  expect herds_from(first, step) == expected
 }
 
 // Both herds were already as easy as their terms allow.
