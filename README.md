@@ -18,9 +18,6 @@ It's written in Stet, whose pages are experimental. It has only been tried in Ch
   one for good. A dated address would mend both, and let anyone play other days' herds.
 - **Should a draft that isn't sent be kept?** A reload, a move to another herd or a hint replaces it.
   It could be saved with each herd's record.
-- **Should the list grow?** It lacks common words such as COP, APP, OAF, COLORS and FLATS. An edit
-  can change a herd under a player's saved tries, and tests would notice that only for the stops and
-  five dates. Writing the herds into a table would free the list.
 - **Should a saved try that doesn't fit its herd cost a star?** An edited save or a changed herd can
   leave one that's unlisted, too long, or a winner without stars. Each counts as a miss, and could
   be ignored.
@@ -57,11 +54,23 @@ other out. A word wins if it has a letter left when the other has none.
   (GIANT, THUMP and BOULDER) would stand in. No stop needs it, and a date takes about eight draws.
 - A player who comes back to a herd finds the last new word that they sent. The address names the
   herd after a move or a charge, and the plain address leads to the furthest open stop.
-- Progress is saved in the browser. An edit to words.txt or rivals.txt can change a herd under a
-  player's saved tries and hints, so a test names all 24 and fails if one changes.
+- Progress is saved in the browser.
 - A saved word that's over the herd's limit isn't put back on the horn. A winning word that's saved
   without stars has to be sent again, and counts as one miss.
 - With reduced motion, only the bouts move on the stage, and a clash doesn't shake it.
+
+## Adding a word
+
+A herd must never change under a player's saved tries and hints. So its rivals and hints are chosen
+with the original list, words.txt, and the words that were added since join it afterward. They're
+offered, sent and counted like any other, even if that makes a herd a little easier than intended.
+
+1. Put the word in site/src/rules/added_words.txt, in capitals. It needs three to six letters, and
+   mustn't be listed already.
+2. Run `stet test`. A test that counts or names the words that fit or win may need its new answer.
+
+Never edit words.txt, rivals.txt, the terms or the search. If a test of the herds in trail.tests or
+muster.tests fails, the edit could move a herd, so change the edit and not the test.
 
 ## What's proved
 
@@ -76,8 +85,10 @@ other out. A word wins if it has a letter left when the other has none.
 - **A herd can be beaten.** No herd can exist unless its three rivals differ, and five different
   words within its limit beat them all. The winners that it counts are all such words. At every stop
   and on every date, its playable words are exactly those of the built-in list within the limit.
-- **The search for a herd ends,** for every stop and date, with a herd that meets its terms or else
-  the reserve. Three different rivals are refused only if five words can't beat them. The search
+- **Adding words moves no herd.** Whatever words are added, every stop and date has the rivals, limit
+  and hints that the original list gives it. The playable words stay in order from A to Z.
+- **The search for a herd ends,** for every stop and date, with a herd that meets its terms by the
+  original list, or else the reserve. Three different rivals are refused only if five words can't beat them. The search
   can't panic, except in making the reserve, which is only tested.
 - **The draft stays within the herd's limit,** whatever is typed or saved. While a word is being
   typed, a letter goes on its end if there's room, and otherwise changes nothing. Asking for the herd
@@ -99,11 +110,12 @@ views draw what the rules return.
 
 ## What's only tested
 
-- Which herd is where. The rivals, limit and hints are named for all 24 stops and for five dates.
-  The other dates' herds aren't pinned.
+- Which herd is where. The rivals, limit and hints are named for all 24 stops and for six dates.
+  Fingerprints pin words.txt, rivals.txt, the herds of every day from 2027 to 2029, and those of 366
+  dates from the year 0 to 9993. An edit to the search that moved only other dates would get past.
 - That the search finds a herd without the reserve. That's tried for all 24 stops and 60 days in a
   row. Generated dates get a herd of the intended hardness, and the reserve is tried at each limit.
-- That the built-in list is read as it's written: over 9,000 words, in order, with none twice.
+- That the built-in list is read as it's written: over 9,000 words, with none twice.
 - That the page files a charge or a hint under the herd on the stage, goes by the player's own date,
   and adds up the trail's stars.
 - Everything that's shown: the tiles, results, commentary and map, and the staging of a bout. Tests

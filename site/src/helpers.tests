@@ -1,3 +1,5 @@
+import codec
+import sha256
 import test_tabs { BrowserTab, css, open_tab }
 
 // Opens the game at a low frame rate, since a test has to paint every frame that it waits through.
@@ -51,3 +53,6 @@ pub fn shape_at(tab: BrowserTab, x: F64, y: F64) -> Str {
     else => "none"
   }
 }
+
+// Stands for a text that's too long to write out in a test.
+pub fn fingerprint(text: Str) -> Text { codec.hex(sha256.sha256(text)[..8]) }

@@ -22,6 +22,7 @@ pub type Herd {
   pub readonly limit: Size,
   pub readonly playable: List<Word>,  // These are the listed words within the limit.
   pub readonly winners: List<Word>,
+  pub readonly hinted: Word,  // The hints give away this word's shapes.
 }
   claim @rivals.size == size
   claim every later in 0..@rivals.size {
@@ -38,6 +39,7 @@ pub type Herd {
   claim every later in 0..@winners.size {
     every earlier in 0..later { @winners[earlier] != @winners[later] }
   }
+  claim @winners.has(@hinted)
 
 // Whether these are different listed words, each within the limit and able to beat every rival.
 spec fn all_win(chosen: [Word], rivals: [Word], limit: Size, listed: [Word]) -> Bool {
@@ -76,7 +78,21 @@ pub fn Herd.of(rivals: [Word], limit: Size, listed: [Word]) -> Herd? {
   }
 
   if winners.size < fewest_winners { return none }
-  Herd { rivals, limit, playable, winners }
+
+  // A shortest winner takes the fewest hints to give away.
+  hinted = copy (winners.min_by(word => word.size) else panic("there are several winners"))
+  Herd { rivals, limit, playable, winners, hinted }
+}
+
+// The same herd, with more words to send against it.
+pub fn Herd.with_words(self, added: [Word]) -> Herd {
+  claim result.rivals == @rivals and result.limit == @limit and result.hinted == @hinted
+  claim is_permutation(result.playable, @playable + added.filter(word => word.size <= @limit))
+  claim every i in 1..result.playable.size { result.playable[i - 1] <= result.playable[i] }
+
+  listed = (@playable + added.filter(word => word.size <= @limit)).sorted()
+  wider = Herd.of(@rivals, @limit, listed) else panic("the old winners still win")
+  Herd { ..wider, hinted: @hinted }
 }
 
 // One word's bouts against the whole herd. The word starts each of them whole. Other files can't

@@ -4,13 +4,6 @@ import ./draft { Slot, begins_with }
 import ./herd { Herd }
 import ./shapes { shape_of }
 
-// A shortest winner takes the fewest hints to give away.
-fn hinted_word(herd: Herd) -> Word {
-  claim herd.winners.has(result)
-
-  herd.winners.min_by(word => word.size) else panic("a herd always has winners")
-}
-
 // All of a herd's hints, in the order that they're given.
 pub fn hints_for(herd: Herd) -> List<Slot> {
   // Hints never mislead. Some word fits them all, and any playable word that does is a winner.
@@ -21,7 +14,7 @@ pub fn hints_for(herd: Herd) -> List<Slot> {
 
   claim result.size <= herd.limit
 
-  winner = hinted_word(herd)
+  winner = herd.hinted
   hints: List<Slot> = winner.bytes.map(letter => :blank(shape_of(letter)))
   prove every word in herd.playable {
     if begins_with(word, hints) { herd.winners.has(word) }
@@ -49,4 +42,12 @@ test "the hints are the shapes of the first of the shortest winners" {
   listed: List<Word> = ["BOMB", "COAT", "COW", "CUBS", "DOG", "MAN"]
   found = Herd.of(["HIT", "LIFT", "THE"], 4, listed) else panic("five words beat this herd")
   expect hints_for(found) == [:blank(:round), :blank(:round), :blank(:slanted)]
+}
+
+test "a shorter winner that's added later doesn't change the hints" {
+  listed: List<Word> = ["BOMB", "COAT", "CUBS", "DOGS", "DUCK"]
+  found = Herd.of(["HIT", "LIFT", "THE"], 4, listed) else panic("five words beat this herd")
+  wider = found.with_words(["MAN", "COD", "ABACK"])
+  expect wider.winners == ["BOMB", "COAT", "COD", "CUBS", "DOGS", "DUCK"]
+  expect hints_for(wider) == [:blank(:round), :blank(:round), :blank(:slanted), :blank(:round)]
 }

@@ -26,7 +26,8 @@ const most_draws = 250
 // This herd stands in if no draw meets the terms. It's as hard as a daily one should be.
 const reserve: List<Word> = ["GIANT", "THUMP", "BOULDER"]
 
-// The same terms, seed and listed words always give the same herd.
+// The same terms, seed and listed words always give the same herd. One more listed word can give
+// another.
 pub fn muster(terms: Terms, seed: Int, listed: [Word]) -> Herd {
   claim result.limit == terms.limit
   claim result.playable == listed.filter(word => word.size <= result.limit)
@@ -58,10 +59,10 @@ pub fn reserve_herd(limit: Limit, listed: [Word]) -> Herd {
 
 test "the reserve stands in when no draw can meet the terms, at every limit" {
   impossible = Terms { limit: each(4, 5, 6), shortest_rival: 7, longest_rival: 7, odds: 0 }
-  expect muster(impossible, 1, words.all).rivals == ["GIANT", "THUMP", "BOULDER"]
+  expect muster(impossible, 1, words.original).rivals == ["GIANT", "THUMP", "BOULDER"]
 }
 
 test "the reserve stands in when there are too few rivals to draw from" {
   no_rivals = Terms { limit: 5, shortest_rival: 9, longest_rival: 9, odds: 20 }
-  expect muster(no_rivals, 1, words.all).rivals == ["GIANT", "THUMP", "BOULDER"]
+  expect muster(no_rivals, 1, words.original).rivals == ["GIANT", "THUMP", "BOULDER"]
 }

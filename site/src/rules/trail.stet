@@ -72,30 +72,38 @@ pub fn Place.limit(self) -> Limit { @terms().limit }
 // The herd that the page plays.
 pub fn Place.herd(self) -> Herd {
   claim result.limit == @limit()
-  claim result.playable == words.all.filter(word => word.size <= result.limit)
-
-  // The brief's promise, about the built-in list itself. A Herd has several winners.
-  claim every word in result.winners {
-    words.all.has(word) and word.size <= result.limit and beats_all(word, result.rivals)
-  }
+  claim plays_with(result, words.original, words.added)
 
   // No stop and no date can freeze the page, or leave it without a herd.
   claim terminates
   claim never panics except [reserve_herd]
 
-  @herd_with([])
+  @herd_with(words.original, words.added)
 }
 
-fn Place.herd_with(self, added: [Word]) -> Herd {
-  muster(@terms(), @seed(), (words.all + added).sorted())
+// The herd takes just the listed words within its limit, from A to Z, whichever list they're on.
+spec fn plays_with(found: Herd, original: [Word], added: [Word]) -> Bool {
+  opaque
+
+  is_permutation(found.playable, (original + added).filter(word => word.size <= found.limit))
+    and (every i in 1..found.playable.size { found.playable[i - 1] <= found.playable[i] })
+    // The brief's promise, about the lists themselves. A Herd has several winners.
+    and every word in found.winners {
+      (original + added).has(word) and word.size <= found.limit and beats_all(word, found.rivals)
+    }
 }
 
-// Players have saved tries and hints against each herd, so no word that's added may move one.
-pub proof fn added_words_move_no_herd(place: Place, added: [Word]) {
-  spec before = place.herd_with([])
-  spec after = place.herd_with(added)
-  claim after.rivals == before.rivals and after.limit == before.limit
-  claim hints_for(after) == hints_for(before)
+fn Place.herd_with(self, original: [Word], added: [Word]) -> Herd {
+  claim result.limit == @limit()
+  claim plays_with(result, original, added)
+
+  // Players have saved tries and hints against each herd, so no added word may move one.
+  spec before = muster(@terms(), @seed(), original)
+  claim result.rivals == before.rivals and hints_for(result) == hints_for(before)
+  claim terminates
+  claim never panics except [reserve_herd]
+
+  muster(@terms(), @seed(), original).with_words(added)
 }
 
 pub fn Place.land(self) -> Land {
