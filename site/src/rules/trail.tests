@@ -51,6 +51,20 @@ test "the reserve is as hard as any other daily herd" {
   expect daily_terms.are_met_by(reserve_herd(daily_terms.limit, words.original))
 }
 
+test "everyday words can be sent at every herd whose limit they fit" {
+  everyday = words.read_words(
+    "APP APPS BLED CLUNG COLORS COP COPS DADS EMOJI FLATS HAVE LIED MATH MOM MOMS OAF OTHERS "
+      + "RIDDEN SEEN SHOWED TALLER"
+  )
+  found =
+    each(Place.trail(1), Place.trail(7), Place.trail(24), Place.daily(date("2027-03-01"))).herd()
+  for word in everyday {
+    expect (found.charge(word) is not none) == (word.size <= found.limit)
+  }
+
+  expect found.playable == words.all.filter(word => word.size <= found.limit)
+}
+
 expect [1, 6, 7, 18, 19, 24].map(stop => Place.trail(stop).land())
   == [:ferns, :ferns, :canyon, :ash, :ridge, :ridge]
 

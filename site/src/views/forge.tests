@@ -76,6 +76,12 @@ test "blank stones list the words that fit them, within the limit" {
   expect letters(tab, ".slots") == "HORN"
 }
 
+test "added words are offered in their usual order" {
+  tab = open_game()
+  spell(tab, "cop")
+  expect tab.texts(css("[role=option]")) == ["COP", "COPE", "COPS", "COPY"]
+}
+
 test "the arrows and Enter pick a word from the list without sending it" {
   tab = open_game()
   spell(tab, "ram")

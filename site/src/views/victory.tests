@@ -17,6 +17,15 @@ test "a word that beats all three wins three stars, and leads on to the next her
   expect tab.count(css(".tried button")) == 0
 }
 
+test "an added word wins, and is counted, like any other" {
+  tab = open_game()
+  send(tab, "seen")
+  expect tab.is_visible("SEEN outlasts the whole herd!") and stars(tab, ".victory") == 3
+  expect tab.texts(css(".result"))
+    == ["Beaten, with N to spare", "Beaten, with EEN to spare", "Beaten, with EN to spare"]
+  expect tab.has_text(css(".victory"), "557 of the 2,074 words within the limit can do it.")
+}
+
 test "a miss costs a star once it has played out, and a reload doesn't dodge it" {
   tab = open_game()
   spell(tab, "horn")
