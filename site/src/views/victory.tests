@@ -9,7 +9,7 @@ test "a word that beats all three wins three stars, and leads on to the next her
   tab = open_game()
   send(tab, "able")
   expect tab.is_visible("ABLE outlasts the whole herd!") and stars(tab, ".victory") == 3
-  expect tab.has_text(css(".victory"), "553 of the 2,061 words")
+  expect tab.has_text(css(".victory"), "557 of the 2,074 words")
   expect tab.texts(css(".result"))
     == ["Beaten, with ABLE to spare", "Beaten, with LE to spare", "Beaten, with LE to spare"]
   tab.press("enter")
