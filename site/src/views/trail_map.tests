@@ -1,5 +1,5 @@
 import test_tabs { css, open_blank_tab, wait }
-import ../helpers { letters, open_game, open_game_at, open_game_at_stop, send, spell }
+import ../helpers { letters, marks, open_game, open_game_at, open_game_at_stop, send, spell }
 
 with test_tabs
 
@@ -100,6 +100,23 @@ test "the daily herd can be reached in mid-bout, survives a reload, and changes 
   tab.close()
   wait(24h)
   expect letters(open_game_at("/?herd=daily"), ".rivals") != today
+}
+
+test "an unfinished daily herd is still at its address the next day, and Daily moves on" {
+  tab = open_game_at("/?herd=daily")
+  expect letters(tab, ".rivals") == "GNASHFRENZYTIMBER" and tab.address() == "/?herd=daily"
+  send(tab, "horn")
+  expect marks(tab, ".tried") == ["lost", "lost", "lost"] and tab.address() == "/?herd=2027-03-01"
+  tab.close()
+  wait(24h)
+
+  later = open_game_at("/?herd=2027-03-01")
+  later.click("Clear")
+  expect letters(later, ".rivals") == "GNASHFRENZYTIMBER"
+  expect later.has_text(css(".tried"), "HORN") and later.count(css(".stakes .star.lit")) == 2
+  later.click("Daily")
+  expect letters(later, ".rivals") == "BLASTCLOBBERGRUMBLE" and later.count(css(".tried")) == 0
+  expect later.address() == "/?herd=daily"
 }
 
 // A test's clock starts at 09:00 UTC on March 1, when it's still February in Honolulu.

@@ -1,5 +1,5 @@
 import test_tabs { BrowserTab, css }
-import ../helpers { letters, open_game, send, spell }
+import ../helpers { letters, open_game, open_game_at, send, spell }
 
 with test_tabs
 
@@ -137,4 +137,18 @@ test "a daily result can be copied, with a link and without the word" {
     and not copied.contains(word)
   tab.click("Back to the trail")
   expect tab.is_visible("Herd 1 of 24")
+}
+
+test "a copied result's link carries its date, even when the address doesn't" {
+  tab = open_game_at("/?herd=daily")
+  send(tab, "beach")
+  expect stars(tab, ".victory") == 3
+  tab.click("Daily")
+  expect tab.address() == "/?herd=daily"
+  tab.click("Copy result")
+  copied = tab.copied() else panic("nothing was copied")
+  expect copied.starts_with("Locking Horns: Daily 2027-03-01 ⭐⭐⭐\n")
+  expect copied.ends_with("/?herd=2027-03-01")
+  tab.click("Trail")
+  expect tab.is_visible("0 of 72 stars")
 }
