@@ -2,13 +2,15 @@
 import locale
 import router
 import storage
+import time { Date }
 import ./playback
+import ./rules/address { name_of, place_named }
 import ./rules/bout { Word }
 import ./rules/draft { Slot, matches, slots_of, spelled_by }
 import ./rules/herd { Charge }
 import ./rules/hints { hints_for }
 import ./rules/progress { Progress, read_save }
-import ./rules/trail { Place, Stop, last_stop }
+import ./rules/trail { Place, last_stop }
 import ./rules/visit { Visit }
 import ./sound
 import ./stage/lineup { Lineup }
@@ -95,18 +97,11 @@ pub fn replay(index: Size) {
 
 // The address names the herd, so that a reload comes back to it and the daily one can be linked to.
 fn place_in_address() -> Place {
-  asked = router.query("herd") else ""
-  if asked == "daily" { return todays_place() }
-  :trail(Stop.of(asked.to_int() else 0) else @saved.value.frontier())
+  place_named(router.query("herd") else "", today()) else :trail(@saved.value.frontier())
 }
 
 // A page that has only been opened keeps its plain address, which is the one to bookmark.
-fn put_place_in_address() {
-  router.replace(match @place {
-    :trail(stop) => "?herd={stop}"
-    :daily(_) => "?herd=daily"
-  })
-}
+fn put_place_in_address() { router.replace("?herd={name_of(@place)}") }
 
 pub fn visit(destination: Place) {
   playback.stop()
@@ -115,9 +110,11 @@ pub fn visit(destination: Place) {
   if @winning_word is none { Window.focus("horn") }
 }
 
-pub fn todays_place() -> Place {
-  :daily(locale.local_date(Clock.now()) else panic("the clock is beyond the calendar"))
+fn today() -> Date {
+  locale.local_date(Clock.now()) else panic("the clock is beyond the calendar")
 }
+
+pub fn todays_place() -> Place { :daily(today()) }
 
 pub fn move_on() {
   visit(match @place {
