@@ -13,9 +13,6 @@ It's written in Stet, whose pages are experimental. It has only been tried in Ch
 
 ## Questions for the owner
 
-- **Should a daily herd's address carry its date?** `?herd=daily` means the reader's own today. So a
-  copied result links to another herd the next day, and a reload after midnight leaves an unfinished
-  one for good. A dated address would mend both, and let anyone play other days' herds.
 - **Should a draft that isn't sent be kept?** A reload, a move to another herd or a hint replaces it.
   It could be saved with each herd's record.
 - **Should a saved try that doesn't fit its herd cost a star?** An edited save or a changed herd can
@@ -54,6 +51,11 @@ other out. A word wins if it has a letter left when the other has none.
   (GIANT, THUMP and BOULDER) would stand in. No stop needs it, and a date takes about eight draws.
 - A player who comes back to a herd finds the last new word that they sent. The address names the
   herd after a move or a charge, and the plain address leads to the furthest open stop.
+- `?herd=2027-03-01` opens that date's herd, with the player's own tries, hints and stars. Every past
+  date is open, and so are today and the next two days by the player's calendar, so that a link works
+  in every time zone. A later or impossible date leads to the furthest open stop.
+- `?herd=daily` and the Daily button lead to today's herd, under that address. Sending a word or
+  taking a hint there puts the date in the address. A copied result's link always has it.
 - Progress is saved in the browser.
 - A saved word that's over the herd's limit isn't put back on the horn. A winning word that's saved
   without stars has to be sent again, and counts as one miss.
@@ -103,6 +105,8 @@ muster.tests fails, the edit could move a herd, so change the edit and not the t
   stars, and it wins as many as the rule above gives. Stars that were won never change.
 - **A stop is open exactly when all those before it are beaten.** Asking for an open herd leads to
   it, and asking for any other leads to the furthest open stop.
+- **A herd's name in the address leads back to it.** For a daily herd, that holds from two days
+  before its date and on every later day, and no name opens it sooner. "daily" names today's.
 
 The proofs stop at the edge of site/src/rules. They don't say that game.stet hands those rules the
 right place, word and progress, that it clears the draft or the save only when it should, or that the
@@ -118,6 +122,7 @@ views draw what the rules return.
 - That the built-in list is read as it's written: over 9,000 words, with none twice.
 - That the page files a charge or a hint under the herd on the stage, goes by the player's own date,
   and adds up the trail's stars.
+- That the page puts that name in the address when it should, and in a copied result's link.
 - Everything that's shown: the tiles, results, commentary and map, and the staging of a bout. Tests
   check where the letters are in each scene, and read the stones' colors back from the canvas.
 - The stage for reduced motion. Its stillness, its changes of scene and a bout are read back from

@@ -71,6 +71,7 @@ pub fn choose(word: Word) { @current.start_with(slots_of(word)) }
 pub fn take_hint() {
   here = @place
   @saved.change(it => it.note_hint(here))
+  if here is :daily(_) { put_place_in_address() }
   use_hints()
 }
 
@@ -95,7 +96,7 @@ pub fn replay(index: Size) {
   playback.play(charge, index, index)
 }
 
-// The address names the herd, so that a reload comes back to it and the daily one can be linked to.
+// The address names the herd, so that a reload comes back to it.
 fn place_in_address() -> Place {
   place_named(router.query("herd") else "", today()) else :trail(@saved.value.frontier())
 }
@@ -106,7 +107,7 @@ fn put_place_in_address() { router.replace("?herd={name_of(@place)}") }
 pub fn visit(destination: Place) {
   playback.stop()
   @current = @current.toward(destination, @saved.value)
-  put_place_in_address()
+  if destination == todays_place() { router.replace("?herd=daily") } else { put_place_in_address() }
   if @winning_word is none { Window.focus("horn") }
 }
 

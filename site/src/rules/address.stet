@@ -2,16 +2,26 @@
 import time { Date }
 import ./trail { Place, Stop }
 
+// Two players' calendars can be this many days apart at the same moment.
+const days_open_early = 2
+
 pub fn name_of(place: Place) -> Text {
   match place {
     :trail(stop) => "{stop}"
-    :daily(_) => "daily"
+    :daily(day) => "{day}"
   }
 }
 
-// Returns none if there's no such herd.
+// Returns none if there's no such herd, or if its date is too far ahead.
 pub fn place_named(name: Str, today: Date) -> Place? {
+  claim if name == "daily" { result == :daily(today) }
+  claim if result is some(:daily(day)) { day.day_number() <= today.day_number() + 2 }
+
   if name == "daily" { return :daily(today) }
+  if Date.parse(name) is some(day) {
+    return if day.day_number() <= today.day_number() + days_open_early { :daily(day) } else { none }
+  }
+
   :trail(try Stop.of(try name.to_int()))
 }
 

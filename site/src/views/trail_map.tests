@@ -50,17 +50,45 @@ test "an address leads to an open stop, or else to the furthest one" {
 }
 
 test "once a word is sent, the address names its herd, however the player came there" {
+  set_time_limit(2m)
   (asked, named) = each(
     ("/", "/?herd=3"),
     ("/?herd=junk", "/?herd=3"),
     ("/?herd=9", "/?herd=3"),
     ("/?herd=2", "/?herd=2"),
-    ("/?herd=daily", "/?herd=daily"),
+    ("/?herd=daily", "/?herd=2027-03-01"),
+    ("/?herd=2027-02-28", "/?herd=2027-02-28"),
   )
   tab = open_game_at_stop(3)
   tab.visit(asked)
   send(tab, "horn")
   expect tab.address() == named
+}
+
+test "a hint puts a daily herd's date in the address, and leaves the trail's address alone" {
+  (asked, named) = each(("/?herd=daily", "/?herd=2027-03-01"), ("/", "/"))
+  tab = open_game_at(asked)
+  tab.click("Hint")
+  expect tab.address() == named
+  tab.reload()
+  expect tab.count(css(".hints .tile")) == 1
+}
+
+test "a date opens its herd until two days ahead, and otherwise the furthest open stop" {
+  tab = open_game()
+  for (day, rivals) in [
+    ("2027-02-28", "CRASHMENACEBRAMBLE"),
+    ("2027-03-03", "MIGHTYCRUNCHTORRENT"),
+    ("2027-03-04", "BOGJAWVEX"),
+    ("2027-02-30", "BOGJAWVEX"),
+  ] {
+    tab.visit("/?herd={day}")
+    expect letters(tab, ".rivals") == rivals
+  }
+
+  further = open_game_at_stop(3)
+  further.visit("/?herd=2027-03-04")
+  expect further.is_visible("Herd 3 of 24")
 }
 
 test "a reload in the middle of a winning charge comes back to that victory" {
@@ -121,14 +149,16 @@ test "an unfinished daily herd is still at its address the next day, and Daily m
 
 // A test's clock starts at 09:00 UTC on March 1, when it's still February in Honolulu.
 test "the daily herd follows the player's own date" {
-  (zone, title, rivals) = each(
-    ("Asia/Tokyo", "Daily 2027-03-01", "GNASHFRENZYTIMBER"),
-    ("Pacific/Honolulu", "Daily 2027-02-28", "CRASHMENACEBRAMBLE"),
+  (zone, title, rivals, is_third_open) = each(
+    ("Asia/Tokyo", "Daily 2027-03-01", "GNASHFRENZYTIMBER", true),
+    ("Pacific/Honolulu", "Daily 2027-02-28", "CRASHMENACEBRAMBLE", false),
   )
   tab = open_blank_tab()
   tab.set_time_zone(zone)
   tab.visit("/?herd=daily")
   expect tab.is_visible(title) and letters(tab, ".rivals") == rivals
+  tab.visit("/?herd=2027-03-03")
+  expect tab.is_visible("Daily 2027-03-03") == is_third_open
 }
 
 test "the last herd ends the trail" {
@@ -139,7 +169,7 @@ test "the last herd ends the trail" {
   others = "GLOOMY, HEYDAY, PLUCKY, SHRUNK, SLOGAN, STOCKY, STORMY, THORAX, THORNY, THROWN"
   expect tab.has_text(css(".victory"), "Others include {others}.")
   tab.click("On to the daily herd")
-  expect tab.has_text(css(".whereabouts"), "Daily 20")
+  expect tab.has_text(css(".whereabouts"), "Daily 20") and tab.address() == "/?herd=daily"
 }
 
 test "a charge and a hint count against the herd that's on the stage, and no other" {

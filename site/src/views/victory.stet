@@ -3,6 +3,7 @@ import browser
 import icons { Icon }
 import widgets/toasts
 import ../game
+import ../rules/address { name_of }
 import ../rules/boast { boast }
 import ../rules/bout { Word }
 import ../rules/trail { last_stop }
@@ -36,7 +37,9 @@ pub view Victory(word: Word) {
 }
 
 fn copy_result() {
-  if await Clipboard.write("{boast(game.place, game.herd, game.record)}\n{window.location.href}") {
+  // The address itself may say "daily", which is another herd tomorrow.
+  link = "{window.origin}{window.location.pathname}?herd={name_of(game.place)}"
+  if await Clipboard.write("{boast(game.place, game.herd, game.record)}\n{link}") {
     toasts.show("Copied. It doesn't give your word away.", kind: :success)
   } else {
     toasts.show("This browser wouldn't copy it.", kind: :error)

@@ -1,4 +1,4 @@
-import test_tabs { BrowserTab, css }
+import test_tabs { BrowserTab, css, wait }
 import ../helpers { letters, open_game, open_game_at, send, spell }
 
 with test_tabs
@@ -133,7 +133,7 @@ test "a daily result can be copied, with a link and without the word" {
   tab.click("Copy result")
   copied = tab.copied() else panic("nothing was copied")
   expect copied.contains(" ⭐\n🟩🟩🟩\n")
-    and copied.ends_with("/?herd=daily")
+    and copied.ends_with("/?herd=2027-03-01")
     and not copied.contains(word)
   tab.click("Back to the trail")
   expect tab.is_visible("Herd 1 of 24")
@@ -151,4 +151,15 @@ test "a copied result's link carries its date, even when the address doesn't" {
   expect copied.ends_with("/?herd=2027-03-01")
   tab.click("Trail")
   expect tab.is_visible("0 of 72 stars")
+}
+
+test "a result that's copied on a later day links to its own herd" {
+  tab = open_game_at("/?herd=daily")
+  send(tab, "beach")
+  tab.close()
+  wait(72h)
+  later = open_game_at("/?from=friend&herd=2027-03-01#top")
+  later.click("Copy result")
+  expect later.copied()
+    == "Locking Horns: Daily 2027-03-01 ⭐⭐⭐\n🟩🟩🟩\nhttps://page.test/?herd=2027-03-01"
 }
