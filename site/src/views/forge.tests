@@ -1,5 +1,5 @@
 import test_tabs { css }
-import ../helpers { letters, open_game, spell, tiles }
+import ../helpers { letters, marks, open_game, spell, tiles }
 
 with test_tabs
 
@@ -106,4 +106,18 @@ test "Enter still sends the word after a click on the stage or on a listed word"
   tab.click(each(css("canvas"), css("[role=option]")))
   tab.press("enter")
   expect tab.is_visible("HORN charges BOG!")
+}
+
+test "a word that's cut short gets a notice, and takes a second Enter to send" {
+  tab = open_game()
+  spell(tab, "horned")
+  tab.press("enter")
+  expect not tab.is_visible("Skip") and tab.count(css(".stakes .star.lit")) == 3
+  expect letters(tab, ".slots") == "HORN" and tab.is_visible("Only 4 letters fit here.")
+  tab.press("enter")
+  tab.click("Skip")
+  expect marks(tab, ".tried") == ["won", "lost", "tied"]
+  expect not tab.is_visible("Only 4 letters fit here.")
+  spell(tab, "d")
+  expect letters(tab, ".slots") == "D" and not tab.is_visible("Only 4 letters fit here.")
 }
