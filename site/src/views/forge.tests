@@ -1,5 +1,5 @@
 import test_tabs { css }
-import ../helpers { letters, marks, open_game, spell, tiles }
+import ../helpers { letters, marks, open_game, open_game_at_stop, spell, tiles }
 
 with test_tabs
 
@@ -120,4 +120,26 @@ test "a word that's cut short gets a notice, and takes a second Enter to send" {
   expect not tab.is_visible("Only 4 letters fit here.")
   spell(tab, "d")
   expect letters(tab, ".slots") == "D" and not tab.is_visible("Only 4 letters fit here.")
+}
+
+// Enter is heard by the horn if that has the focus, and otherwise by the page.
+test "one Enter never sends a word that was cut short, however it's cut or Enter is pressed" {
+  set_time_limit(2m)
+  (stop, word) = each((1, "horn"), (7, "horns"), (13, "horned"))
+  tab = open_game_at_stop(stop)
+  spell(tab, word)
+  for is_on_horn in [true, false] {
+    for extra in ["s", "1", "S", "Any round letter"] {
+      if extra is "s" | "1" { tab.press(extra) } else { tab.click(extra) }
+      if not is_on_horn { tab.click(css("canvas")) }
+      tab.key_down("enter")
+      tab.key_repeat("enter")
+      tab.key_up("enter")
+      expect tab.stored(:local, "progress")?.contains("tried") != true
+      expect tab.is_visible("Only {word.size} letters fit here.")
+    }
+  }
+
+  tab.press("enter")
+  expect tab.is_visible("Skip") and tab.stored(:local, "progress")?.contains("tried") == true
 }
