@@ -11,14 +11,6 @@ trail of 24 herds across four lands, and a new herd every day.
 
 It's written in Stet, whose pages are experimental. It has only been tried in Chromium.
 
-## Questions for the owner
-
-- **Should a draft that isn't sent be kept?** A reload, a move to another herd or a hint replaces it.
-  It could be saved with each herd's record.
-- **Should a saved try that doesn't fit its herd cost a star?** An edited save or a changed herd can
-  leave one that's unlisted, too long, or a winner without stars. Each counts as a miss, and could
-  be ignored.
-
 ## How to play
 
 Type a word or tap its letters, and press Enter or **Charge!** To plan in shapes, put down blank
@@ -45,6 +37,11 @@ other out. A word wins if it has a letter left when the other has none.
   one. A repeated word costs nothing, and stars don't change once they're won.
 - A letter starts a new word if the one on the horn was just sent or picked, and has either won or
   missed with every slot full. A word that's being typed is never cleared.
+- A letter or a blank stone that there's no room for is refused, and "Only 4 letters fit here." takes
+  the place of the advice. The first Enter after each refusal does nothing, even if it's held down,
+  and a second acts as usual. The Charge! button always acts, even when it's pressed with Enter. The
+  notice and the pause end when the draft changes, is replaced or is sent.
+- A draft that isn't sent doesn't outlast a reload, a move or a hint.
 - A word counts as soon as it's sent, so a reload doesn't take back a miss.
 - Beating a herd opens the next. The daily herd follows the player's own date.
 - Herds come from fixed seeds. If 250 draws found none that's as hard as intended, a reserve herd
@@ -57,8 +54,8 @@ other out. A word wins if it has a letter left when the other has none.
 - `?herd=daily` and the Daily button lead to today's herd, under that address. Sending a word or
   taking a hint there puts the date in the address. A copied result's link always has it.
 - Progress is saved in the browser.
-- A saved word that's over the herd's limit isn't put back on the horn. A winning word that's saved
-  without stars has to be sent again, and counts as one miss.
+- A saved try that doesn't fit its herd still counts as one miss. If it's over the limit, it isn't put
+  back on the horn. A winning word that's saved without stars has to be sent again.
 - With reduced motion, only the bouts move on the stage, and a clash doesn't shake it.
 
 ## Adding a word
@@ -93,8 +90,11 @@ muster.tests fails, the edit could move a herd, so change the edit and not the t
   original list, or else the reserve. Three different rivals are refused only if five words can't beat them. The search
   can't panic, except in making the reserve, which is only tested.
 - **The draft stays within the herd's limit,** whatever is typed or saved. While a word is being
-  typed, a letter goes on its end if there's room, and otherwise changes nothing. Asking for the herd
+  typed, a letter goes on its end if there's room, and is otherwise refused. Asking for the herd
   that's on the stage keeps the draft. The word that it spells is exactly the letters in its slots.
+- **After a refusal, the draft turns away one press of Enter,** however long it's held, and lets the
+  next one act. Deleting a letter, or replacing or sending the draft, ends the refusal. That the
+  page's two key handlers ask the draft before they act is only tested.
 - **A charge is fair.** It takes just the herd's listed words within the limit, fights each rival in
   turn, and is a victory exactly when the word is one of those winners. No record of a charge can
   exist without three bouts of its own word.

@@ -63,6 +63,7 @@ button:not(.ghost, .plain):enabled:hover { background: var(--edge); }
 .slots:focus .slot.next { border-color: var(--cream); }
 .charge { height: 54px; padding-inline: 24px; font-size: 1.15rem; font-weight: 800; }
 .advice { color: var(--faded); font-size: .95rem; }
+.advice.notice { color: var(--bad); font-weight: 700; }
 @keyframes pop { from { scale: .5; } }
 
 .fitting { height: 76px; }

@@ -27,7 +27,10 @@ fn press(key: KeyEvent) {
     "Escape" => game.clear_slots()
 
     // A button has its own use for Enter, so this is only for when no control has the focus.
-    "Enter" if key.target_is_self => return game.send_word()
+    "Enter" if key.target_is_self => {
+      if game.admit_enter(key) { game.send_word() }
+      return
+    }
     else => game.add_slot(slot_for_key(key.key) else return)
   }
 

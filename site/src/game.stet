@@ -19,6 +19,7 @@ live saved = storage.slot("progress", Progress(), from_text: read_save)
 var current = Visit(place_in_address(), @saved.value)
 pub live place = @current.place
 pub live slots = @current.slots
+pub live is_cut_short = @current.refusal != :no
 
 // A charge is recorded as soon as it's sent. While it plays, the page goes on showing the progress
 // from before it, so as not to give away the ending.
@@ -63,6 +64,9 @@ pub live lineup = Lineup {
 pub fn add_slot(slot: Slot) {
   if @current.add(slot, @verdict) { sound.stone(slot.shape()) }
 }
+
+// A handler asks this before it acts on Enter, since the first one after a refusal does nothing.
+pub fn admit_enter(key: KeyEvent) -> Bool { @current.admit_enter(key.repeat) }
 
 pub fn remove_slot() { @current.remove_last() }
 pub fn clear_slots() { @current.start_with([]) }

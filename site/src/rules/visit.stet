@@ -5,19 +5,26 @@ import ./herd { Charge }
 import ./progress { Progress }
 import ./trail { Place }
 
+// Whether the draft has refused a letter for lack of room, and if so, whether Enter has been
+// pressed since.
+pub type Refusal = no | before_enter | after_enter
+
 pub type Visit {
   pub readonly place: Place,
   pub readonly slots: List<Slot>,
   // This is true from a typed or deleted letter until the draft is sent or replaced. Meanwhile, any
   // word that the draft spells may be only the start of a longer one.
   pub readonly is_typing: Bool = false,
+  pub readonly refusal: Refusal = :no,
 }
   claim @slots.size <= @place.limit()
+  // A refusal never outlasts the full draft that it's about.
+  claim if @refusal != :no { @slots.size == @place.limit() and @is_typing }
   claim every method { @place == old @place }
 
 // This is the only way to a herd. Asking for one that isn't open leads to the furthest that is.
 pub fn Visit.new(asked: Place, progress: Progress) -> Visit {
-  claim progress.is_open(result.place)
+  claim progress.is_open(result.place) and result.refusal == :no
   claim result.place == if progress.is_open(asked) { asked } else { :trail(progress.frontier()) }
 
   // A player who comes back to a herd finds the last new word that they sent against it.
@@ -59,38 +66,61 @@ pub fn Visit.add(edit self, slot: Slot, verdict: Charge?) -> Bool {
   }
 
   claim @is_typing
+  claim @refusal == if result { :no } else { :before_enter }
 
   if not @is_typing and verdict is some(charge) and (charge.is_victory() or @is_full()) {
     @slots = []
   }
 
   @is_typing = true
-  if @is_full() { return false }
+  if @is_full() {
+    @refusal = :before_enter
+    return false
+  }
+
   @slots.push(slot)
   true
 }
 
+// Returns whether this Enter may act. `is_repeat` says that the key is being held down.
+pub fn Visit.admit_enter(edit self, is_repeat: Bool) -> Bool {
+  spec was = old @refusal
+
+  // One press never acts on a word that was cut short, however long it's held. A second one does.
+  claim result == (was == :no or (was == :after_enter and not is_repeat))
+  claim @refusal == if was == :before_enter and not is_repeat { :after_enter } else { was }
+  claim @slots == old @slots and @is_typing == old @is_typing
+
+  if is_repeat { return @refusal == :no }
+  if @refusal != :before_enter { return true }
+  @refusal = :after_enter
+  false
+}
+
 pub fn Visit.remove_last(edit self) {
-  claim @slots == (old @slots)[..max(old @slots.size - 1, 0)] and @is_typing
+  claim @slots == (old @slots)[..max(old @slots.size - 1, 0)] and @is_typing and @refusal == :no
 
   _ = @slots.pop()
   @is_typing = true
+  @refusal = :no
 }
 
 pub fn Visit.note_sent(edit self) {
-  claim @slots == old @slots and not @is_typing
+  claim @slots == old @slots and not @is_typing and @refusal == :no
 
   @is_typing = false
+  @refusal = :no
 }
 
 // Replaces the draft. A save can hold a word of any length, and one that's too long leaves it
 // empty.
 pub fn Visit.start_with(edit self, slots: [Slot]) {
   claim if slots.size <= @place.limit() { @slots == slots } else { @slots.is_empty() }
-  claim not @is_typing
+  claim not @is_typing and @refusal == :no
 
   @slots = if slots.size <= @place.limit() { slots } else { [] }
   @is_typing = false
+  @refusal = :no
 }
 
 test "a draft stops at the limit, and has room again once a letter is deleted" {

@@ -22,6 +22,7 @@ pub view Forge() {
 
   // A draft that's a listed word leads the list, so Enter sends it unless the arrows chose another.
   fn press(key: KeyEvent) {
+    if key.key == "Enter" and not game.admit_enter(key) { return }
     if key.key == "Enter" and game.can_charge and @list.active == 0 {
       key.prevent_default()
       if not key.repeat { game.send_word() }
@@ -53,7 +54,7 @@ pub view Forge() {
       "Charge!"
     </button>
   </div>
-  <p class="advice" role="status">{advice()}</p>
+  <p class="advice" class.notice={game.is_cut_short} role="status">{advice()}</p>
   <div class="fitting">
     if game.slots.is_empty() {
       <p class="primer">
@@ -69,6 +70,7 @@ pub view Forge() {
 }
 
 fn advice() -> Text {
+  if game.is_cut_short { return "Only {game.herd.limit} letters fit here." }
   if game.slots.is_empty() {
     return "Spell a word of up to {game.herd.limit} letters, or plan with blank stones."
   }

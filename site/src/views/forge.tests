@@ -1,5 +1,5 @@
 import test_tabs { css }
-import ../helpers { letters, marks, open_game, open_game_at_stop, spell, tiles }
+import ../helpers { letters, marks, open_game, open_game_at_stop, send, spell, tiles }
 
 with test_tabs
 
@@ -63,8 +63,10 @@ test "a word that isn't listed can't be sent" {
 
 test "a listed word that's too long for the herd isn't called unlisted" {
   tab = open_game()
-  spell(tab, "quick")
+  spell(tab, "quic")
   expect tab.is_visible("No listed word of up to 4 letters begins like that.")
+  spell(tab, "k")
+  expect tab.is_visible("Only 4 letters fit here.")
 }
 
 test "blank stones list the words that fit them, within the limit" {
@@ -142,4 +144,40 @@ test "one Enter never sends a word that was cut short, however it's cut or Enter
 
   tab.press("enter")
   expect tab.is_visible("Skip") and tab.stored(:local, "progress")?.contains("tried") == true
+}
+
+test "a Backspace ends the notice and the pause" {
+  tab = open_game()
+  spell(tab, "acesx")
+  expect tab.is_visible("Only 4 letters fit here.")
+  tab.press("backspace")
+  expect not tab.is_visible("Only 4 letters fit here.")
+  send(tab, "")
+  expect tab.is_visible("ACE outlasts the whole herd!")
+    and tab.count(css(".victory .star.lit")) == 3
+}
+
+test "the notice and the pause end when the draft is replaced, even by the same word" {
+  tab = open_game()
+  spell(tab, "horned")
+  tab.click(css("[role=option]", text: "HORN"))
+  expect not tab.is_visible("Only 4 letters fit here.")
+  tab.press("enter")
+  expect tab.is_visible("HORN charges BOG!")
+}
+
+test "the Charge! button sends a word that was cut short at once" {
+  tab = open_game()
+  spell(tab, "horned")
+  if each(true, false) { tab.click("Charge!") } else { tab.press_in("Charge!", "enter") }
+  expect tab.is_visible("HORN charges BOG!")
+}
+
+test "the first Enter after a refusal doesn't pick from the list either" {
+  tab = open_game()
+  spell(tab, "ho131")
+  tab.press("enter")
+  expect letters(tab, ".slots") == "HOrs" and tab.is_visible("Only 4 letters fit here.")
+  tab.press("enter")
+  expect letters(tab, ".slots") == "HOOK" and not tab.is_visible("Only 4 letters fit here.")
 }
