@@ -63,7 +63,7 @@ pub view Forge() {
       </p>
     }
     <combobox.Listbox list={@list} popup_label="Words that fit">
-      view row(word) { {word} }
+      view row(word) { <span>{word}</span> }
     </combobox.Listbox>
   </div>
   <Keyboard/>

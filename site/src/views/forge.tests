@@ -1,4 +1,4 @@
-import test_tabs { css }
+import test_tabs { BrowserTab, css }
 import ../helpers { letters, marks, open_game, open_game_at_stop, send, spell, tiles }
 
 with test_tabs
@@ -180,4 +180,25 @@ test "the first Enter after a refusal doesn't pick from the list either" {
   expect letters(tab, ".slots") == "HOrs" and tab.is_visible("Only 4 letters fit here.")
   tab.press("enter")
   expect letters(tab, ".slots") == "HOOK" and not tab.is_visible("Only 4 letters fit here.")
+}
+
+// The least space between a listed word and either side of its button, in pixels.
+fn room_beside_words(tab: BrowserTab) -> F64 {
+  buttons = tab.bounding_boxes(css("[role=option]"))
+  var least = 1000.0
+  for index, word in tab.bounding_boxes(css("[role=option] > span")) {
+    button = buttons[index]
+    least = min(least, min(word.x - button.x, button.x + button.width - word.x - word.width))
+  }
+
+  least
+}
+
+test "six-letter words have room inside their buttons" {
+  tab = open_game_at_stop(24)
+  tab.resize(1280, 800)
+  spell(tab, "121133")
+  expect tab.texts(css("[role=option]"))
+    == ["GLOOMY", "JIGSAW", "PLUCKY", "SHRUNK", "SLOGAN", "STOCKY", "STORMY"]
+  expect room_beside_words(tab) >= 5.0
 }

@@ -46,3 +46,16 @@ test "one bout can be watched again, and faster" {
   wait(3500ms)
   expect tab.is_visible("Charge!") and tab.count(css(".tried button")) == 1
 }
+
+test "Skip is on a small phone's screen through all three bouts" {
+  set_time_limit(2m)
+  tab = open_game()
+  tab.resize(360, 640)
+  spell(tab, "horn")
+  tab.press("enter")
+  for bout in ["1 of 3: HORN against BOG", "2 of 3: HORN against JAW", "3 of 3: HORN against VEX"] {
+    expect becomes_true(10s, () => tab.is_visible("Bout {bout}"))
+    skip = tab.bounding_box("Skip")
+    expect 0.0 <= skip.y and skip.y + skip.height <= 640.0
+  }
+}
