@@ -202,3 +202,18 @@ test "six-letter words have room inside their buttons" {
     == ["GLOOMY", "JIGSAW", "PLUCKY", "SHRUNK", "SLOGAN", "STOCKY", "STORMY"]
   expect room_beside_words(tab) >= 5.0
 }
+
+// M and W are the widest letters, so these are the widest words at each limit.
+test "the widest words have room inside their buttons, at any width" {
+  set_time_limit(2m)
+  (stop, starts) = each((1, ["maw", "swam"]), (7, ["mumm", "maca"]), (24, ["mamm", "wigw"]))
+  tab = open_game_at_stop(stop)
+  for start in starts {
+    tab.press("escape")
+    spell(tab, start)
+    for width in [320, 340, 360, 390, 420, 520, 600, 920, 1100, 1280] {
+      tab.resize(width, 800)
+      expect room_beside_words(tab) >= 5.0
+    }
+  }
+}

@@ -1,5 +1,7 @@
-import test_tabs { becomes_true, css, wait }
+import json
+import test_tabs { BoundingBox, becomes_true, css, wait }
 import ../helpers { letters, marks, open_game, spell }
+import ../rules/words
 
 with test_tabs
 
@@ -57,5 +59,32 @@ test "Skip is on a small phone's screen through all three bouts" {
     expect becomes_true(10s, () => tab.is_visible("Bout {bout}"))
     skip = tab.bounding_box("Skip")
     expect 0.0 <= skip.y and skip.y + skip.height <= 640.0
+  }
+}
+
+fn overlap(a: BoundingBox, b: BoundingBox) -> Bool {
+  a.x < b.x + b.width and b.x < a.x + a.width and a.y < b.y + b.height and b.y < a.y + a.height
+}
+
+// Earlier tries make the page longer, and tapping Charge! then scrolls it.
+test "Skip is in sight and covers no letters, on any upright screen and after many tries" {
+  set_time_limit(2m)
+  tab = open_game()
+  tried = words.all.filter(word => word.size == 5)[..each(0, 20)]
+  save = `{"records":{"daily 2027-03-01":{"tried":` + json.encode(tried) + "}}}"
+  tab.store(:local, "progress", save)
+  tab.click("Daily")
+  for (width, height) in [
+    (320, 568), (360, 640), (390, 844), (768, 1024), (800, 600), (1280, 800),
+  ] {
+    tab.resize(width, height)
+    tab.click("Clear")
+    spell(tab, "horns")
+    tab.click("Charge!")
+    wait(2s)
+    skip = tab.bounding_box("Skip")
+    expect 0.0 <= skip.y and skip.y + skip.height <= F64(height)
+    expect not tab.bounding_boxes(css("canvas, .tile, h2, .tried")).any(box => overlap(box, skip))
+    tab.click("Skip")
   }
 }
