@@ -56,6 +56,7 @@ other out. A word wins if it has a letter left when the other has none.
 - Progress is saved in the browser.
 - A saved try that doesn't fit its herd still counts as one miss. If it's over the limit, it isn't put
   back on the horn. A winning word that's saved without stars has to be sent again.
+- On a narrow screen, a bout's panel moves above the herd's while it plays, to keep Skip in sight.
 - With reduced motion, only the bouts move on the stage, and a clash doesn't shake it.
 
 ## Adding a word
@@ -129,6 +130,8 @@ views draw what the rules return.
   the canvas. The shake is tested only as a number.
 - The keys, the address, saving, two tabs at once, a full, damaged or edited store, and fitting a
   phone down to 320 pixels wide.
+- That Skip is in sight and covers no letters, on six screens from 320 by 568 up, and that the widest
+  listed words have room in their buttons. A phone on its side may still have to scroll to Skip.
 
 A save is checked as it's read. A malformed word or count loses that herd's record and no other, and
 a save that isn't JSON starts the trail afresh.

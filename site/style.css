@@ -68,7 +68,7 @@ button:not(.ghost, .plain):enabled:hover { background: var(--edge); }
 
 .fitting { height: 76px; }
 .primer { display: grid; align-content: center; height: 100%; padding: 0 12px; line-height: 1.3; border: 1px dashed var(--edge); border-radius: var(--radius); font-size: clamp(.8rem, 1.3vw, .92rem); }
-.fitting [role=listbox] { display: grid; grid-template-columns: repeat(auto-fill, minmax(5.1em, 1fr)); gap: 4px; max-height: 76px; margin: 0; padding: 0; overflow-y: auto; }
+.fitting [role=listbox] { display: grid; grid-template-columns: repeat(auto-fill, minmax(max(5.1em, var(--letters) * 1rem), 1fr)); gap: 4px; max-height: 76px; margin: 0; padding: 0; overflow-y: auto; }
 .fitting [role=option] { justify-content: center; min-height: 0; padding: 4px 0; border-radius: 7px; background: var(--clay); font-size: .88rem; font-weight: 600; letter-spacing: .04em; cursor: pointer; }
 .fitting [role=option][aria-selected=true] { background: var(--cream); color: #2b1a17; }
 
@@ -153,6 +153,9 @@ button:not(.ghost, .plain):enabled:hover { background: var(--edge); }
   .whereabouts { flex-direction: column; font-size: .8rem; line-height: 1.3; }
   .panels { grid-template: "herd" "player" / minmax(0, 1fr); max-width: 620px; padding: 10px 12px 20px; }
   .panels > section { gap: 8px; }
+
+  /* A bout comes first, so that Skip is in sight however many tries the herd's panel lists. */
+  .panels.in-bout { grid-template-areas: "player" "herd"; }
 }
 
 @media (max-width: 520px) {

@@ -46,7 +46,7 @@ view Page() {
         <Stage/>
         if playback.show is some(show) { <Commentary show={show}/> }
       </div>
-      <div class="panels">
+      <div class="panels" class.in-bout={playback.show is not none}>
         <section class="herd" aria-label="The herd"><Rivals/></section>
         <section class="player" aria-label="Your horn">
           if playback.show is some(show) {

@@ -55,7 +55,7 @@ pub view Forge() {
     </button>
   </div>
   <p class="advice" class.notice={game.is_cut_short} role="status">{advice()}</p>
-  <div class="fitting">
+  <div class="fitting" style.--letters="{game.herd.limit}">
     if game.slots.is_empty() {
       <p class="primer">
         "Find one word that outlasts all three rivals. Letters meet from the front. The winner stays "

@@ -67,7 +67,7 @@ fn overlap(a: BoundingBox, b: BoundingBox) -> Bool {
 }
 
 // Earlier tries make the page longer, and tapping Charge! then scrolls it.
-test "Skip is in sight and covers no letters, on any upright screen and after many tries" {
+test "Skip is in sight and covers no letters, on six screens and after many tries" {
   set_time_limit(2m)
   tab = open_game()
   tried = words.all.filter(word => word.size == 5)[..each(0, 20)]
