@@ -88,8 +88,8 @@ muster.tests fails, the edit could move a herd, so change the edit and not the t
 - **Adding words moves no herd.** Whatever words are added, every stop and date has the rivals, limit
   and hints that the original list gives it. The playable words stay in order from A to Z.
 - **The search for a herd ends,** for every stop and date, with a herd that meets its terms by the
-  original list, or else the reserve. Three different rivals are refused only if five words can't beat them. The search
-  can't panic, except in making the reserve, which is only tested.
+  original list, or else the reserve. Three different rivals are refused only if five words can't
+  beat them. The search can't panic, except in making the reserve, which is only tested.
 - **The draft stays within the herd's limit,** whatever is typed or saved. While a word is being
   typed, a letter goes on its end if there's room, and is otherwise refused. Asking for the herd
   that's on the stage keeps the draft. The word that it spells is exactly the letters in its slots.
@@ -119,11 +119,12 @@ views draw what the rules return.
   Fingerprints pin words.txt, rivals.txt, the herds of every day from 2027 to 2029, and those of 366
   dates from the year 0 to 9993. An edit to the search that moved only other dates would get past.
 - That the search finds a herd without the reserve. That's tried for all 24 stops and 60 days in a
-  row. Generated dates get a herd of the intended hardness, and the reserve is tried at each limit.
+  row. Generated dates get a herd of the intended hardness by the original list, and the reserve is
+  tried at each limit.
 - That the built-in list is read as it's written: over 9,000 words, with none twice.
 - That the page files a charge or a hint under the herd on the stage, goes by the player's own date,
   and adds up the trail's stars.
-- That the page puts that name in the address when it should, and in a copied result's link.
+- That the page puts a herd's name in the address when it should, and in a copied result's link.
 - Everything that's shown: the tiles, results, commentary and map, and the staging of a bout. Tests
   check where the letters are in each scene, and read the stones' colors back from the canvas.
 - The stage for reduced motion. Its stillness, its changes of scene and a bout are read back from

@@ -73,6 +73,7 @@ pub fn Place.limit(self) -> Limit { @terms().limit }
 pub fn Place.herd(self) -> Herd {
   claim result.limit == @limit()
   claim plays_with(result, words.original, words.added)
+  claim is_as_chosen(result, self, words.original)
 
   // No stop and no date can freeze the page, or leave it without a herd.
   claim terminates
@@ -93,13 +94,19 @@ spec fn plays_with(found: Herd, original: [Word], added: [Word]) -> Bool {
     }
 }
 
+// Players have saved tries and hints against each herd, so the original words alone decide it.
+spec fn is_as_chosen(found: Herd, place: Place, original: [Word]) -> Bool {
+  opaque
+
+  chosen = muster(place.terms(), place.seed(), original)
+  found.rivals == chosen.rivals and hints_for(found) == hints_for(chosen)
+}
+
+// The lists are parameters so that these claims hold for any words that are added later.
 fn Place.herd_with(self, original: [Word], added: [Word]) -> Herd {
   claim result.limit == @limit()
   claim plays_with(result, original, added)
-
-  // Players have saved tries and hints against each herd, so no added word may move one.
-  spec before = muster(@terms(), @seed(), original)
-  claim result.rivals == before.rivals and hints_for(result) == hints_for(before)
+  claim is_as_chosen(result, self, original)
   claim terminates
   claim never panics except [reserve_herd]
 
