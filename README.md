@@ -26,6 +26,24 @@ Escape clears the word or skips the bouts.
 The two front letters meet. The winner stays to face the next letter, and matching shapes knock each
 other out. A word wins if it has a letter left when the other has none.
 
+### Sparring
+
+**Spar** turns sparring on and off, except during a bout. While it's on, each rival's row shows how
+the draft would fare as it stands, blank stones and all: "Would win, with 2 to spare", "Would lose,
+with 3 standing" or "Would tie". If it would win all three, the advice says so. Sparring sends
+nothing, so only a charge wins stars or opens a herd. A word that was sent shows its own results.
+Sparring stays on through misses and hints, and a reload or a move to another herd turns it off.
+
+It's free at herds 1 to 3, and at any herd that you've beaten. Elsewhere, turning it on counts as two
+misses, once for each herd, and the page says so by the button until it's paid. The price is saved at
+once, and a copied result says "with sparring" if it was paid.
+
+### Stepping through a bout
+
+**Step through**, on any row that shows a result, puts that bout on the stage, paused before its
+first clash. It's free. Next and Back, or the right and left arrows, move by one clash. Done or Escape
+returns to the draft and to sparring as they were.
+
 ## Where the brief was silent
 
 - The word starts each of its three bouts whole, and fights all three even after a loss.
@@ -51,8 +69,9 @@ other out. A word wins if it has a letter left when the other has none.
 - `?herd=2027-03-01` opens that date's herd, with the player's own tries, hints and stars. Every past
   date is open, and so are today and the next two days by the player's calendar, so that a link works
   in every time zone. A later or impossible date leads to the furthest open stop.
-- `?herd=daily` and the Daily button lead to today's herd, under that address. Sending a word or
-  taking a hint there puts the date in the address. A copied result's link always has it.
+- `?herd=daily` and the Daily button lead to today's herd, under that address. Sending a word,
+  taking a hint or paying to spar there puts the date in the address. A copied result's link always
+  has it.
 - Progress is saved in the browser.
 - A saved try that doesn't fit its herd still counts as one miss. If it's over the limit, it isn't put
   back on the horn. A winning word that's saved without stars has to be sent again.
