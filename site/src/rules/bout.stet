@@ -1,7 +1,16 @@
-// A bout between two words. The player's word is the hero, and the other is the rival.
-import ./shapes { Letter, shape_of }
+// A bout between the player's horn, which is the hero, and a rival's word.
+import ./draft { Slot }
+import ./shapes { Shape, shape_of }
 
 pub type Word = Text where it.size >= 1 and it.bytes.all(letter => letter is 'A'..='Z')
+
+// The hero's stones, from the front. They needn't spell a word, and a blank one fights as its
+// shape.
+pub type Horn = List<Slot> where it.size >= 1
+
+// Shapes are all that the rules go by.
+pub spec fn shapes_in(word: Word) -> [Shape] { word.bytes.map(letter => shape_of(letter)) }
+pub spec fn shapes_on(stones: [Slot]) -> [Shape] { stones.map(stone => stone.shape()) }
 
 // How a clash or a whole bout went for the hero.
 pub type Outcome = won | lost | tied
@@ -10,20 +19,19 @@ pub type Outcome = won | lost | tied
 // of the two letters that meet next.
 pub data Fallen { hero: Size = 0, rival: Size = 0 }
 
-pub fn clash(hero: Letter, rival: Letter) -> Outcome {
-  claim (result == :tied) == (shape_of(hero) == shape_of(rival))
-  claim (result == :won) == match shape_of(hero) {
-    :round => shape_of(rival) == :straight
-    :straight => shape_of(rival) == :slanted
-    :slanted => shape_of(rival) == :round
+pub fn clash(hero: Shape, rival: Shape) -> Outcome {
+  claim (result == :tied) == (hero == rival)
+  claim (result == :won) == match hero {
+    :round => rival == :straight
+    :straight => rival == :slanted
+    :slanted => rival == :round
   }
 
-  (ours, theirs) = (shape_of(hero), shape_of(rival))
-  if ours == theirs { :tied } else if ours.prey() == theirs { :won } else { :lost }
+  if hero == rival { :tied } else if hero.prey() == rival { :won } else { :lost }
 }
 
 // The rules as the brief words them: how a bout ends if it goes on from these two positions.
-pub spec fn outcome_from(hero: Word, rival: Word, ours: Int, theirs: Int) -> Outcome {
+pub spec fn outcome_from(hero: [Shape], rival: [Shape], ours: Int, theirs: Int) -> Outcome {
   require 0 <= ours <= hero.size and 0 <= theirs <= rival.size
   decreases hero.size - ours + rival.size - theirs
 
@@ -39,18 +47,24 @@ pub spec fn outcome_from(hero: Word, rival: Word, ours: Int, theirs: Int) -> Out
   }
 }
 
+// How a whole bout between two words ends.
+pub spec fn outcome_of(hero: Word, rival: Word) -> Outcome {
+  outcome_from(shapes_in(hero), shapes_in(rival), 0, 0)
+}
+
 // Whether the hero has a letter left when the rival has none. This keeps no record of the bout,
 // since choosing a herd asks it of thousands of words.
 pub fn beats(hero: Word, rival: Word) -> Bool {
-  claim result == (outcome_from(hero, rival, 0, 0) == :won)
+  claim result == (outcome_of(hero, rival) == :won)
   claim terminates
 
   var ours = 0, theirs = 0
   while ours < hero.size and theirs < rival.size {
-    invariant outcome_from(hero, rival, ours, theirs) == outcome_from(hero, rival, 0, 0)
+    invariant outcome_from(shapes_in(hero), shapes_in(rival), ours, theirs)
+      == outcome_of(hero, rival)
     decreases hero.size - ours + rival.size - theirs
 
-    outcome = clash(hero[ours], rival[theirs])
+    outcome = clash(shape_of(hero[ours]), shape_of(rival[theirs]))
     if outcome != :won { ours += 1 }
     if outcome != :lost { theirs += 1 }
   }
@@ -63,7 +77,7 @@ pub data Clash { before: Fallen, outcome: Outcome, after: Fallen }
 // The record of a bout, which the page plays back. Other files can't make or change one, so every
 // bout that a player watches went by the rules.
 pub type Bout {
-  pub readonly hero: Word,
+  pub readonly hero: Horn,
   pub readonly rival: Word,
   pub readonly clashes: List<Clash>,
   pub readonly fallen: Fallen,
@@ -71,10 +85,10 @@ pub type Bout {
 }
   claim @follows_the_rules()
 
-// The clashes and the outcome are the ones that the rules give for these two words, and a word has
-// letters left at the end exactly when it's the winner.
+// The clashes and the outcome are the ones that the rules give for these two sides, and a side has
+// stones left at the end exactly when it's the winner.
 pub spec fn Bout.follows_the_rules(self) -> Bool {
-  @outcome == outcome_from(@hero, @rival, 0, 0)
+  @outcome == outcome_from(shapes_on(@hero), shapes_in(@rival), 0, 0)
     and (every step in @clashes { is_fair(step, @hero, @rival) })
     and lead_to(@clashes, @fallen)
     and @fallen.hero <= @hero.size
@@ -84,10 +98,10 @@ pub spec fn Bout.follows_the_rules(self) -> Bool {
 }
 
 // The two front letters meet. The loser falls and the winner stays, or in a tie both fall.
-spec fn is_fair(step: Clash, hero: Word, rival: Word) -> Bool {
+spec fn is_fair(step: Clash, hero: Horn, rival: Word) -> Bool {
   step.before.hero < hero.size
     and step.before.rival < rival.size
-    and step.outcome == clash(hero[step.before.hero], rival[step.before.rival])
+    and step.outcome == clash(hero[step.before.hero].shape(), shape_of(rival[step.before.rival]))
     and step.after.hero == step.before.hero + (if step.outcome == :won { 0 } else { 1 })
     and step.after.rival == step.before.rival + (if step.outcome == :lost { 0 } else { 1 })
 }
@@ -100,7 +114,7 @@ spec fn lead_to(clashes: [Clash], end: Fallen) -> Bool {
     and every i in 1..clashes.size { clashes[i].before == clashes[i - 1].after }
 }
 
-pub fn fight(hero: Word, rival: Word) -> Bout {
+pub fn fight(hero: Horn, rival: Word) -> Bout {
   claim result.hero == hero and result.rival == rival
 
   // Each clash removes at least one letter, so a bout can't drag on.
@@ -113,14 +127,14 @@ pub fn fight(hero: Word, rival: Word) -> Bout {
 
   var clashes = List<Clash>(), fallen = Fallen {}
   while fallen.hero < hero.size and fallen.rival < rival.size {
-    invariant outcome_from(hero, rival, fallen.hero, fallen.rival)
-      == outcome_from(hero, rival, 0, 0)
+    invariant outcome_from(shapes_on(hero), shapes_in(rival), fallen.hero, fallen.rival)
+      == outcome_from(shapes_on(hero), shapes_in(rival), 0, 0)
     invariant every step in clashes { is_fair(step, hero, rival) }
     invariant clashes.size <= fallen.hero + fallen.rival and clashes.size < hero.size + rival.size
     decreases hero.size - fallen.hero + rival.size - fallen.rival
 
     before = fallen
-    outcome = clash(hero[before.hero], rival[before.rival])
+    outcome = clash(hero[before.hero].shape(), shape_of(rival[before.rival]))
     if outcome != :won { fallen.hero += 1 }
     if outcome != :lost { fallen.rival += 1 }
     clashes.push(Clash { before, outcome, after: fallen })
@@ -146,7 +160,7 @@ spec fn opposite(outcome: Outcome) -> Outcome {
 }
 
 // Neither side has an advantage: if the two words change places, the same word wins.
-pub proof fn sides_are_even(a: Word, b: Word, in_a: Int, in_b: Int) {
+pub proof fn sides_are_even(a: [Shape], b: [Shape], in_a: Int, in_b: Int) {
   require 0 <= in_a <= a.size and 0 <= in_b <= b.size
   claim outcome_from(a, b, in_a, in_b) == opposite(outcome_from(b, a, in_b, in_a))
   decreases a.size - in_a + b.size - in_b
@@ -158,11 +172,17 @@ pub proof fn sides_are_even(a: Word, b: Word, in_a: Int, in_b: Int) {
   }
 }
 
-// Only shapes matter, and letters on the end never hurt: any word that begins with a winner's
-// shapes wins too. The hints rely on this.
-pub proof fn winning_shapes_win(winner: Word, other: Word, rival: Word, ours: Int, theirs: Int) {
+// Letters on the end never hurt: any word that begins with a winner's shapes wins too.
+// The hints rely on this.
+pub proof fn winning_shapes_win(
+  winner: [Shape],
+  other: [Shape],
+  rival: [Shape],
+  ours: Int,
+  theirs: Int,
+) {
   require 0 <= ours <= winner.size <= other.size and 0 <= theirs <= rival.size
-  require every i in 0..winner.size { shape_of(other[i]) == shape_of(winner[i]) }
+  require every i in 0..winner.size { other[i] == winner[i] }
   claim if outcome_from(winner, rival, ours, theirs) == :won {
     outcome_from(other, rival, ours, theirs) == :won
   }

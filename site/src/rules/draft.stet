@@ -50,6 +50,9 @@ pub fn spelled_by(slots: [Slot]) -> Word? {
   Word.of(text)
 }
 
+// What the page calls these stones in a sentence.
+pub fn title_of(slots: [Slot]) -> Text { spelled_by(slots) else "Your horn" }
+
 pub fn begins_with(word: Word, slots: [Slot]) -> Bool {
   claim result
     == (slots.size <= word.size and every i, slot in slots {

@@ -1,5 +1,6 @@
 // A herd is three rivals and a limit on the length of the word that's sent against them.
-import ./bout { Bout, Outcome, Word, beats, fight, outcome_from }
+import ./bout { Bout, Outcome, Word, beats, fight, outcome_of }
+import ./draft { slots_of }
 
 pub const size = 3
 
@@ -7,7 +8,7 @@ pub const size = 3
 pub const fewest_winners = 5
 
 pub fn beats_all(word: Word, rivals: [Word]) -> Bool {
-  claim result == every rival in rivals { outcome_from(word, rival, 0, 0) == :won }
+  claim result == every rival in rivals { outcome_of(word, rival) == :won }
 
   rivals.all(rival => beats(word, rival))
 }
@@ -99,17 +100,17 @@ pub fn Herd.with_words(self, added: [Word]) -> Herd {
 // make or change one, so a victory can't leave a rival out.
 pub type Charge { pub readonly word: Word, pub readonly bouts: List<Bout> }
   claim @bouts.size == 3
-  claim every bout in @bouts { bout.hero == @word }
+  claim every bout in @bouts { bout.hero == slots_of(@word) }
 
 pub fn Charge.outcomes(self) -> List<Outcome> {
   claim result.size == @bouts.size
-  claim every i, bout in @bouts { result[i] == outcome_from(bout.hero, bout.rival, 0, 0) }
+  claim every i, bout in @bouts { result[i] == outcome_of(@word, bout.rival) }
 
   @bouts.map(bout => bout.outcome)
 }
 
 pub fn Charge.is_victory(self) -> Bool {
-  claim result == every bout in @bouts { outcome_from(bout.hero, bout.rival, 0, 0) == :won }
+  claim result == every bout in @bouts { outcome_of(@word, bout.rival) == :won }
 
   @bouts.all(bout => bout.outcome == :won)
 }
@@ -120,12 +121,12 @@ pub fn Herd.charge(self, word: Word) -> Charge? {
   claim if result is some(charge) { charge.word == word and charge.bouts.size == size }
   claim if result is some(charge) {
     every i, bout in charge.bouts {
-      bout.hero == word and bout.rival == @rivals[i] and bout.follows_the_rules()
+      bout.hero == slots_of(word) and bout.rival == @rivals[i] and bout.follows_the_rules()
     }
   }
 
   claim if result is some(charge) { charge.is_victory() == @winners.has(word) }
 
   if not @playable.has(word) { return none }
-  Charge { word, bouts: @rivals.map(rival => fight(word, rival)) }
+  Charge { word, bouts: @rivals.map(rival => fight(slots_of(word), rival)) }
 }

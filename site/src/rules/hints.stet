@@ -1,5 +1,5 @@
 // Hints give away the shapes of one winning word, from the front, one at a time.
-import ./bout { Word }
+import ./bout { Word, shapes_in }
 import ./draft { Slot, begins_with }
 import ./herd { Herd }
 import ./shapes { shape_of }
@@ -32,9 +32,9 @@ proof fn lookalike_wins(herd: Herd, winner: Word, word: Word, hints: [Slot]) {
   claim if begins_with(word, hints) { herd.winners.has(word) }
 
   if begins_with(word, hints) {
-    bout.winning_shapes_win(winner, word, herd.rivals[0], 0, 0)
-    bout.winning_shapes_win(winner, word, herd.rivals[1], 0, 0)
-    bout.winning_shapes_win(winner, word, herd.rivals[2], 0, 0)
+    bout.winning_shapes_win(shapes_in(winner), shapes_in(word), shapes_in(herd.rivals[0]), 0, 0)
+    bout.winning_shapes_win(shapes_in(winner), shapes_in(word), shapes_in(herd.rivals[1]), 0, 0)
+    bout.winning_shapes_win(shapes_in(winner), shapes_in(word), shapes_in(herd.rivals[2]), 0, 0)
   }
 }
 

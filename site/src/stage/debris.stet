@@ -84,7 +84,7 @@ fn puff(x: F64, facing: F64, seed: Int, age: F64) -> Puff? {
 }
 
 test "the stones in the dust are the letters that have fallen" {
-  duel = Duel { bout: bout.fight("HORN", "JAW"), rival_index: 0 }
+  duel = Duel { bout: bout.fight(draft.slots_of("HORN"), "JAW"), rival_index: 0 }
   expect debris_of(duel, 1.0).stones.is_empty()
   settled = debris_of(duel, schedule.duration(duel.bout))
   expect draft.spelled_by(settled.stones.map(stone => stone.slot)) == "HOJRNA"

@@ -34,7 +34,7 @@ pub fn Duel.locked(self, clash: Size) -> Stance {
     feet: Point {},
     facing: 1.0,
     size: hero_size,
-    horn: slots_of(@bout.hero)[fallen.hero..],
+    horn: @bout.hero[fallen.hero..],
   }
 
   rival = Actor {
@@ -123,7 +123,7 @@ fn Duel.aftermath(self, since: F64) -> (Stance, Frame) {
 
 fn Duel.settled(self, last: Stance, since: F64) -> Stance {
   Stance {
-    hero: settling(last.hero, slots_of(@bout.hero)[@bout.fallen.hero..], since),
+    hero: settling(last.hero, @bout.hero[@bout.fallen.hero..], since),
     rival: settling(last.rival, slots_of(@bout.rival)[@bout.fallen.rival..], since),
   }
 }

@@ -4,7 +4,7 @@ import ../rules/words
 fn spelling(actor: Actor) -> Text { draft.spelled_by(actor.horn) else "" }
 
 test "the horns lose their letters clash by clash, and the loser ends up dazed" {
-  duel = Duel { bout: fight("HORN", "JAW"), rival_index: 1 }
+  duel = Duel { bout: fight(slots_of("HORN"), "JAW"), rival_index: 1 }
   horns =
     [0.5, 1.5, 2.3, 3.2, 4.0].map(seconds => duel.scene(seconds).actors.map(spelling).join(" "))
   expect horns == ["JAW HORN", "JAW ORN", "AW RN", "AW N", "W "]
@@ -12,11 +12,11 @@ test "the horns lose their letters clash by clash, and the loser ends up dazed" 
 }
 
 test "at each clash, the two letters that the rules name are touching" (a: u16, b: u16) {
-  bout = fight(words.all[a % words.all.size], words.all[b % words.all.size])
+  bout = fight(slots_of(words.all[a % words.all.size]), words.all[b % words.all.size])
   duel = Duel { bout, rival_index: 2 }
   for index, clash in bout.clashes {
     [rival, hero] = duel.scene(time_of(index) - 1e-9).actors else panic("a duel has two actors")
-    expect hero.horn[0] == :letter(bout.hero[clash.before.hero])
+    expect hero.horn[0] == bout.hero[clash.before.hero]
     expect rival.horn[0] == :letter(bout.rival[clash.before.rival])
     gap = rival.stone_position(0) - hero.stone_position(0)
     expect gap.x.is_near(touching, 0.1) and gap.y.abs() < 0.1
@@ -26,7 +26,7 @@ test "at each clash, the two letters that the rules name are touching" (a: u16, 
 test "no letter on a horn leaves the frame once the horns have met" {
   hero: Word = each("ACE", "HORN", "TYRANT", "GROUPS")
   rival: Word = each("HIT", "THISTLE", "MAMMOTH", "BOULDER")
-  duel = Duel { bout: fight(hero, rival), rival_index: 2 }
+  duel = Duel { bout: fight(slots_of(hero), rival), rival_index: 2 }
   var seconds = run_up
   while seconds < schedule.duration(duel.bout) {
     shown = duel.scene(seconds)

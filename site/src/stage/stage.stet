@@ -2,6 +2,7 @@
 import browser
 import ../game
 import ../playback
+import ../rules/draft { title_of }
 import ./ambience { Ambience, veil_seconds }
 import ./debris { debris_of }
 import ./duel { Duel }
@@ -61,7 +62,7 @@ fn scene_at(seconds: F64) -> Scene {
 
 fn description() -> Text {
   if playback.show is some(show) {
-    return "{show.bout().hero} and {show.bout().rival} lock horns"
+    return "{title_of(show.bout().hero)} and {show.bout().rival} lock horns"
   }
 
   "A young triceratops faces {game.herd.rivals.join(", ")}"

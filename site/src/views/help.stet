@@ -2,11 +2,12 @@
 import icons { Icon }
 import widgets/dialog
 import ../rules/bout { fight }
+import ../rules/draft { slots_of }
 import ../rules/shapes { Shape }
 import ./ringside { Clashes }
-import ./tiles { Tile, Tiles }
+import ./tiles { Stones, Tile, Tiles }
 
-const example = fight("HORN", "MAUL")
+const example = fight(slots_of("HORN"), "MAUL")
 
 pub view Help(on.close) {
   <dialog.Dialog aria-label="How to play" on.close={on.close()}>
@@ -37,7 +38,9 @@ pub view Help(on.close) {
         "each other out. You win a bout if you have a letter left when the rival has none."
       </p>
       <figure>
-        <div class="row"><Tiles word={example.hero}/> "against" <Tiles word={example.rival}/></div>
+        <div class="row">
+          <Stones slots={example.hero}/> "against" <Tiles word={example.rival}/>
+        </div>
         <div class="row">
           <Clashes bout={example} count={example.clashes.size}/>
           <figcaption>

@@ -2,19 +2,19 @@
 import icons { Icon }
 import ../playback { Show }
 import ../rules/bout { Bout, Clash }
-import ../rules/shapes { Letter, shape_of }
+import ../rules/draft { Slot, title_of }
 import ../stage/schedule { fallen_after }
-import ./tiles { Mark, Tile, Tiles }
+import ./tiles { Mark, Stones, Tile }
 
 // This takes the forge's place.
 pub view Ringside(show: Show) {
   live bout = show.bout()
 
   <header>
-    <h2>"Bout {show.index + 1} of 3: {@bout.hero} against {@bout.rival}"</h2>
+    <h2>"Bout {show.index + 1} of 3: {title_of(@bout.hero)} against {@bout.rival}"</h2>
   </header>
   <div class="standing">
-    <Tiles word={@bout.hero} fallen={fallen_after(@bout, playback.struck).hero}/>
+    <Stones slots={@bout.hero} fallen={fallen_after(@bout, playback.struck).hero}/>
   </div>
   <Clashes bout={@bout} count={playback.struck}/>
   <div class="row">
@@ -31,7 +31,7 @@ pub view Clashes(bout: Bout, count: Size) {
   <ol class="clashes" aria-label="The clashes">
     for index, clash in bout.clashes[..count] key index {
       <li>
-        <Tile slot={:letter(bout.hero[clash.before.hero])}/>
+        <Tile slot={bout.hero[clash.before.hero]}/>
         <Mark outcome={clash.outcome}/>
         <Tile slot={:letter(bout.rival[clash.before.rival])}/>
       </li>
@@ -45,23 +45,28 @@ pub view Commentary(show: Show) {
 }
 
 fn commentary(bout: Bout, struck: Size) -> Text {
-  if struck == 0 { return "{bout.hero} charges {bout.rival}!" }
+  if struck == 0 { return "{title_of(bout.hero)} charges {bout.rival}!" }
   latest = describe(bout, bout.clashes[struck - 1])
   if struck < bout.clashes.size { return latest }
   match bout.outcome {
-    :won => "{latest}. {bout.hero} wins!"
+    :won => "{latest}. {title_of(bout.hero)} wins!"
     :lost => "{latest}. {bout.rival} wins."
     :tied => "{latest}. It's a tie."
   }
 }
 
 fn describe(bout: Bout, clash: Clash) -> Text {
-  (ours, theirs) = (bout.hero[clash.before.hero], bout.rival[clash.before.rival])
+  (ours, theirs) = (bout.hero[clash.before.hero], Slot.letter(bout.rival[clash.before.rival]))
   match clash.outcome {
     :won => "Your {with_shape(ours)} beats {with_shape(theirs)}"
     :lost => "Your {with_shape(ours)} falls to {with_shape(theirs)}"
-    :tied => "Two {shape_of(ours).name} letters, {Char(ours)} and {Char(theirs)}, both fall"
+    :tied if ours is :blank(_) => "Your {with_shape(ours)} and {with_shape(theirs)} both fall"
+    :tied => "Two {ours.shape().name} letters, {name_of(ours)} and {name_of(theirs)}, both fall"
   }
 }
 
-fn with_shape(letter: Letter) -> Text { "{shape_of(letter).name} {Char(letter)}" }
+fn with_shape(stone: Slot) -> Text { "{stone.shape().name} {name_of(stone)}" }
+
+fn name_of(stone: Slot) -> Text {
+  if stone is :letter(letter) { "{Char(letter)}" } else { "stone" }
+}

@@ -1,6 +1,7 @@
 import json
 import test_tabs { BoundingBox, becomes_true, css, wait }
 import ../helpers { letters, marks, open_game, spell }
+import ../rules/bout { fight }
 import ../rules/words
 
 with test_tabs
@@ -23,6 +24,18 @@ test "a charge plays out clash by clash, and gives nothing away early" {
   expect letters(tab, ".standing") == "HORN"
   expect becomes_true(15s, () => tab.is_visible("Charge!"))
   expect tab.count(css(".result")) == 3 and tab.is_focused("Your word")
+}
+
+test "the commentary names a blank stone by its shape" {
+  bout = fight([:blank(:slanted), :blank(:slanted), :blank(:round), :letter('E')], "JAWN")
+  expect List.filled_by(5, struck => commentary(bout, struck)) == [
+    "Your horn charges JAWN!",
+    "Your slanted stone beats round J",
+    "Your slanted stone and slanted A both fall",
+    "Your slanted stone and slanted W both fall",
+    "Your round stone falls to slanted N",
+  ]
+  expect commentary(bout, 5) == "Your straight E beats slanted N. Your horn wins!"
 }
 
 test "keys don't change the word while it fights, and Escape skips to the end" {

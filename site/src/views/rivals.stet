@@ -4,6 +4,7 @@ import ../game
 import ../playback
 import ../stage/schedule { fallen_after }
 import ../rules/bout { Bout, Word }
+import ../rules/draft { title_of }
 import ../stage/scene { rival_coats }
 import ./tiles { Cycle, Mark, StarRow, Tile, Tiles }
 import ./victory { Onward }
@@ -99,7 +100,7 @@ view Rival(index: Size, word: Word) {
 
 fn summary(bout: Bout) -> Text {
   match bout.outcome {
-    :won => "Beaten, with {bout.hero[bout.fallen.hero..]} to spare"
+    :won => "Beaten, with {title_of(bout.hero[bout.fallen.hero..])} to spare"
     :lost => "Held on with {bout.rival[bout.fallen.rival..]}"
     :tied => "A tie isn't enough"
   }

@@ -19,10 +19,12 @@ pub view Tile(slot: Slot, is_fallen: Bool = false) {
   </span>
 }
 
-// A whole word, whose first `fallen` letters have been knocked out.
-pub view Tiles(word: Word, fallen: Size = 0) {
+pub view Tiles(word: Word, fallen: Size = 0) { <Stones slots={slots_of(word)} fallen={fallen}/> }
+
+// A row of stones, whose first `fallen` have been knocked out.
+pub view Stones(slots: [Slot], fallen: Size = 0) {
   <span class="tiles">
-    for index, slot in slots_of(word) key index { <Tile slot={slot} is_fallen={index < fallen}/> }
+    for index, slot in slots key index { <Tile slot={slot} is_fallen={index < fallen}/> }
   </span>
 }
 
