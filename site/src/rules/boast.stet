@@ -19,6 +19,7 @@ pub fn boast(place: Place, herd: Herd, record: Record) -> Text {
   }
 
   if record.hints > 0 { lines.push("with {record.hints.with_noun("hint", "hints")}") }
+  if record.has_paid_to_spar { lines.push("with sparring") }
   lines.join("\n")
 }
 
@@ -27,4 +28,11 @@ test "a boast stops at the first victory, and owns up to hints" {
   record = Record { tried: ["HORN", "ACE", "RAM"], hints: 1, stars: 2 }
   expect boast(place, place.herd(), record)
     == "Locking Horns: Herd 1 of 24 ⭐⭐\n🟩🟥🟨\n🟩🟩🟩\nwith 1 hint"
+}
+
+test "a boast owns up to sparring that was paid for" {
+  place = Place.trail(4)
+  record = Record { tried: ["BEAD"], has_paid_to_spar: true, stars: 2 }
+  expect boast(place, place.herd(), record)
+    == "Locking Horns: Herd 4 of 24 ⭐⭐\n🟩🟩🟩\nwith sparring"
 }

@@ -7,10 +7,22 @@ import ./trail { Place, Stop, last_stop }
 pub type Stars = Int where 1 <= it <= 3
 
 // The player's dealings with one herd. It has stars once it's beaten.
-pub data Record { tried: List<Word> = [], hints: Size = 0, stars: Stars? = none }
+pub data Record {
+  tried: List<Word> = [],
+  hints: Size = 0,
+  has_paid_to_spar: Bool = false,
+  stars: Stars? = none,
+}
+
 Record is Json
 
-// A setback is a word that failed, or a hint.
+// Sparring is free up to this stop.
+const last_free_stop = 3
+
+// Elsewhere it counts as this many misses.
+const sparring_price = 2
+
+// A setback is a word that failed, a hint, or one of the misses that sparring counts as.
 pub table stars_after(setbacks: Int) -> Stars {
   0     => 3
   1..=2 => 2
@@ -19,13 +31,14 @@ pub table stars_after(setbacks: Int) -> Stars {
 
 // The stars that the player has won here, or else would win with their next word.
 pub fn Record.stars_in_reach(self) -> Stars {
-  spec setbacks = @tried.size + @hints
+  spec setbacks = @tried.size + @hints + (if @has_paid_to_spar { 2 } else { 0 })
   claim if @stars is some(won) { result == won }
   claim if @stars is none {
     (result == 3) == (setbacks == 0) and (result == 1) == (setbacks > 2)
   }
 
-  @stars else stars_after(@tried.size + @hints)
+  paid = if @has_paid_to_spar { sparring_price } else { 0 }
+  @stars else stars_after(@tried.size + @hints + paid)
 }
 
 // Whether the player has been through this charge. A save that was edited, or made against another
@@ -42,6 +55,7 @@ spec fn is_noted(charge: Charge, was: Record, now: Record) -> Bool {
   // Sending a word again costs nothing.
   now.tried == (if was.tried.has(charge.word) { was.tried } else { was.tried + [charge.word] })
     and now.hints == was.hints
+    and now.has_paid_to_spar == was.has_paid_to_spar
     // Only a victory wins stars, and they never change afterward.
     and now.stars == (if charge.is_victory() { some(was.stars_in_reach()) } else { was.stars })
 }
@@ -60,6 +74,12 @@ pub type Progress { records: Map<Text, Record> = Map() }
   claim every method {
     every place: Place {
       if (old self).at(place).stars is some(won) { @at(place).stars == won }
+    }
+  }
+  // Nobody is asked to pay for sparring twice at one herd, or where it was free.
+  claim every method {
+    every place: Place {
+      if not (old self).must_pay_to_spar(place) { not @must_pay_to_spar(place) }
     }
   }
 
@@ -108,9 +128,35 @@ pub fn Progress.note_hint(edit self, place: Place) {
   spec was = (old self).at(place)
   claim @at(place).hints == was.hints + 1
   claim @at(place).tried == was.tried and @at(place).stars == was.stars
+  claim @at(place).has_paid_to_spar == was.has_paid_to_spar
   claim every other: Place { other == place or @at(other) == (old self).at(other) }
 
   @records.get_or_insert(key(place), Record {}).hints += 1
+}
+
+pub fn Progress.must_pay_to_spar(self, place: Place) -> Bool {
+  spec is_free = place is :trail(1..=3) or @at(place).stars is not none
+  claim result == not (is_free or @at(place).has_paid_to_spar)
+
+  if place is :trail(stop) and stop <= last_free_stop { return false }
+  record = @at(place)
+  record.stars is none and not record.has_paid_to_spar
+}
+
+// Pays this herd's price, if there's one to pay, and returns whether there was.
+pub fn Progress.pay_to_spar(edit self, place: Place) -> Bool {
+  spec was = (old self).at(place)
+  claim result == (old self).must_pay_to_spar(place) and not @must_pay_to_spar(place)
+  claim @at(place).has_paid_to_spar == (result or was.has_paid_to_spar)
+  claim every other: Place { other == place or @at(other) == (old self).at(other) }
+
+  // Sparring adds no try, wins no stars and opens no herd.
+  claim @at(place).tried == was.tried and @at(place).hints == was.hints
+  claim every other: Place { @at(other).stars == (old self).at(other).stars }
+
+  if not @must_pay_to_spar(place) { return false }
+  @records.get_or_insert(key(place), Record {}).has_paid_to_spar = true
+  true
 }
 
 fn Progress.is_beaten(self, stop: Stop) -> Bool { @at(:trail(stop)).stars is not none }

@@ -25,6 +25,32 @@ test "a repeated miss counts once, and a miss after the win doesn't count" {
   expect stars_for(["CUB", "MAN", "YAK", "DOG"], 0) == 3
 }
 
+test "sparring is free at the first three stops and at a beaten herd, and leaves no trace there" {
+  var progress = Progress()
+  progress.note_charge(:trail(5), charge("CUB"))
+  before = progress
+  expect [1, 2, 3, 5].all(stop => not progress.must_pay_to_spar(:trail(stop)))
+  for stop in [1, 2, 3, 5] { expect not progress.pay_to_spar(:trail(Stop(stop))) }
+  expect progress == before
+}
+
+test "elsewhere, sparring counts as two misses, once for each herd" {
+  day = Place.daily(Date.parse("2027-03-01") else panic("that isn't a date"))
+  place = each(Place.trail(4), day)
+  var progress = Progress()
+  expect progress.pay_to_spar(place) and not progress.pay_to_spar(place)
+  expect progress.at(place).stars_in_reach() == 2 and progress.must_pay_to_spar(:trail(5))
+  progress.note_hint(place)
+  expect progress.at(place).stars_in_reach() == 1 and not progress.must_pay_to_spar(place)
+}
+
+test "a price that's been paid is read from a save, and an older save has paid none" {
+  save = `{"records":{"trail 4":{"has_paid_to_spar":true},"trail 5":{"tried":["MAN"],"hints":1}}}`
+  progress = read_save(save) else panic("that save is sound")
+  expect not progress.must_pay_to_spar(:trail(4)) and progress.must_pay_to_spar(:trail(5))
+  expect progress.at(:trail(5)).stars_in_reach() == 2
+}
+
 test "the trail opens one stop at a time, and ends at the last" {
   var progress = Progress {}
   progress.note_charge(:trail(1), charge("MAN"))
