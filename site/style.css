@@ -96,6 +96,8 @@ button:not(.ghost, .plain):enabled:hover { background: var(--edge); }
 
 .stakes { display: flex; flex-wrap: wrap; align-items: center; gap: 8px; min-height: 34px; color: var(--faded); font-size: .9rem; }
 .stakes > button, .hints { margin-left: auto; }
+.spar { display: flex; align-items: center; gap: 6px; }
+.spar span { font-size: .8rem; }
 .hints { --tile: min(22px, 5.5vw); display: flex; gap: 4px; }
 .stars, .star { display: inline-flex; gap: 2px; color: #85695e; }
 .star svg { width: var(--star, 20px); height: var(--star, 20px); }
@@ -139,7 +141,7 @@ button:not(.ghost, .plain):enabled:hover { background: var(--edge); }
 .standing { --tile: min(54px, 15vw); }
 .clashes { --tile: 100%; display: flex; gap: 3px; min-height: 104px; margin: 0; padding: 0; list-style: none; }
 .clashes li { display: flex; flex: 0 1 44px; flex-direction: column; align-items: center; justify-content: center; gap: 2px; min-width: 0; margin: 0; padding: 2px; border-radius: var(--radius); background: var(--clay); animation: pop .16s; }
-.game button[aria-pressed=true] { background: var(--cream); color: #2b1a17; }
+.game button[aria-pressed=true], .game button[aria-pressed=true]:enabled:hover { background: var(--cream); color: #2b1a17; }
 
 @media (max-width: 1100px) {
   .rivals { --tile: 36px; }

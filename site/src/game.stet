@@ -5,11 +5,12 @@ import storage
 import time { Date }
 import ./playback
 import ./rules/address { name_of, place_named }
-import ./rules/bout { Word }
+import ./rules/bout { Bout, Word }
 import ./rules/draft { Slot, matches, slots_of, spelled_by }
 import ./rules/herd { Charge }
 import ./rules/hints { hints_for }
 import ./rules/progress { Progress, read_save }
+import ./rules/sparring
 import ./rules/trail { Place, last_stop }
 import ./rules/visit { Visit }
 import ./sound
@@ -39,12 +40,25 @@ pub live fitting_words: List<Word> = if @slots.is_empty() {
 live prospect: Charge? = if spelled_by(@slots) is some(word) { @herd.charge(word) } else { none }
 pub live can_charge = @prospect is not none
 
-// The page shows how a word fares only once it has been sent.
+// How the draft fared, if it's a word that has been sent.
 pub live verdict: Charge? = if @prospect is some(charge) and @record.has_settled(charge) {
   charge
 } else {
   none
 }
+
+pub live must_pay_to_spar = @progress.must_pay_to_spar(@place)
+pub live is_sparring = sparring.is_on(@current, @progress)
+
+// How an unsent draft would fare. A charge that's playing out isn't given away.
+pub live sparred: List<Bout> = if @verdict is none and playback.show is none {
+  sparring.bouts(@current, @herd, @progress)
+} else {
+  []
+}
+
+// The bouts whose results the rivals' rows show, whether they were sent or sparred.
+pub live bouts: List<Bout> = @verdict?.bouts else @sparred
 
 // A victory takes the keyboard's place, so it isn't shown for a word that's still being typed.
 live is_triumphant = not @current.is_typing and @verdict?.is_victory() == true
@@ -82,6 +96,18 @@ pub fn take_hint() {
 pub fn use_hints() {
   @current.start_with(@hints_given)
   Window.focus("horn")
+}
+
+pub fn toggle_sparring() {
+  if @is_sparring {
+    @current.set_sparring(false)
+    return
+  }
+
+  here = @place
+  has_paid = @must_pay_to_spar and @saved.change(it => it.pay_to_spar(here))
+  if has_paid and here is :daily(_) { put_place_in_address() }
+  @current.set_sparring(true)
 }
 
 pub fn send_word() {

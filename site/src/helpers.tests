@@ -43,6 +43,13 @@ pub fn send(tab: BrowserTab, word: Str) {
 // The ticks, crosses and equals signs inside an element, as "won", "lost" and "tied".
 pub fn marks(tab: BrowserTab, selector: Str) -> List<Text> { tab.texts(css("{selector} .mark")) }
 
+// What the rivals' rows say.
+pub fn results(tab: BrowserTab) -> List<Text> { tab.texts(css(".result")) }
+
+pub fn advice(tab: BrowserTab) -> Text { tab.texts(css(".player > .advice")).join("") }
+pub fn stars_in_reach(tab: BrowserTab) -> Int { tab.count(css(".stakes .star.lit")) }
+pub fn is_sparring(tab: BrowserTab) -> Bool { tab.attribute("Spar", "aria-pressed") == "true" }
+
 // The shape whose color is at this point of the canvas.
 pub fn shape_at(tab: BrowserTab, x: F64, y: F64) -> Str {
   color = tab.color_at(css("canvas"), x, y)

@@ -16,6 +16,7 @@ pub type Visit {
   // word that the draft spells may be only the start of a longer one.
   pub readonly is_typing: Bool = false,
   pub readonly refusal: Refusal = :no,
+  pub readonly is_sparring: Bool = false,
 }
   claim @slots.size <= @place.limit()
   // A refusal never outlasts the full draft that it's about.
@@ -24,7 +25,7 @@ pub type Visit {
 
 // This is the only way to a herd. Asking for one that isn't open leads to the furthest that is.
 pub fn Visit.new(asked: Place, progress: Progress) -> Visit {
-  claim progress.is_open(result.place) and result.refusal == :no
+  claim progress.is_open(result.place) and result.refusal == :no and not result.is_sparring
   claim result.place == if progress.is_open(asked) { asked } else { :trail(progress.frontier()) }
 
   // A player who comes back to a herd finds the last new word that they sent against it.
@@ -112,11 +113,18 @@ pub fn Visit.note_sent(edit self) {
   @refusal = :no
 }
 
+pub fn Visit.set_sparring(edit self, is_on: Bool) {
+  claim @is_sparring == is_on
+  claim @slots == old @slots and @is_typing == old @is_typing and @refusal == old @refusal
+
+  @is_sparring = is_on
+}
+
 // Replaces the draft. A save can hold a word of any length, and one that's too long leaves it
 // empty.
 pub fn Visit.start_with(edit self, slots: [Slot]) {
   claim if slots.size <= @place.limit() { @slots == slots } else { @slots.is_empty() }
-  claim not @is_typing and @refusal == :no
+  claim not @is_typing and @refusal == :no and @is_sparring == old @is_sparring
 
   @slots = if slots.size <= @place.limit() { slots } else { [] }
   @is_typing = false

@@ -71,6 +71,14 @@ pub view Forge() {
 
 fn advice() -> Text {
   if game.is_cut_short { return "Only {game.herd.limit} letters fit here." }
+  if game.sparred.count(bout => bout.outcome == :won) == game.herd.rivals.size {
+    return "These shapes would beat the whole herd. {about_draft()}"
+  }
+
+  about_draft()
+}
+
+fn about_draft() -> Text {
   if game.slots.is_empty() {
     return "Spell a word of up to {game.herd.limit} letters, or plan with blank stones."
   }

@@ -6,6 +6,7 @@ import ../stage/schedule { fallen_after }
 import ../rules/bout { Bout, Word }
 import ../rules/draft { title_of }
 import ../stage/scene { rival_coats }
+import ./spar { Spar }
 import ./tiles { Cycle, Mark, StarRow, Tile, Tiles }
 import ./victory { Onward }
 
@@ -24,12 +25,14 @@ pub view Rivals() {
 view Stakes() {
   <div class="stakes">
     <StarRow count={game.record.stars_in_reach()}/>
+    <span>
+      if game.record.stars is none { "still in reach" } else { "won" }
+    </span>
+    <Spar/>
     if game.record.stars is none {
-      <span>"still in reach"</span>
       <Hints/>
-    } else {
-      <span>"won"</span>
-      if game.winning_word is none { <Onward/> }
+    } else if game.winning_word is none {
+      <Onward/>
     }
   </div>
 }
@@ -61,17 +64,18 @@ view Hints() {
 // A rival's bout against the draft, and how many of its clashes the player has seen.
 fn seen_of(index: Size) -> (Bout, Size)? {
   if playback.show is some(show) and index == show.index { return (show.bout(), playback.struck) }
-  charge = if playback.show is some(show) and index < show.index {
-    show.charge
+  bout = if playback.show is some(show) and index < show.index {
+    show.charge.bouts[index]
   } else {
-    try game.verdict
+    try game.bouts.get(index)
   }
 
-  (charge.bouts[index], charge.bouts[index].clashes.size)
+  (bout, bout.clashes.size)
 }
 
 view Rival(index: Size, word: Word) {
   live seen = seen_of(index)
+  live is_sparred = not game.sparred.is_empty()
   live fallen: Size = if @seen is some((bout, struck)) {
     fallen_after(bout, struck).rival
   } else {
@@ -83,17 +87,21 @@ view Rival(index: Size, word: Word) {
     if @seen is some((bout, struck)) and struck == bout.clashes.size {
       <p class="outcome {bout.outcome.name}">
         <Mark outcome={bout.outcome}/>
-        <span class="result">{summary(bout)}</span>
+        <span class="result">
+          {if @is_sparred { forecast(bout) } else { summary(bout) }}
+        </span>
       </p>
-      <button
-        class="ghost icon small"
-        aria-label="Watch the bout against {word} again"
-        data-tip="Watch again"
-        disabled={playback.show is not none}
-        on.click={game.replay(index)}
-      >
-        <Icon name={icons.rotate_ccw}/>
-      </button>
+      if not @is_sparred {
+        <button
+          class="ghost icon small"
+          aria-label="Watch the bout against {word} again"
+          data-tip="Watch again"
+          disabled={playback.show is not none}
+          on.click={game.replay(index)}
+        >
+          <Icon name={icons.rotate_ccw}/>
+        </button>
+      }
     }
   </li>
 }
@@ -103,6 +111,14 @@ fn summary(bout: Bout) -> Text {
     :won => "Beaten, with {title_of(bout.hero[bout.fallen.hero..])} to spare"
     :lost => "Held on with {bout.rival[bout.fallen.rival..]}"
     :tied => "A tie isn't enough"
+  }
+}
+
+fn forecast(bout: Bout) -> Text {
+  match bout.outcome {
+    :won => "Would win, with {bout.hero.size - bout.fallen.hero} to spare"
+    :lost => "Would lose, with {bout.rival.size - bout.fallen.rival} standing"
+    :tied => "Would tie"
   }
 }
 
