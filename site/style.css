@@ -87,7 +87,10 @@ button:not(.ghost, .plain):enabled:hover { background: var(--edge); }
 .coat-rust { --coat: #cf5f55; }
 .coat-slate { --coat: #7a92b8; }
 .coat-plum { --coat: #9a6fb0; }
-.outcome { display: flex; align-items: center; gap: 6px; margin-left: auto; font-size: .85rem; line-height: 1.2; }
+.ending { display: flex; flex: 1; flex-wrap: wrap; justify-content: flex-end; gap: 2px; min-width: 0; }
+.ending button { height: 24px; min-height: 0; padding: 0 8px; font-size: .78rem; }
+.ending button.icon { width: 24px; min-width: 0; padding: 0; }
+.outcome { display: flex; flex: 0 0 100%; align-items: center; justify-content: flex-end; gap: 6px; font-size: .85rem; line-height: 1.1; text-align: right; }
 .mark { position: relative; display: inline-flex; }
 .won { color: var(--good); }
 .lost, .tied { color: var(--bad); }
@@ -141,6 +144,9 @@ button:not(.ghost, .plain):enabled:hover { background: var(--edge); }
 .standing { --tile: min(54px, 15vw); }
 .clashes { --tile: 100%; display: flex; gap: 3px; min-height: 104px; margin: 0; padding: 0; list-style: none; }
 .clashes li { display: flex; flex: 0 1 44px; flex-direction: column; align-items: center; justify-content: center; gap: 2px; min-width: 0; margin: 0; padding: 2px; border-radius: var(--radius); background: var(--clay); animation: pop .16s; }
+.steps { display: flex; align-items: center; gap: 6px; outline: none; }
+.steps p { flex: 0 1 8.5em; font-weight: 700; font-variant-numeric: tabular-nums; }
+.steps button { touch-action: manipulation; }
 .game button[aria-pressed=true], .game button[aria-pressed=true]:enabled:hover { background: var(--cream); color: #2b1a17; }
 
 @media (max-width: 1100px) {

@@ -18,7 +18,7 @@ fn press(key: KeyEvent) {
   // An Escape that's held down would skip a bout and then clear its results too.
   if key.repeat and key.key == "Escape" { return }
   if playback.show is not none {
-    if key.key == "Escape" { playback.stop() }
+    press_in_bout(key)
     return
   }
 
@@ -36,6 +36,17 @@ fn press(key: KeyEvent) {
 
   key.prevent_default()
   Window.focus("horn")
+}
+
+fn press_in_bout(key: KeyEvent) {
+  match key.key {
+    "Escape" => playback.stop()
+    "ArrowRight" if not playback.is_playing => playback.step_forward()
+    "ArrowLeft" if not playback.is_playing => playback.step_back()
+    else => return
+  }
+
+  key.prevent_default()
 }
 
 view Page() {

@@ -51,7 +51,7 @@ pub live must_pay_to_spar = @progress.must_pay_to_spar(@place)
 pub live is_sparring = sparring.is_on(@current, @progress)
 
 // How an unsent draft would fare. A charge that's playing out isn't given away.
-pub live sparred: List<Bout> = if @verdict is none and playback.show is none {
+pub live sparred: List<Bout> = if @verdict is none and not playback.is_playing {
   sparring.bouts(@current, @herd, @progress)
 } else {
   []
@@ -124,6 +124,12 @@ pub fn replay(index: Size) {
   charge = copy (@verdict else return)
   @progress_before_show = @saved.value
   playback.play(charge, index, index)
+}
+
+pub fn step_through(index: Size) {
+  if @bouts.is_empty() { return }
+  @progress_before_show = @saved.value
+  playback.pause_at_start(@bouts, index)
 }
 
 // The address names the herd, so that a reload comes back to it.

@@ -1,4 +1,4 @@
-// Plays a charge's bouts, one after another.
+// Plays a charge's bouts one after another, or holds a bout still for the player to step through.
 import ./rules/bout { Bout }
 import ./rules/herd { Charge }
 import ./sound
@@ -6,14 +6,16 @@ import ./stage/schedule
 
 const fast_speed = 2.5
 
-// `index` says which of the charge's bouts is on the stage.
-pub data Show { charge: Charge, index: Size }
+// There's a bout for each rival, and `index` says which is on the stage.
+pub data Show { bouts: List<Bout>, index: Size, is_paused: Bool = false }
 
-pub fn Show.bout(self) -> read Bout { @charge.bouts[@index] }
+pub fn Show.bout(self) -> read Bout { @bouts[@index] }
 
 pub var show: Show? = none
 pub var seconds = 0.0
 pub var is_fast = false
+
+pub live is_playing = @show is some(show) and not show.is_paused
 
 pub live struck: Size = if @show is some(show) {
   schedule.struck_by(show.bout(), @seconds)
@@ -27,7 +29,7 @@ pub action play(charge: Charge, first: Size, last: Size) {
 
   Window.scroll_into_view("stage")
   for index in first..=last {
-    @show = Show { charge, index }
+    @show = Show { bouts: charge.bouts, index }
     await run_clock(charge.bouts[index])
   }
 
@@ -44,10 +46,33 @@ fn run_clock(bout: Bout) {
     // A hidden tab gets no frames, so a long gap counts as a short one.
     @seconds += min(now - last_frame, 250.0) / 1000.0 * (if @is_fast { fast_speed } else { 1.0 })
     last_frame = now
-    if @struck > heard {
-      sound.clash(bout.clashes[@struck - 1].outcome)
-      if @struck == bout.clashes.size { sound.ending(bout.outcome) }
-    }
+    if @struck > heard { sound_latest_clash(bout) }
+  }
+}
+
+fn sound_latest_clash(bout: Bout) {
+  sound.clash(bout.clashes[@struck - 1].outcome)
+  if @struck == bout.clashes.size { sound.ending(bout.outcome) }
+}
+
+// Puts a bout on the stage before its first clash. Its clock moves only by the two steps below.
+pub fn pause_at_start(bouts: [Bout], index: Size) {
+  play.stop()
+  @show = Show { bouts, index, is_paused: true }
+  @seconds = schedule.pause_after(bouts[index], 0)
+  Window.scroll_into_view("stage")
+}
+
+pub fn step_forward() {
+  bout = copy (@show else return).bout()
+  if @struck == bout.clashes.size { return }
+  @seconds = schedule.pause_after(bout, @struck + 1)
+  sound_latest_clash(bout)
+}
+
+pub fn step_back() {
+  if @show is some(show) and @struck > 0 {
+    @seconds = schedule.pause_after(show.bout(), @struck - 1)
   }
 }
 

@@ -20,7 +20,7 @@ pub fn bouts(visit: Visit, herd: Herd, progress: Progress) -> List<Bout> {
   claim every i, bout in result { bout.hero == visit.slots and bout.rival == herd.rivals[i] }
 
   if not is_on(visit, progress) { return [] }
-  horn = Horn.of(visit.slots) else return []
+  horn = Horn.of(copy visit.slots) else return []
   herd.rivals.map(rival => fight(horn, rival))
 }
 

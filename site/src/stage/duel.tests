@@ -1,5 +1,6 @@
 import ../rules/bout { Word, fight }
 import ../rules/words
+import ./debris { debris_of }
 
 fn spelling(actor: Actor) -> Text { draft.spelled_by(actor.horn) else "" }
 
@@ -20,6 +21,23 @@ test "at each clash, the two letters that the rules name are touching" (a: u16, 
     expect rival.horn[0] == :letter(bout.rival[clash.before.rival])
     gap = rival.stone_position(0) - hero.stone_position(0)
     expect gap.x.is_near(touching, 0.1) and gap.y.abs() < 0.1
+  }
+}
+
+test "a paused bout has just the stones that are left on its horns, and the rest on the ground" (
+  first: Slot,
+  rest: List<Slot>,
+  pick: u16,
+) {
+  bout = fight([first] + rest[..min(rest.size, 5)], words.all[pick % words.all.size])
+  duel = Duel { bout, rival_index: 0 }
+  for struck in 0..=bout.clashes.size {
+    seconds = schedule.pause_after(bout, struck)
+    expect struck_by(bout, seconds) == struck
+    fallen = schedule.fallen_after(bout, struck)
+    expect duel.scene(seconds).actors.map(actor => actor.horn)
+      == [slots_of(bout.rival)[fallen.rival..], bout.hero[fallen.hero..]]
+    expect debris_of(duel, seconds).stones.size == fallen.hero + fallen.rival
   }
 }
 

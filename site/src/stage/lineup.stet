@@ -1,7 +1,6 @@
 // The scene between charges, where the hero faces the whole herd.
-import ../rules/bout { Outcome, Word }
+import ../rules/bout { Bout, Outcome, Word }
 import ../rules/draft { Slot, slots_of }
-import ../rules/herd { Charge }
 import ../rules/shapes { Shape }
 import ./motion { Point, arch, mix, scatter }
 import ./scene { Actor, Debris, Frame, LooseStone, Scene, horn_length, rival_coats }
@@ -88,10 +87,10 @@ fn rival(index: Int, word: Word, feet: Point, outcome: Outcome?, seconds: F64) -
   }
 }
 
-// The rivals that watch from afar during one of a charge's bouts. Those beaten earlier lie dazed.
-pub fn onlookers(charge: Charge, fighting: Size, seconds: F64) -> List<Actor> {
+// The rivals that watch from afar during one of a horn's bouts. Those beaten earlier lie dazed.
+pub fn onlookers(bouts: [Bout], fighting: Size, seconds: F64) -> List<Actor> {
   var actors = List<Actor>()
-  for index, bout in charge.bouts {
+  for index, bout in bouts {
     if index == fighting { continue }
     outcome: Outcome? = if index < fighting { bout.outcome } else { none }
     actors.push(

@@ -42,6 +42,6 @@ test "the longest horns don't cross, even on a phone" {
 test "the onlookers are the other two rivals, and don't give away a bout that's still to come" {
   rivals = Herd.of(["HIT", "LIFT", "THE"], 3, ["COD", "COG", "CUB", "CUP", "DOG"])
   charge = rivals?.charge("CUB") else panic("CUB is listed")
-  expect onlookers(charge, 1, 0.0).map(actor => (actor.coat, actor.mood))
+  expect onlookers(charge.bouts, 1, 0.0).map(actor => (actor.coat, actor.mood))
     == [(:rust, :dazed), (:plum, :fierce)]
 }

@@ -55,7 +55,7 @@ fn scene_at(seconds: F64) -> Scene {
   duel = Duel { bout: show.bout(), rival_index: show.index }
   Scene {
     ..duel.scene(playback.seconds),
-    onlookers: onlookers(show.charge, show.index, seconds),
+    onlookers: onlookers(show.bouts, show.index, seconds),
     debris: debris_of(duel, playback.seconds),
   }
 }

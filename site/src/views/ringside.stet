@@ -1,4 +1,4 @@
-// What the page says while a bout plays.
+// What the page says while a bout is on the stage.
 import icons { Icon }
 import ../playback { Show }
 import ../rules/bout { Bout, Clash }
@@ -17,12 +17,36 @@ pub view Ringside(show: Show) {
     <Stones slots={@bout.hero} fallen={fallen_after(@bout, playback.struck).hero}/>
   </div>
   <Clashes bout={@bout} count={playback.struck}/>
-  <div class="row">
-    <button aria-pressed={playback.is_fast} on.click={playback.toggle_speed()}>
-      <Icon name={icons.fast_forward}/>
-      "Faster"
+  if show.is_paused {
+    <Steps count={@bout.clashes.size}/>
+  } else {
+    <div class="row">
+      <button aria-pressed={playback.is_fast} on.click={playback.toggle_speed()}>
+        <Icon name={icons.fast_forward}/>
+        "Faster"
+      </button>
+      <button on.click={playback.stop()}><Icon name={icons.skip_forward}/>"Skip"</button>
+    </div>
+  }
+}
+
+// The group has the focus at first, so that a stray Enter presses nothing. A button that has
+// reached its end isn't really disabled, since it would lose the focus.
+view Steps(count: Size) {
+  <div class="steps" role="group" aria-label="Step through the bout" tabindex="-1" autofocus>
+    <p role="status">"Clash {playback.struck} of {count}"</p>
+    <button aria-disabled={playback.struck == 0} on.click={playback.step_back()}>"Back"</button>
+    <button aria-disabled={playback.struck == count} on.click={playback.step_forward()}>
+      "Next"
     </button>
-    <button on.click={playback.stop()}><Icon name={icons.skip_forward}/>"Skip"</button>
+    // Enter acts when it's let go. If it were held, it would go on to pick a word for the draft.
+    <button
+      on.click={playback.stop()}
+      on.keydown.enter={event.prevent_default()}
+      on.keyup.enter={playback.stop()}
+    >
+      "Done"
+    </button>
   </div>
 }
 

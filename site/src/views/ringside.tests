@@ -1,6 +1,7 @@
 import json
-import test_tabs { BoundingBox, becomes_true, css, wait }
-import ../helpers { letters, marks, open_game, spell }
+import test_tabs { BoundingBox, BrowserTab, becomes_true, css, wait }
+import ../helpers { advice, is_sparring, letters, marks, open_game, open_game_at_stop, results }
+import ../helpers { send, shape_at, spell, stars_in_reach, tiles }
 import ../rules/bout { fight }
 import ../rules/words
 
@@ -100,4 +101,116 @@ test "Skip is in sight and covers no letters, on six screens and after many trie
     expect not tab.bounding_boxes(css("canvas, .tile, h2, .tried")).any(box => overlap(box, skip))
     tab.click("Skip")
   }
+}
+
+// The count, what's left on both sides, and the clashes that are listed.
+fn moment(tab: BrowserTab, rival: Str) -> Text {
+  count = tab.texts(css(".steps p")).join("")
+  "{count}: {letters(tab, ".standing")} {letters(tab, rival)} {letters(tab, ".clashes")}"
+}
+
+test "a sent word's bout can be stepped through both ways, and never moves by itself" {
+  set_time_limit(2m)
+  tab = open_game()
+  send(tab, "horn")
+  tab.click("Step through the bout against VEX")
+  wait(1m)
+  expect moment(tab, ".coat-plum") == "Clash 0 of 5: HORN VEX "
+  tab.click("Back")
+  tab.press("left")
+  expect moment(tab, ".coat-plum") == "Clash 0 of 5: HORN VEX "
+  for _ in 0..3 { tab.click("Next") }
+  expect moment(tab, ".coat-plum") == "Clash 3 of 5: ..RN ..X HVHEOX"
+  expect tab.is_visible("Your round O falls to slanted X")
+  tab.click("Back")
+  expect moment(tab, ".coat-plum") == "Clash 2 of 5: .ORN ..X HVHE"
+  expect tab.is_visible("Two straight letters, H and E, both fall")
+
+  for _ in 0..4 { tab.press("right") }
+  expect moment(tab, ".coat-plum") == "Clash 5 of 5: .... ... HVHEOXRXNX"
+  expect tab.has_text(css(".commentary"), "It's a tie.") and results(tab)[2] == "A tie isn't enough"
+  tab.press("left")
+  expect moment(tab, ".coat-plum") == "Clash 4 of 5: ...N ..X HVHEOXRX" and results(tab).size == 2
+  spell(tab, "d")
+  tab.press("escape")
+  expect letters(tab, ".slots") == "HORN" and tab.count(css(".tried button")) == 1
+  expect stars_in_reach(tab) == 2 and not is_sparring(tab)
+}
+
+test "a sparred bout can be stepped through, and Done goes back to the draft" {
+  tab = open_game()
+  tab.click("Spar")
+  spell(tab, "322")
+  sparred = results(tab)
+  tab.click("Step through the bout against JAW")
+  expect tab.is_visible("Clash 0 of 3") and tab.is_disabled("Spar")
+  expect results(tab) == [sparred[0], sparred[2]]
+  for said in [
+    "Your slanted stone beats round J",
+    "Your slanted stone and slanted A both fall",
+    "Your straight stone beats slanted W. Your horn wins!",
+  ] {
+    tab.click("Next")
+    expect tab.texts(css(".commentary")) == [said]
+  }
+
+  expect tiles(tab, ".standing") == ["slanted, out", "straight", "straight"]
+  expect tiles(tab, ".clashes")
+    == ["slanted", "J round", "slanted", "A slanted", "straight", "W slanted"]
+  expect results(tab) == sparred
+  tab.click("Done")
+  spell(tab, "s")
+  expect tiles(tab, ".slots") == ["slanted", "straight", "straight", "S round"] and is_sparring(tab)
+  expect tab.stored(:local, "progress") is none
+}
+
+test "keys do nothing while stepping, and the draft comes back with its notice and its pause" {
+  tab = open_game_at_stop(4)
+  tab.click("Spar")
+  spell(tab, "beads")
+  tab.click("Step through the bout against MANE")
+  for key in ["backspace", "a", "1", "enter", "enter"] { tab.press(key) }
+  expect tab.has_text(css(".steps"), "Clash 0 of") and stars_in_reach(tab) == 2
+  tab.key_down("escape")
+  tab.key_repeat("escape")
+  tab.key_up("escape")
+  tab.press("enter")
+  expect letters(tab, ".slots") == "BEAD" and advice(tab) == "Only 4 letters fit here."
+  tab.press("enter")
+  expect tab.is_visible("BEAD charges MANE!")
+}
+
+test "an Enter that's held down on Done doesn't go on to change the draft" {
+  tab = open_game()
+  tab.click("Spar")
+  spell(tab, "322")
+  tab.click("Step through the bout against JAW")
+  tab.focus("Done")
+  tab.key_down("enter")
+  tab.key_repeat("enter")
+  tab.key_up("enter")
+  expect tiles(tab, ".slots") == ["slanted", "straight", "straight"]
+}
+
+test "stepping through a victory goes back to it, and a move to another herd ends the stepping" {
+  tab = open_game()
+  send(tab, "ace")
+  tab.click("Step through the bout against BOG")
+  tab.click("Done")
+  expect tab.is_visible("ACE outlasts the whole herd!")
+  tab.click("Step through the bout against BOG")
+  tab.click("Daily")
+  expect not tab.is_visible("Done") and results(tab) == [] and tab.is_visible("Charge!")
+}
+
+test "a bout that's watched again plays by itself after stepping, and the arrows leave it alone" {
+  tab = open_game()
+  send(tab, "horn")
+  tab.click("Step through the bout against VEX")
+  tab.click("Next")
+  tab.click("Done")
+  tab.click("Watch the bout against VEX again")
+  tab.press("right")
+  expect tab.is_visible("HORN charges VEX!") and not tab.is_visible("Next")
+  expect becomes_true(8s, () => tab.is_visible("Charge!"))
 }

@@ -65,7 +65,7 @@ view Hints() {
 fn seen_of(index: Size) -> (Bout, Size)? {
   if playback.show is some(show) and index == show.index { return (show.bout(), playback.struck) }
   bout = if playback.show is some(show) and index < show.index {
-    show.charge.bouts[index]
+    show.bouts[index]
   } else {
     try game.bouts.get(index)
   }
@@ -75,7 +75,6 @@ fn seen_of(index: Size) -> (Bout, Size)? {
 
 view Rival(index: Size, word: Word) {
   live seen = seen_of(index)
-  live is_sparred = not game.sparred.is_empty()
   live fallen: Size = if @seen is some((bout, struck)) {
     fallen_after(bout, struck).rival
   } else {
@@ -85,25 +84,41 @@ view Rival(index: Size, word: Word) {
   <li class="rival coat-{rival_coats[index].name}" class.fighting={playback.show?.index == index}>
     <Tiles word={word} fallen={@fallen}/>
     if @seen is some((bout, struck)) and struck == bout.clashes.size {
-      <p class="outcome {bout.outcome.name}">
-        <Mark outcome={bout.outcome}/>
-        <span class="result">
-          {if @is_sparred { forecast(bout) } else { summary(bout) }}
-        </span>
-      </p>
-      if not @is_sparred {
-        <button
-          class="ghost icon small"
-          aria-label="Watch the bout against {word} again"
-          data-tip="Watch again"
-          disabled={playback.show is not none}
-          on.click={game.replay(index)}
-        >
-          <Icon name={icons.rotate_ccw}/>
-        </button>
-      }
+      <Result index={index} bout={bout}/>
     }
   </li>
+}
+
+view Result(index: Size, bout: Bout) {
+  live is_sparred = not game.sparred.is_empty()
+
+  <div class="ending">
+    <p class="outcome {bout.outcome.name}">
+      <Mark outcome={bout.outcome}/>
+      <span class="result">
+        {if @is_sparred { forecast(bout) } else { summary(bout) }}
+      </span>
+    </p>
+    <button
+      class="small step"
+      aria-label="Step through the bout against {bout.rival}"
+      disabled={playback.show is not none}
+      on.click={game.step_through(index)}
+    >
+      "Step through"
+    </button>
+    if not @is_sparred {
+      <button
+        class="ghost icon small"
+        aria-label="Watch the bout against {bout.rival} again"
+        data-tip="Watch again"
+        disabled={playback.show is not none}
+        on.click={game.replay(index)}
+      >
+        <Icon name={icons.rotate_ccw}/>
+      </button>
+    }
+  </div>
 }
 
 fn summary(bout: Bout) -> Text {
