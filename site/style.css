@@ -36,8 +36,8 @@ button:not(.ghost, .plain):enabled:hover { background: var(--edge); }
 /* The panels mirror the stage, with the hero on the left. On a phone, the herd comes first. */
 .panels {
   display: grid;
-  grid-template: "player herd" / minmax(0, 1fr) minmax(0, 1fr);
-  gap: 14px 48px;
+  grid-template: "player herd" auto "player tried" 1fr / minmax(0, 1fr) minmax(0, 1fr);
+  gap: 0 48px;
   max-width: 1180px;
   margin: 0 auto;
   padding: 18px 24px;
@@ -83,18 +83,20 @@ button:not(.ghost, .plain):enabled:hover { background: var(--edge); }
 /* The herd. */
 .herd > header { display: flex; align-items: center; justify-content: space-between; gap: 12px; }
 .rivals { display: grid; gap: 8px; margin: 0; padding: 0; list-style: none; }
-.rival { display: flex; align-items: center; gap: 8px; margin: 0; padding: 8px 12px; border-left: 6px solid var(--coat); border-radius: var(--radius); background: var(--clay); }
+
+/* A row keeps its height whatever its result, so that nothing below it moves. */
+.rival { display: flex; align-items: center; gap: 8px; height: 60px; margin: 0; padding: 0 12px; border-left: 6px solid var(--coat); border-radius: var(--radius); background: var(--clay); }
 .coat-rust { --coat: #cf5f55; }
 .coat-slate { --coat: #7a92b8; }
 .coat-plum { --coat: #9a6fb0; }
 .ending { display: flex; flex: 1; flex-wrap: wrap; justify-content: flex-end; gap: 2px; min-width: 0; }
 .ending button { height: 24px; min-height: 0; padding: 0 8px; font-size: .78rem; }
 .ending button.icon { width: 24px; min-width: 0; padding: 0; }
-.outcome { display: flex; flex: 0 0 100%; align-items: center; justify-content: flex-end; gap: 6px; font-size: .85rem; line-height: 1.1; text-align: right; }
+.outcome { display: flex; flex: 0 0 100%; flex-direction: row-reverse; align-items: center; gap: 6px; font-size: .85rem; line-height: 1.1; text-align: right; }
 .mark { position: relative; display: inline-flex; }
 .won { color: var(--good); }
 .lost, .tied { color: var(--bad); }
-.tried { display: flex; flex-wrap: wrap; gap: 6px; }
+.tried { grid-area: tried; display: flex; flex-wrap: wrap; align-self: start; gap: 6px; margin-top: 10px; }
 .tried button { gap: 2px; letter-spacing: .04em; }
 
 .stakes { display: flex; flex-wrap: wrap; align-items: center; gap: 8px; min-height: 34px; color: var(--faded); font-size: .9rem; }
@@ -142,15 +144,22 @@ button:not(.ghost, .plain):enabled:hover { background: var(--edge); }
 .commentary { position: absolute; top: 10px; left: 50%; translate: -50%; width: max-content; max-width: 96%; padding: 6px 18px; border-radius: 99px; background: #231715d9; font-size: clamp(.75rem, 2vw, 1.15rem); font-weight: 700; text-align: center; }
 .rival.fighting { outline: 2px solid var(--coat); }
 .standing { --tile: min(54px, 15vw); }
-.clashes { --tile: 100%; display: flex; gap: 3px; min-height: 104px; margin: 0; padding: 0; list-style: none; }
+.clashes { --tile: 100%; display: flex; gap: 3px; min-height: 108px; margin: 0; padding: 0; list-style: none; }
 .clashes li { display: flex; flex: 0 1 44px; flex-direction: column; align-items: center; justify-content: center; gap: 2px; min-width: 0; margin: 0; padding: 2px; border-radius: var(--radius); background: var(--clay); animation: pop .16s; }
 .steps { display: flex; align-items: center; gap: 6px; outline: none; }
-.steps p { flex: 0 1 8.5em; font-weight: 700; font-variant-numeric: tabular-nums; }
+.steps p { flex: 0 1 8.5em; line-height: 1.1; font-weight: 700; font-variant-numeric: tabular-nums; }
 .steps button { touch-action: manipulation; }
 .game button[aria-pressed=true], .game button[aria-pressed=true]:enabled:hover { background: var(--cream); color: #2b1a17; }
 
+/* Sparring can add a line to the advice, and the keys mustn't move when it does. */
+@media (width > 1100px) {
+  .advice.sparring { align-content: center; min-height: 34px; margin-block: -5px; line-height: 17px; }
+}
+
 @media (max-width: 1100px) {
   .rivals { --tile: 36px; }
+  .rival { gap: 2px; padding: 0 4px; }
+  .outcome { gap: 2px; font-size: .75rem; }
   .shape-name { font-size: .7rem; }
 
   /* The advice may take two lines here, and the keys mustn't move under a typing finger. */
@@ -159,11 +168,11 @@ button:not(.ghost, .plain):enabled:hover { background: var(--edge); }
 
 @media (max-width: 900px) {
   .whereabouts { flex-direction: column; font-size: .8rem; line-height: 1.3; }
-  .panels { grid-template: "herd" "player" / minmax(0, 1fr); max-width: 620px; padding: 10px 12px 20px; }
-  .panels > section { gap: 8px; }
+  .panels { grid-template: "herd" "tried" "player" / minmax(0, 1fr); max-width: 620px; padding: 0 12px 20px; }
+  .panels > section { gap: 8px; margin-top: 10px; }
 
   /* A bout comes first, so that Skip is in sight however many tries the herd's panel lists. */
-  .panels.in-bout { grid-template-areas: "player" "herd"; }
+  .panels.in-bout { grid-template-areas: "player" "herd" "tried"; }
 }
 
 @media (max-width: 520px) {
@@ -175,16 +184,21 @@ button:not(.ghost, .plain):enabled:hover { background: var(--edge); }
   .land { --star: 12px; gap: 4px; padding: 8px; }
   h2 { font-size: 1rem; }
   .cycle { --tile: 20px; gap: 3px; font-size: .75rem; }
-  .rivals { --tile: 7.6vw; gap: 4px; }
+
+  /* The tries come last, so that however many there are, the rows and the keys share the screen. */
+  .panels { grid-template-areas: "herd" "player" "tried"; }
+
+  .rivals { --tile: min(7.6vw, (100vw - 154px) / 7); gap: 4px; }
   .outcome { font-size: .7rem; line-height: 1.1; text-align: right; }
   .outcome .mark { position: relative; display: none; }
   .entry { gap: 8px; }
   .charge { height: 46px; padding-inline: 14px; font-size: 1rem; }
   .fitting [role=listbox] { font-size: .92rem; }
-
-  /* A row keeps its height whatever its result, so that the keys below it don't move. */
-  .rival { gap: 2px; height: 40px; padding: 0 2px 0 4px; }
-
+  .rival { height: 54px; }
+  .ending button { padding: 0 5px; font-size: .7rem; }
+  .spar { flex: 1 1 0; }
+  .spar span { min-width: 6.4em; font-size: .7rem; line-height: 1.1; }
+  .player > .advice.sparring { min-height: 51px; }
   .shape-name { display: none; }
   .key { flex-basis: 8.33%; padding-block: 4px; }
 }

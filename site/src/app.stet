@@ -8,7 +8,7 @@ import ./stage/stage { Stage }
 import ./views/forge { Forge }
 import ./views/masthead { Masthead }
 import ./views/ringside { Commentary, Ringside }
-import ./views/rivals { Rivals }
+import ./views/rivals { Rivals, Tried }
 import ./views/victory { Victory }
 
 // The player can type from anywhere on the page.
@@ -17,8 +17,13 @@ fn press(key: KeyEvent) {
 
   // An Escape that's held down would skip a bout and then clear its results too.
   if key.repeat and key.key == "Escape" { return }
+  if playback.is_playing {
+    if key.key == "Escape" { playback.stop() }
+    return
+  }
+
   if playback.show is not none {
-    press_in_bout(key)
+    press_while_stepping(key)
     return
   }
 
@@ -38,11 +43,11 @@ fn press(key: KeyEvent) {
   Window.focus("horn")
 }
 
-fn press_in_bout(key: KeyEvent) {
+fn press_while_stepping(key: KeyEvent) {
   match key.key {
-    "Escape" => playback.stop()
-    "ArrowRight" if not playback.is_playing => playback.step_forward()
-    "ArrowLeft" if not playback.is_playing => playback.step_back()
+    "Escape" => playback.finish_stepping()
+    "ArrowRight" => playback.step_forward()
+    "ArrowLeft" => playback.step_back()
     else => return
   }
 
@@ -59,6 +64,7 @@ view Page() {
       </div>
       <div class="panels" class.in-bout={playback.show is not none}>
         <section class="herd" aria-label="The herd"><Rivals/></section>
+        if not game.record.tried.is_empty() { <Tried/> }
         <section class="player" aria-label="Your horn">
           if playback.show is some(show) {
             <Ringside show={show}/>

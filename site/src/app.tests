@@ -1,5 +1,7 @@
-import test_tabs { css, open_tab, wait }
-import ./helpers { open_game, open_game_at_stop, send, shape_at, spell }
+import json
+import test_tabs { BrowserTab, css, open_blank_tab, open_tab, wait }
+import ./helpers { is_in_sight, open_game, open_game_at_stop, results, send, shape_at, spell }
+import ./rules/words
 
 with test_tabs
 
@@ -76,6 +78,81 @@ test "the Hint button stays on the narrowest phone's screen beside five hints" {
   for _ in 0..5 { tab.click("Hint") }
   button = tab.bounding_box("Hint")
   expect button.x + button.width <= 320.0
+}
+
+// Opens the last herd on a small phone, where this is its record.
+fn open_last_herd_on_phone(record: Str) -> BrowserTab {
+  tab = open_blank_tab()
+  tab.add_touch_screen()
+  tab.resize(360, 640)
+  tab.visit("/")
+  tab.set_frame_rate(4)
+  earlier = List.filled_by(23, index => `"trail ` + "{index + 1}" + `":{"stars":1},`).join("")
+  tab.store(:local, "progress", `{"records":{` + earlier + `"trail 24":` + record + "}}")
+  tab.reload()
+  tab
+}
+
+fn scroll_to_rows(tab: BrowserTab) {
+  tab.scroll_by(css(".rivals"), 0.0, tab.bounding_box(css(".rivals")).y.floor())
+}
+
+test "on a small phone, the keys stay still while I spar, and the steps stay in sight" {
+  set_time_limit(2m)
+  tried = words.all.filter(word => word.size == 6)[..20]
+  tab = open_last_herd_on_phone(each("\{}", `{"hints":5,"tried":` + json.encode(tried) + "}"))
+  tab.tap("Clear")
+  scroll_to_rows(tab)
+  expect is_in_sight(tab, ".rival, .slots, .key", 640.0)
+  tab.tap("Spar")
+  scroll_to_rows(tab)
+  expect is_in_sight(tab, ".rival, .slots, .key", 640.0)
+  keys = tab.bounding_boxes(css(".keys"))
+  for shape in ["round", "straight", "round", "round", "slanted"] {
+    tab.tap("Any {shape} letter")
+    expect tab.bounding_boxes(css(".keys")) == keys
+  }
+
+  expect results(tab) == ["Would tie", "Would win, with 1 to spare", "Would lose, with 1 standing"]
+  tab.tap("Any slanted letter")
+  expect results(tab)
+    == ["Would win, with 1 to spare", "Would win, with 2 to spare", "Would win, with 1 to spare"]
+  expect tab.bounding_boxes(css(".keys")) == keys
+
+  tab.tap("Step through the bout against TYPHOON")
+  steps = tab.bounding_box(css(".steps"))
+  for struck in 0..=9 {
+    expect tab.is_visible("Clash {struck} of 9") and tab.bounding_box(css(".steps")) == steps
+    expect is_in_sight(tab, "canvas, .steps button", 640.0)
+    tab.tap("Next")
+  }
+
+  tab.tap("Done")
+  expect tab.bounding_boxes(css(".keys")) == keys
+}
+
+// QIGSAW gets the longest advice, and the word that was sent has a second button in each row.
+test "results stay inside their rows and don't move the keys, at any width" {
+  set_time_limit(2m)
+  tab = open_game_at_stop(24)
+  send(tab, "mammal")
+  tab.click("Spar")
+  for width in [320, 360, 521, 901, 1101, 1280] {
+    tab.resize(width, 1100)
+    tab.press("escape")
+    keys = tab.bounding_box(css(".keyboard"))
+    for draft in ["mammal", "2", "qigsaw"] {
+      tab.press("escape")
+      spell(tab, draft)
+      expect tab.bounding_box(css(".keyboard")) == keys
+      rows = tab.bounding_boxes(css(".rival"))
+      for index, box in tab.bounding_boxes(css(".ending")) {
+        expect rows[index].y <= box.y and box.y + box.height <= rows[index].y + rows[index].height
+      }
+
+      expect not tab.overflows_horizontally(css("html, .rival, .ending"))
+    }
+  }
 }
 
 test "no run of clicks and keys breaks the page" {

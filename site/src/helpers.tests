@@ -50,6 +50,12 @@ pub fn advice(tab: BrowserTab) -> Text { tab.texts(css(".player > .advice")).joi
 pub fn stars_in_reach(tab: BrowserTab) -> Int { tab.count(css(".stakes .star.lit")) }
 pub fn is_sparring(tab: BrowserTab) -> Bool { tab.attribute("Spar", "aria-pressed") == "true" }
 
+// Whether all that the selector matches lies between the top and the bottom of the window.
+pub fn is_in_sight(tab: BrowserTab, selector: Str, window_height: F64) -> Bool {
+  boxes = tab.bounding_boxes(css(selector))
+  not boxes.is_empty() and boxes.all(box => -0.5 <= box.y and box.y + box.height <= window_height + 0.5)
+}
+
 // The shape whose color is at this point of the canvas.
 pub fn shape_at(tab: BrowserTab, x: F64, y: F64) -> Str {
   color = tab.color_at(css("canvas"), x, y)

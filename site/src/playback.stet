@@ -1,4 +1,5 @@
 // Plays a charge's bouts one after another, or holds a bout still for the player to step through.
+import browser
 import ./rules/bout { Bout }
 import ./rules/herd { Charge }
 import ./sound
@@ -14,6 +15,9 @@ pub fn Show.bout(self) -> read Bout { @bouts[@index] }
 pub var show: Show? = none
 pub var seconds = 0.0
 pub var is_fast = false
+
+// How far down the page the player was before they began to step.
+var scrolled_to = 0
 
 pub live is_playing = @show is some(show) and not show.is_paused
 
@@ -58,6 +62,7 @@ fn sound_latest_clash(bout: Bout) {
 // Puts a bout on the stage before its first clash. Its clock moves only by the two steps below.
 pub fn pause_at_start(bouts: [Bout], index: Size) {
   play.stop()
+  @scrolled_to = window.scroll_y.round().to_int_clamped()
   @show = Show { bouts, index, is_paused: true }
   @seconds = schedule.pause_after(bouts[index], 0)
   Window.scroll_into_view("stage")
@@ -74,6 +79,12 @@ pub fn step_back() {
   if @show is some(show) and @struck > 0 {
     @seconds = schedule.pause_after(show.bout(), @struck - 1)
   }
+}
+
+// On a phone, the rows and the keys come back to where the player had scrolled them.
+pub fn finish_stepping() {
+  stop()
+  Window.scroll("html", 0, @scrolled_to)
 }
 
 pub fn stop() {

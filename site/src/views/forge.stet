@@ -54,7 +54,14 @@ pub view Forge() {
       "Charge!"
     </button>
   </div>
-  <p class="advice" class.notice={game.is_cut_short} role="status">{advice()}</p>
+  <p
+    class="advice"
+    class.notice={game.is_cut_short}
+    class.sparring={game.is_sparring}
+    role="status"
+  >
+    {advice()}
+  </p>
   <div class="fitting" style.--letters="{game.herd.limit}">
     if game.slots.is_empty() {
       <p class="primer">

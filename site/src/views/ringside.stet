@@ -41,9 +41,9 @@ view Steps(count: Size) {
     </button>
     // Enter acts when it's let go. If it were held, it would go on to pick a word for the draft.
     <button
-      on.click={playback.stop()}
+      on.click={playback.finish_stepping()}
       on.keydown.enter={event.prevent_default()}
-      on.keyup.enter={playback.stop()}
+      on.keyup.enter={playback.finish_stepping()}
     >
       "Done"
     </button>

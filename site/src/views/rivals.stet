@@ -19,7 +19,6 @@ pub view Rivals() {
     for index, word in game.herd.rivals key index { <Rival index={index} word={word}/> }
   </ol>
   <Stakes/>
-  if not game.record.tried.is_empty() { <Tried/> }
 }
 
 view Stakes() {
@@ -137,7 +136,7 @@ fn forecast(bout: Bout) -> Text {
   }
 }
 
-view Tried() {
+pub view Tried() {
   <div class="tried" role="group" aria-label="Words that you've sent">
     for word in game.record.tried {
       charge = game.herd.charge(word) else continue
