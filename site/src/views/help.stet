@@ -58,6 +58,16 @@ pub view Help(on.close) {
         "Win with your first word and no hints for three stars. One or two misses or hints leave you two "
         "stars, and any more leave you one."
       </p>
+      <p>
+        <strong>"Spar"</strong>
+        " shows how your stones would fare against each rival, without sending them. It's free at herds "
+        "1 to 3, and at any herd that you've beaten. Elsewhere it counts as two misses, once for each herd."
+      </p>
+      <p>
+        <strong>"Step through"</strong>
+        " any result, for free, to see its bout one clash at a time. Use Next and Back, or the right and "
+        "left arrows. Done or Escape goes back to your word."
+      </p>
     </div>
   </dialog.Dialog>
 }

@@ -11,3 +11,11 @@ test "the help gives the rules, and its example goes the way that its caption sa
   tab.click("Close")
   expect tab.count(css(".help")) == 0
 }
+
+test "the help explains sparring, its price and stepping" {
+  tab = open_game()
+  tab.click("How to play")
+  for words in ["Spar shows how", "free at herds 1 to 3", "two misses, once", "Step through any"] {
+    expect tab.has_text(css(".help"), words)
+  }
+}
