@@ -1,5 +1,5 @@
 import test_tabs { BrowserTab, TestColor, becomes_true, css, wait }
-import ../helpers { open_game, send, shape_at }
+import ../helpers { open_game, send, shape_at, spell }
 
 with test_tabs
 
@@ -55,4 +55,31 @@ test "with reduced motion, a bout still plays out on the stage" {
   expect becomes_true(5s, () => tab.has_text(css(".commentary"), "It's a tie."))
   wait(1s)
   expect stones.all(((x, y)) => shape_at(tab, x, y) == "none") and tab.is_visible("Skip")
+}
+
+test "the stage shows each step of a bout, going backward too, and a blank stone is blank" {
+  set_time_limit(2m)
+  tab = open_stage(true)
+  tab.click("Spar")
+  spell(tab, "2113")
+  tab.click("Step through the bout against VEX")
+  wait(1s)
+
+  // These points are the middles of the four stones, where a letter would be, and beside V, E and
+  // X.
+  stones = [
+    (623.0, 162.0), (590.0, 190.0), (554.0, 215.0), (516.0, 235.0), (656.0, 162.0), (691.0, 188.0),
+    (729.0, 209.0),
+  ]
+
+  expect stones.map(((x, y)) => shape_at(tab, x, y))
+    == ["straight", "round", "round", "slanted", "slanted", "straight", "slanted"]
+  start = glimpse(tab)
+  for _ in 0..5 { tab.press("right") }
+  wait(1s)
+  expect stones.all(((x, y)) => shape_at(tab, x, y) == "none")
+  for _ in 0..5 { tab.press("left") }
+  wait(3s)
+  expect glimpse(tab) == start
+  expect stones.all(((x, y)) => shape_at(tab, x, y) != "none")
 }

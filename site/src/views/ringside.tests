@@ -1,7 +1,7 @@
 import json
 import test_tabs { BoundingBox, BrowserTab, becomes_true, css, wait }
 import ../helpers { advice, is_sparring, letters, marks, open_game, open_game_at_stop, results }
-import ../helpers { send, shape_at, spell, stars_in_reach, tiles }
+import ../helpers { send, spell, stars_in_reach, tiles }
 import ../rules/bout { fight }
 import ../rules/words
 
