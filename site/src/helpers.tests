@@ -53,7 +53,8 @@ pub fn is_sparring(tab: BrowserTab) -> Bool { tab.attribute("Spar", "aria-presse
 // Whether all that the selector matches lies between the top and the bottom of the window.
 pub fn is_in_sight(tab: BrowserTab, selector: Str, window_height: F64) -> Bool {
   boxes = tab.bounding_boxes(css(selector))
-  not boxes.is_empty() and boxes.all(box => -0.5 <= box.y and box.y + box.height <= window_height + 0.5)
+  not boxes.is_empty()
+    and boxes.all(box => -0.5 <= box.y and box.y + box.height <= window_height + 0.5)
 }
 
 // The shape whose color is at this point of the canvas.

@@ -195,3 +195,25 @@ pub proof fn winning_shapes_win(
     winning_shapes_win(winner, other, rival, ours + 1, theirs + 1)
   }
 }
+
+spec fn are_alike(a: Bout, b: Bout) -> Bool {
+  a.rival == b.rival
+    and a.hero.size == b.hero.size
+    and every i in 0..a.hero.size { a.hero[i].shape() == b.hero[i].shape() }
+}
+
+// Only shapes matter: two horns with the same shapes have the same bout. Sparring relies on this.
+pub proof fn same_shapes_fight_alike(a: Bout, b: Bout) {
+  require are_alike(a, b)
+  claim a.clashes == b.clashes and a.fallen == b.fallen and a.outcome == b.outcome
+
+  first_clashes_agree(a, b, min(a.clashes.size, b.clashes.size))
+}
+
+proof fn first_clashes_agree(a: Bout, b: Bout, count: Int) {
+  require are_alike(a, b) and 0 <= count <= min(a.clashes.size, b.clashes.size)
+  claim every i in 0..count { a.clashes[i] == b.clashes[i] }
+  decreases count
+
+  if count > 0 { first_clashes_agree(a, b, count - 1) }
+}

@@ -7,8 +7,6 @@ import ./visit { Visit }
 
 // The switch alone isn't enough, since another tab can replace the save that held the payment.
 pub fn is_on(visit: Visit, progress: Progress) -> Bool {
-  claim result == (visit.is_sparring and not progress.must_pay_to_spar(visit.place))
-
   visit.is_sparring and not progress.must_pay_to_spar(visit.place)
 }
 
@@ -16,8 +14,13 @@ pub fn is_on(visit: Visit, progress: Progress) -> Bool {
 pub fn bouts(visit: Visit, herd: Herd, progress: Progress) -> List<Bout> {
   // Nothing is given away while there's a price to pay.
   claim if progress.must_pay_to_spar(visit.place) { result.is_empty() }
-  claim result.size == if is_on(visit, progress) and not visit.slots.is_empty() { 3 } else { 0 }
-  claim every i, bout in result { bout.hero == visit.slots and bout.rival == herd.rivals[i] }
+  claim if not progress.must_pay_to_spar(visit.place) {
+    result.size == if visit.is_sparring and not visit.slots.is_empty() { 3 } else { 0 }
+  }
+
+  claim every i, sparred in result {
+    sparred.hero == visit.slots and sparred.rival == herd.rivals[i]
+  }
 
   if not is_on(visit, progress) { return [] }
   horn = Horn.of(copy visit.slots) else return []
@@ -34,5 +37,12 @@ pub proof fn never_lies(visit: Visit, herd: Herd, progress: Progress, word: Word
         and sparred.fallen == charge.bouts[i].fallen
         and sparred.outcome == charge.bouts[i].outcome
     }
+  }
+
+  shown = bouts(visit, herd, progress)
+  if herd.charge(word) is some(charge) and not shown.is_empty() {
+    bout.same_shapes_fight_alike(shown[0], charge.bouts[0])
+    bout.same_shapes_fight_alike(shown[1], charge.bouts[1])
+    bout.same_shapes_fight_alike(shown[2], charge.bouts[2])
   }
 }
