@@ -52,7 +52,8 @@ returns to the draft and to sparring as they were.
 - The list has about 9,000 words of three to six letters. It was written for this game, and isn't a
   whole dictionary. A herd's limit is four, five or six letters, and its rivals may be longer.
 - A first word with no hints wins three stars. One or two misses or hints leave two, and more leave
-  one. A repeated word costs nothing, and stars don't change once they're won.
+  one. Sparring's price counts among the misses. A repeated word costs nothing, and stars don't
+  change once they're won.
 - A letter starts a new word if the one on the horn was just sent or picked, and has either won or
   missed with every slot full. A word that's being typed is never cleared.
 - A letter or a blank stone that there's no room for is refused, and "Only 4 letters fit here." takes
@@ -76,6 +77,14 @@ returns to the draft and to sparring as they were.
 - A saved try that doesn't fit its herd still counts as one miss. If it's over the limit, it isn't put
   back on the horn. A winning word that's saved without stars has to be sent again.
 - On a narrow screen, a bout's panel moves above the herd's while it plays, to keep Skip in sight.
+- While a charge plays, the rows show no sparring results. Stepping counts as a bout, so Spar, Hint and
+  the rows' buttons wait for Done. Only a sent word has Watch again.
+- A click on Spar leaves the focus alone, so Enter still sends the word.
+- In a bout, a draft with a blank stone is called "Your horn", and the stone is "Your round stone".
+- A paused bout shows the next two stones locked together, and its row has a result only at the end.
+  Done scrolls back to where the player was.
+- On a phone, the words that were sent are listed below the keys, so that the rows, the slots and the
+  keys fit on the screen together however many there are.
 - With reduced motion, only the bouts move on the stage, and a clash doesn't shake it.
 
 ## Adding a word
@@ -98,8 +107,8 @@ muster.tests fails, the edit could move a herd, so change the edit and not the t
 - **Every letter has one shape.** It's in exactly one shape's list of letters, which the keyboard is
   drawn from. That's the shape that it fights with, and that the rules give its stone.
 - **A bout follows the rules above,** clash by clash from the front. Its result depends only on the
-  two words, and the same word wins if they change sides. No record of a bout can exist with other
-  clashes or another outcome, so this covers each bout of a charge.
+  shapes of the two sides, and the same one wins if they change places. No record of a bout can exist
+  with other clashes or another outcome, so this covers each bout that's sent or sparred.
 - **Each clash removes at least one letter,** so every bout ends, in fewer clashes than it has letters.
 - **A herd can be beaten.** No herd can exist unless its three rivals differ, and five different
   words within its limit beat them all. The winners that it counts are all such words. At every stop
@@ -118,6 +127,12 @@ muster.tests fails, the edit could move a herd, so change the edit and not the t
 - **A charge is fair.** It takes just the herd's listed words within the limit, fights each rival in
   turn, and is a victory exactly when the word is one of those winners. No record of a charge can
   exist without three bouts of its own word.
+- **Sparring never lies.** It fights the draft as it stands against each rival. Any listed word with
+  exactly the draft's shapes has the same clashes, fallen stones and outcomes when it's sent.
+- **Sparring gives no bouts while there's a price to pay,** and otherwise gives three whenever it's on
+  and the draft has a stone. Switching it leaves the draft alone, and it's off on arriving at a herd.
+- **Sparring's price is paid at most once for a herd,** and never at herds 1 to 3 or at one that's
+  beaten. It counts as two misses. Paying adds no try, changes no stars, and so opens no herd.
 - **Hints don't mislead.** Some listed word begins with all of a herd's hinted shapes, and every
   playable word that does so wins.
 - **The search for words that fit a draft** finds them all and no others, shortest first.
@@ -144,6 +159,11 @@ views draw what the rules return.
 - That the page files a charge or a hint under the herd on the stage, goes by the player's own date,
   and adds up the trail's stars.
 - That the page puts a herd's name in the address when it should, and in a copied result's link.
+- That the page pays and saves the price when Spar is pressed, and shows nothing else about how an
+  unsent draft would fare.
+- Stepping: that each step shows its own moment, both ways, and that Done leaves the draft as it was.
+- That at 360 by 640 the rows, slots and keys fit together, also after twenty tries and five hints,
+  and that the stage, Back, Next and Done are in sight. The keys stay still at six widths.
 - Everything that's shown: the tiles, results, commentary and map, and the staging of a bout. Tests
   check where the letters are in each scene, and read the stones' colors back from the canvas.
 - The stage for reduced motion. Its stillness, its changes of scene and a bout are read back from
@@ -164,7 +184,7 @@ The artwork was checked by eye. The sounds run in the tests, but nobody has list
 | rules/ | The game itself, with no vars or views |
 | stage/ | The canvas. lineup, duel, debris and ambience work out a scene as plain values, and painter paints it |
 | views/ | The markup around the canvas |
-| game.stet, playback.stet | The state, and the clock that plays the bouts |
+| game.stet, playback.stet | The state, and the clock that plays or steps through the bouts |
 | alphabet.stet, sound.stet | The capitals and their stones, and the tones |
 
 The page uses Stet's look, icons, dialog, toasts, tooltips and the combobox's list. It leaves three
