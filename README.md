@@ -44,6 +44,21 @@ once, and a copied result says "with sparring" if it was paid.
 first clash. It's free. Next and Back, or the right and left arrows, move by one clash. Done or Escape
 returns to the draft and to sparring as they were.
 
+### A friend's herd
+
+To dare a friend, put three rivals of your own on the end of the game's address, with hyphens between:
+
+    ?herd=PIZZA-TACO-CURRY
+
+Each has three to seven letters from A to Z, and needn't be a listed word. Small letters mean the same
+as capitals, and another order is another herd. **The three have to differ, and at least five listed
+words have to beat them all,** as at any herd. A link that breaks those rules is refused, so open
+yours before you send it.
+
+It's open to everyone, and plays like a daily herd, with a limit of five letters. It's set in Fern
+Flats, and has its own tries, hints, stars and price for sparring, even if its rivals also stand
+somewhere else. It adds no stars to the trail. A copied result's link has the rivals in capitals.
+
 ## Where the brief was silent
 
 - The word starts each of its three bouts whole, and fights all three even after a loss.
@@ -73,6 +88,8 @@ returns to the draft and to sparring as they were.
 - `?herd=daily` and the Daily button lead to today's herd, under that address. Sending a word,
   taking a hint or paying to spar there puts the date in the address. A copied result's link always
   has it.
+- Any `?herd=` that's refused, even an empty one, leads to the furthest open stop, and the page says
+  "That herd can't be opened." That stays until a charge or a move puts a real herd in the address.
 - Progress is saved in the browser.
 - A saved try that doesn't fit its herd still counts as one miss. If it's over the limit, it isn't put
   back on the horn. A winning word that's saved without stars has to be sent again.
@@ -92,6 +109,8 @@ returns to the draft and to sparring as they were.
 A herd must never change under a player's saved tries and hints. So its rivals and hints are chosen
 with the original list, words.txt, and the words that were added since join it afterward. They're
 offered, sent and counted like any other, even if that makes a herd a little easier than intended.
+The original list also decides whether five words beat a friend's herd, so that a link that's refused
+today isn't opened tomorrow.
 
 1. Put the word in site/src/rules/added_words.txt, in capitals. It needs three to six letters, and
    mustn't be listed already.
