@@ -156,6 +156,6 @@ pub fn todays_place() -> Place { :daily(today()) }
 pub fn move_on() {
   visit(match @place {
     :trail(stop) => if stop < last_stop { :trail(stop + 1) } else { todays_place() }
-    :daily(_) => :trail(@progress.frontier())
+    :daily(_) | :friend(_) => :trail(@progress.frontier())
   })
 }

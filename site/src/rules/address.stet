@@ -1,5 +1,6 @@
 // How the page's address names a herd, as the value of `?herd=`.
 import time { Date }
+import ./dare { Dare }
 import ./trail { Place, Stop }
 
 // Two players' calendars can be this many days apart at the same moment.
@@ -9,6 +10,7 @@ pub fn name_of(place: Place) -> Text {
   match place {
     :trail(stop) => "{stop}"
     :daily(day) => "{day}"
+    :friend(dared) => dared.name()
   }
 }
 
@@ -22,7 +24,8 @@ pub fn place_named(name: Str, today: Date) -> Place? {
     return if day.day_number() <= today.day_number() + days_open_early { :daily(day) } else { none }
   }
 
-  :trail(try Stop.of(try name.to_int()))
+  if name.to_int() is some(number) { return :trail(try Stop.of(number)) }
+  :friend(try Dare.named(name))
 }
 
 // A link or a reload never leads to another herd, however late it comes. It works two days early

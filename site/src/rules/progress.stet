@@ -112,6 +112,7 @@ fn key(place: Place) -> Text {
   match place {
     :trail(stop) => "trail {stop}"
     :daily(day) => "daily {day}"
+    :friend(dared) => "friend {dared.name()}"
   }
 }
 
@@ -166,12 +167,12 @@ pub fn Progress.is_open(self, place: Place) -> Bool {
     :trail(stop) => every earlier: Stop {
       earlier >= stop or @at(:trail(earlier)).stars is not none
     }
-    :daily(_) => true
+    :daily(_) | :friend(_) => true
   }
 
   match place {
     :trail(stop) => stop <= @frontier()
-    :daily(_) => true
+    :daily(_) | :friend(_) => true
   }
 }
 

@@ -1,4 +1,5 @@
 import time { Date }
+import ./dare { Dare }
 import ./herd { Herd }
 
 // Against this herd, a word wins if it begins with a round letter, and MAN and YAK lose.
@@ -78,6 +79,12 @@ test "each herd's record is saved under the key that it has always had" {
   saved = `{"records":{"trail 12":{"tried":["CUB"],"stars":3},`
     + `"daily 2027-03-01":{"tried":["MAN"],"hints":1}}}`
   expect read_save(saved) == progress
+}
+
+test "a friend's herd is saved under its rivals, in capitals and in their order" {
+  var progress = Progress()
+  progress.note_hint(:friend(Dare.named("pizza-Taco-curry") else panic("that's a herd")))
+  expect read_save(`{"records":{"friend PIZZA-TACO-CURRY":{"hints":1}}}`) == progress
 }
 
 test "whatever is saved is read back whole" (progress: Progress) {

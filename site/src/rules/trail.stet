@@ -1,6 +1,8 @@
-// The places where a herd waits: the stops along the trail, and one for each day.
+// The places where a herd waits: the stops along the trail, one for each day, and any that a friend
+// makes up.
 import time { Date }
 import ./bout { Word }
+import ./dare { Dare }
 import ./herd { Herd, beats_all }
 import ./hints { hints_for }
 import ./muster { Limit, Odds, Terms, muster, reserve_herd }
@@ -17,7 +19,7 @@ pub const stops_per_land = 6
 pub const last_stop = 24
 
 pub type Stop = Int where 1 <= it <= last_stop
-pub type Place = trail(stop: Stop) | daily(day: Date)
+pub type Place = trail(stop: Stop) | daily(day: Date) | friend(dared: Dare)
 
 fn terms(limit: Limit, rivals: (Size, Size), odds: Odds) -> Terms {
   Terms { limit, shortest_rival: rivals.0, longest_rival: rivals.1, odds }
@@ -52,22 +54,18 @@ table terms_at(stop: Stop) -> Terms {
   24 => terms(6, (7, 7), 2)
 }
 
-fn Place.terms(self) -> Terms {
-  match self {
-    :trail(stop) => terms_at(stop)
-    :daily(_) => terms(5, (5, 7), 20)
-  }
-}
+const daily_terms = terms(5, (5, 7), 20)
 
-fn Place.seed(self) -> Int {
-  match self {
-    :trail(stop) => stop
-    :daily(day) => day.year * 10_000 + day.month * 100 + day.day
-  }
-}
+fn seed_on(day: Date) -> Int { day.year * 10_000 + day.month * 100 + day.day }
 
 // The most letters that a word may have here.
-pub fn Place.limit(self) -> Limit { @terms().limit }
+pub fn Place.limit(self) -> Limit {
+  match self {
+    :trail(stop) => terms_at(stop).limit
+    :daily(_) => daily_terms.limit
+    :friend(_) => dare.limit
+  }
+}
 
 // The herd that the page plays.
 pub fn Place.herd(self) -> Herd {
@@ -75,7 +73,7 @@ pub fn Place.herd(self) -> Herd {
   claim plays_with(result, words.original, words.added)
   claim is_as_chosen(result, self, words.original)
 
-  // No stop and no date can freeze the page, or leave it without a herd.
+  // No stop, date or link can freeze the page, or leave it without a herd.
   claim terminates
   claim never panics except [reserve_herd]
 
@@ -98,25 +96,40 @@ spec fn plays_with(found: Herd, original: [Word], added: [Word]) -> Bool {
 spec fn is_as_chosen(found: Herd, place: Place, original: [Word]) -> Bool {
   opaque
 
-  chosen = muster(place.terms(), place.seed(), original)
-  found.rivals == chosen.rivals and hints_for(found) == hints_for(chosen)
+  expected: Herd? = match place {
+    :trail(stop) => muster(terms_at(stop), stop, original)
+    :daily(day) => muster(daily_terms, seed_on(day), original)
+    :friend(dared) => Herd.of(dared.rivals, 5, original)
+  }
+
+  expected is some(chosen)
+    and found.rivals == chosen.rivals
+    and hints_for(found) == hints_for(chosen)
 }
 
 // The lists are parameters so that these claims hold for any words that are added later.
 fn Place.herd_with(self, original: [Word], added: [Word]) -> Herd {
+  proved require if self is :friend(dared) { Herd.of(dared.rivals, 5, original) is not none }
   claim result.limit == @limit()
   claim plays_with(result, original, added)
   claim is_as_chosen(result, self, original)
   claim terminates
   claim never panics except [reserve_herd]
 
-  muster(@terms(), @seed(), original).with_words(added)
+  chosen = match self {
+    :trail(stop) => muster(terms_at(stop), stop, original)
+    :daily(day) => muster(daily_terms, seed_on(day), original)
+    :friend(dared) => Herd.of(dared.rivals, dare.limit, original) else panic("a dare can be won")
+  }
+
+  chosen.with_words(added)
 }
 
 pub fn Place.land(self) -> Land {
   match self {
     :trail(stop) => Land.all[(stop - 1) / stops_per_land]
     :daily(day) => Land.all[day.day % Land.all.size]
+    :friend(_) => :ferns
   }
 }
 
@@ -124,5 +137,6 @@ pub fn Place.title(self) -> Text {
   match self {
     :trail(stop) => "Herd {stop} of {last_stop}"
     :daily(day) => "Daily {day}"
+    :friend(_) => "A friend's herd"
   }
 }

@@ -8,15 +8,15 @@ fn expect_fair(found: Herd) {
 }
 
 // A herd's terms are about the original words. Added ones may make it a little easier.
-fn meets_its_terms(place: Place) -> Bool {
-  place.terms().are_met_by(place.herd_with(words.original, []))
+fn meets(place: Place, its_terms: Terms) -> Bool {
+  its_terms.are_met_by(place.herd_with(words.original, []))
 }
 
 test "every stop has a herd that meets its terms" {
   stop = each(1..=last_stop)
   found = Place.trail(stop).herd()
   expect_fair(found)
-  expect meets_its_terms(:trail(stop))
+  expect meets(:trail(stop), terms_at(stop))
 }
 
 fn date(text: Str) -> Date { Date.parse(text) else panic("that isn't a date") }
@@ -43,11 +43,10 @@ test "any date gets a herd that meets the daily terms" (day: Date) {
   set_time_limit(2m)
   found = Place.daily(day).herd()
   expect_fair(found)
-  expect meets_its_terms(:daily(day))
+  expect meets(:daily(day), daily_terms)
 }
 
 test "the reserve is as hard as any other daily herd" {
-  daily_terms = Place.daily(date("2027-01-01")).terms()
   expect daily_terms.are_met_by(reserve_herd(daily_terms.limit, words.original))
 }
 
@@ -112,6 +111,18 @@ test herd_on_day {
   "2027-12-31" => "BRAWL CHOMP MONSOON, limit 5, hints 31231"
   "2028-02-29" => "SLATE FRENZY WRESTLE, limit 5, hints 31121"
   "2030-06-15" => "FLAME CRATER TORNADO, limit 5, hints 31123"
+}
+
+fn herd_of_friend(name: Str) -> Text {
+  as_saved_against(Place.friend(Dare.named(name) else panic("that's no herd")).herd())
+}
+
+test herd_of_friend {
+  "PIZZA-TACO-CURRY"    => "PIZZA TACO CURRY, limit 5, hints 3123"
+  "CURRY-TACO-PIZZA"    => "CURRY TACO PIZZA, limit 5, hints 3123"
+  "BOG-JAW-VEX"         => "BOG JAW VEX, limit 5, hints 312"
+  "XYZ-WAFFLES-OOF"     => "XYZ WAFFLES OOF, limit 5, hints 3213"
+  "CYCLONE-WALLOP-CLAW" => "CYCLONE WALLOP CLAW, limit 5, hints 33123"
 }
 
 // The herds of 366 dates that are `step` days apart.

@@ -28,7 +28,7 @@ pub view Victory(word: Word) {
     }
     <div class="row">
       <Onward is_main/>
-      if game.place is :daily(_) {
+      if game.place is :daily(_) | :friend(_) {
         <button on.click={await copy_result()}><Icon name={icons.share_2}/>"Copy result"</button>
       }
       <button on.click={game.clear_slots()}>"Try another word"</button>
@@ -62,7 +62,7 @@ pub view Onward(is_main: Bool = false) {
   >
     match game.place {
       :trail(stop) => if stop < last_stop { "Next herd" } else { "On to the daily herd" }
-      :daily(_) => "Back to the trail"
+      :daily(_) | :friend(_) => "Back to the trail"
     }
     <Icon name={icons.arrow_right}/>
   </button>
