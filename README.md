@@ -89,7 +89,7 @@ somewhere else. It adds no stars to the trail. A copied result's link has the ri
   taking a hint or paying to spar there puts the date in the address. A copied result's link always
   has it.
 - Any `?herd=` that's refused, even an empty one, leads to the furthest open stop, and the page says
-  "That herd can't be opened." That stays until a charge or a move puts a real herd in the address.
+  "That herd can't be opened." That stays until it's dismissed, or until a charge or a move.
 - Progress is saved in the browser.
 - A saved try that doesn't fit its herd still counts as one miss. If it's over the limit, it isn't put
   back on the horn. A winning word that's saved without stars has to be sent again.

@@ -3,8 +3,9 @@ import locale
 import router
 import storage
 import time { Date }
+import widgets/toasts
 import ./playback
-import ./rules/address { name_of, place_named }
+import ./rules/address { arrive, name_of }
 import ./rules/bout { Bout, Word }
 import ./rules/draft { Slot, matches, slots_of, spelled_by }
 import ./rules/herd { Charge }
@@ -17,7 +18,10 @@ import ./sound
 import ./stage/lineup { Lineup }
 
 live saved = storage.slot("progress", Progress(), from_text: read_save)
-var current = Visit(place_in_address(), @saved.value)
+
+// The address names the herd, so that a reload comes back to it.
+var arrival = arrive(router.query("herd"), today(), @saved.value)
+var current = Visit(@arrival.place, @saved.value)
 pub live place = @current.place
 pub live slots = @current.slots
 pub live is_cut_short = @current.refusal != :no
@@ -132,18 +136,31 @@ pub fn step_through(index: Size) {
   playback.pause_at_start(@bouts, index)
 }
 
-// The address names the herd, so that a reload comes back to it.
-fn place_in_address() -> Place {
-  place_named(router.query("herd") else "", today()) else :trail(@saved.value.frontier())
+// This toast has no time limit, since a link may be opened in a tab that isn't looked at until
+// later.
+task tell_of_refusal {
+  run while @arrival.is_refused
+
+  _ = await toasts.show_with_button(
+    "That herd can't be opened.",
+    "OK",
+    kind: :warning,
+    duration: 0s,
+  )
+}
+
+fn put_in_address(name: Str) {
+  router.replace("?herd={name}")
+  @arrival.is_refused = false
 }
 
 // A page that has only been opened keeps its plain address, which is the one to bookmark.
-fn put_place_in_address() { router.replace("?herd={name_of(@place)}") }
+fn put_place_in_address() { put_in_address(name_of(@place)) }
 
 pub fn visit(destination: Place) {
   playback.stop()
   @current = @current.toward(destination, @saved.value)
-  if destination == todays_place() { router.replace("?herd=daily") } else { put_place_in_address() }
+  if destination == todays_place() { put_in_address("daily") } else { put_place_in_address() }
   if @winning_word is none { Window.focus("horn") }
 }
 

@@ -1,6 +1,7 @@
 // How the page's address names a herd, as the value of `?herd=`.
 import time { Date }
 import ./dare { Dare }
+import ./progress { Progress }
 import ./trail { Place, Stop }
 
 // Two players' calendars can be this many days apart at the same moment.
@@ -26,6 +27,26 @@ pub fn place_named(name: Str, today: Date) -> Place? {
 
   if name.to_int() is some(number) { return :trail(try Stop.of(number)) }
   :friend(try Dare.named(name))
+}
+
+// Where an address leads, and whether that's in place of a herd that it asked for.
+pub data Arrival { place: Place, is_refused: Bool }
+
+// `name` is none for the plain address.
+pub fn arrive(name: Text?, today: Date, progress: Progress) -> Arrival {
+  // Nobody is sent to another herd in silence, or told of a refusal that didn't happen.
+  claim result.is_refused == (name is some(asked) and place_named(asked, today) != result.place)
+  claim if name is some(asked) and place_named(asked, today) is some(place) {
+    result.is_refused == not progress.is_open(place)
+  }
+
+  claim if name is none or result.is_refused { result.place == :trail(progress.frontier()) }
+
+  if name is some(asked) and place_named(asked, today) is some(place) and progress.is_open(place) {
+    return Arrival { place, is_refused: false }
+  }
+
+  Arrival { place: :trail(progress.frontier()), is_refused: name is not none }
 }
 
 // A link or a reload never leads to another herd, however late it comes. It works two days early
