@@ -119,6 +119,7 @@ button:not(.ghost, .plain):enabled:hover { background: var(--edge); }
 .help li { display: flex; align-items: center; gap: 10px; margin: 0; }
 .help li strong { text-transform: capitalize; }
 .help figure { display: grid; gap: 8px; margin: 0; padding: 12px; border: 1px dashed var(--edge); border-radius: var(--radius); }
+.help code { overflow-wrap: anywhere; }
 .help .clashes { width: 200px; }
 .help figcaption { flex: 1 1 200px; color: var(--faded); font-size: .9rem; }
 .land { --star: 14px; display: grid; grid-template-columns: repeat(6, minmax(0, 1fr)); gap: 6px; padding: 10px; border-radius: 14px; }

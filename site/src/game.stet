@@ -1,4 +1,5 @@
 // The state of the game, and everything that the player can do to it.
+import browser
 import locale
 import router
 import storage
@@ -148,6 +149,8 @@ task tell_of_refusal {
     duration: 0s,
   )
 }
+
+pub fn link_to(name: Str) -> Text { "{window.origin}{window.location.pathname}?herd={name}" }
 
 fn put_in_address(name: Str) {
   router.replace("?herd={name}")

@@ -1,6 +1,7 @@
 // The rules, with an example that the real rules fight.
 import icons { Icon }
 import widgets/dialog
+import ../game
 import ../rules/bout { fight }
 import ../rules/draft { slots_of }
 import ../rules/shapes { Shape }
@@ -10,6 +11,8 @@ import ./tiles { Stones, Tile, Tiles }
 const example = fight(slots_of("HORN"), "MAUL")
 
 pub view Help(on.close) {
+  var example_link = game.link_to("PIZZA-TACO-CURRY")
+
   <dialog.Dialog aria-label="How to play" on.close={on.close()}>
     <div class="sheet help">
       <header>
@@ -67,6 +70,15 @@ pub view Help(on.close) {
         <strong>"Step through"</strong>
         " any result, for free, to see its bout one clash at a time. Use Next and Back, or the right and "
         "left arrows. Done or Escape goes back to your word."
+      </p>
+      <p>
+        <strong>"Dare a friend"</strong>
+        " with a herd of your own, by writing three rivals in a link:"
+      </p>
+      <p><code>{@example_link}</code></p>
+      <p>
+        "Each has three to seven letters from A to Z, and needn't be a listed word. The three have to "
+        "differ, and at least five listed words have to beat them all, so open your link before you send it."
       </p>
     </div>
   </dialog.Dialog>

@@ -19,3 +19,13 @@ test "the help explains sparring, its price and stepping" {
     expect tab.has_text(css(".help"), words)
   }
 }
+
+test "the help shows how to write a link to a friend's herd, and its example opens" {
+  tab = open_game()
+  tab.click("How to play")
+  expect tab.has_text(css(".help"), "three to seven letters")
+  links = tab.texts(css(".help code"))
+  expect links == ["https://page.test/?herd=PIZZA-TACO-CURRY"]
+  tab.visit(links[0].replace("https://page.test", ""))
+  expect tab.is_visible("A friend's herd") and letters(tab, ".rivals") == "PIZZATACOCURRY"
+}

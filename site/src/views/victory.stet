@@ -1,5 +1,4 @@
 // What the player sees once a word has beaten the whole herd.
-import browser
 import icons { Icon }
 import widgets/toasts
 import ../game
@@ -38,7 +37,7 @@ pub view Victory(word: Word) {
 
 fn copy_result() {
   // The address itself may say "daily", which is another herd tomorrow.
-  link = "{window.origin}{window.location.pathname}?herd={name_of(game.place)}"
+  link = game.link_to(name_of(game.place))
   if await Clipboard.write("{boast(game.place, game.herd, game.record)}\n{link}") {
     toasts.show("Copied. It doesn't give your word away.", kind: :success)
   } else {
