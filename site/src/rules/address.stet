@@ -20,13 +20,16 @@ pub fn place_named(name: Str, today: Date) -> Place? {
   claim if name == "daily" { result == :daily(today) }
   claim if result is some(:daily(day)) { day.day_number() <= today.day_number() + 2 }
 
+  // A friend's link leads to the same place on any day.
+  claim every named: Dare { (result == :friend(named)) == (Dare.named(name) == named) }
+
   if name == "daily" { return :daily(today) }
   if Date.parse(name) is some(day) {
     return if day.day_number() <= today.day_number() + days_open_early { :daily(day) } else { none }
   }
 
-  if name.to_int() is some(number) { return :trail(try Stop.of(number)) }
-  :friend(try Dare.named(name))
+  if Dare.named(name) is some(dared) { return :friend(dared) }
+  :trail(try Stop.of(try name.to_int()))
 }
 
 // Where an address leads, and whether that's in place of a herd that it asked for.
@@ -54,4 +57,6 @@ pub fn arrive(name: Text?, today: Date, progress: Progress) -> Arrival {
 pub proof fn names_lead_back(place: Place, today: Date) {
   spec is_due = if place is :daily(day) { day.day_number() <= today.day_number() + 2 } else { true }
   claim if is_due { place_named(name_of(place), today) == place }
+
+  if place is :friend(dared) { dare.reads_back(dared) }
 }

@@ -1,6 +1,7 @@
 // What the player has tried and won. The page saves this in the browser.
 import json { Json }
 import ./bout { Word }
+import ./dare
 import ./herd { Charge }
 import ./trail { Place, Stop, last_stop }
 
@@ -107,12 +108,18 @@ pub fn read_save(text: Str) -> Progress? {
   Progress { records }
 }
 
-// No two places share a key, which is what keeps their records apart.
 fn key(place: Place) -> Text {
   match place {
     :trail(stop) => "trail {stop}"
     :daily(day) => "daily {day}"
     :friend(dared) => "friend {dared.name()}"
+  }
+}
+
+// No two places share a key, which is what keeps their records apart.
+proof fn has_its_own_key(place: Place) {
+  claim every other: Place { other == place or key(other) != key(place) } by {
+    if place is :friend(one) and other is :friend(another) { dare.names_differ(one, another) }
   }
 }
 
@@ -122,6 +129,10 @@ pub fn Progress.note_charge(edit self, place: Place, charge: Charge) {
   claim is_noted(charge, (old self).at(place), @at(place))
   claim every other: Place { other == place or @at(other) == (old self).at(other) }
 
+  // A friend's herd can be as easy as they like, so beating it mustn't open a stop.
+  claim if place is :friend(_) { @frontier() == (old self).frontier() }
+
+  proof has_its_own_key(place)
   @records.get_or_insert(key(place), Record {}).note_charge(charge)
 }
 
@@ -132,6 +143,7 @@ pub fn Progress.note_hint(edit self, place: Place) {
   claim @at(place).has_paid_to_spar == was.has_paid_to_spar
   claim every other: Place { other == place or @at(other) == (old self).at(other) }
 
+  proof has_its_own_key(place)
   @records.get_or_insert(key(place), Record {}).hints += 1
 }
 
@@ -156,6 +168,7 @@ pub fn Progress.pay_to_spar(edit self, place: Place) -> Bool {
   claim every other: Place { @at(other).stars == (old self).at(other).stars }
 
   if not @must_pay_to_spar(place) { return false }
+  proof has_its_own_key(place)
   @records.get_or_insert(key(place), Record {}).has_paid_to_spar = true
   true
 }

@@ -72,6 +72,7 @@ pub fn Place.herd(self) -> Herd {
   claim result.limit == @limit()
   claim plays_with(result, words.original, words.added)
   claim is_as_chosen(result, self, words.original)
+  claim if self is :friend(dared) { result.rivals == dared.rivals and result.limit == 5 }
 
   // No stop, date or link can freeze the page, or leave it without a herd.
   claim terminates
