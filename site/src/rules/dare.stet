@@ -39,9 +39,6 @@ pub fn Dare.name(self) -> Text { "{@rivals[0]}-{@rivals[1]}-{@rivals[2]}" }
 
 proof fn rivals_read_back(first: Rival, second: Rival, third: Rival) {
   claim rivals_in("{first}-{second}-{third}") == some((first, second, third))
-
-  cut_join(first, '-', "{second}-{third}")
-  cut_join(second, '-', third)
 }
 
 // Any three rivals that make a herd can be named, in capitals or small letters.
@@ -55,8 +52,6 @@ pub proof fn is_named_by_its_rivals(name: Str, first: Rival, second: Rival, thir
 
 pub proof fn reads_back(dared: Dare) {
   claim Dare.named(dared.name()) == dared
-
-  prove dared.name().upper_ascii() == dared.name()
 
   is_named_by_its_rivals(dared.name(), dared.rivals[0], dared.rivals[1], dared.rivals[2])
 }
