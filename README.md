@@ -2,7 +2,8 @@
 
 A word puzzle on a canvas. A young triceratops faces a herd of three, and each animal has a word for
 its horn. Find one word that outlasts all three, and watch the bouts play out in the dust. There's a
-trail of 24 herds across four lands, and a new herd every day.
+trail of 24 herds across four lands, and a new herd every day. You can also make up a herd for a
+friend.
 
     stet run --watch    # serves it at http://127.0.0.1:8080
     stet test           # the page's tests need Chromium
@@ -130,10 +131,11 @@ muster.tests fails, the edit could move a herd, so change the edit and not the t
   with other clashes or another outcome, so this covers each bout that's sent or sparred.
 - **Each clash removes at least one letter,** so every bout ends, in fewer clashes than it has letters.
 - **A herd can be beaten.** No herd can exist unless its three rivals differ, and five different
-  words within its limit beat them all. The winners that it counts are all such words. At every stop
-  and on every date, its playable words are exactly those of the built-in list within the limit.
-- **Adding words moves no herd.** Whatever words are added, every stop and date has the rivals, limit
-  and hints that the original list gives it. The playable words stay in order from A to Z.
+  words within its limit beat them all. The winners that it counts are all such words. At every stop,
+  date and friend's herd, its playable words are exactly those of the built-in list within the limit.
+- **Adding words moves no herd.** Whatever words are added, every stop, date and friend's herd has the
+  rivals, limit and hints that the original list gives it. The playable words stay in order from A
+  to Z.
 - **The search for a herd ends,** for every stop and date, with a herd that meets its terms by the
   original list, or else the reserve. Three different rivals are refused only if five words can't
   beat them. The search can't panic, except in making the reserve, which is only tested.
@@ -161,6 +163,14 @@ muster.tests fails, the edit could move a herd, so change the edit and not the t
   it, and asking for any other leads to the furthest open stop.
 - **A herd's name in the address leads back to it.** For a daily herd, that holds from two days
   before its date and on every later day, and no name opens it sooner. "daily" names today's.
+- **A friend's link gives the same herd on any day,** with its rivals in order and a limit of five.
+  Three rivals of three to seven letters, in capitals or small letters, are refused only if two are
+  the same or five original words can't beat them. No other name opens a friend's herd.
+- **A friend's herd is always open, and has a record of its own.** A charge, a hint or paying to spar
+  there changes no other herd's record, and so gives no stop stars and opens none.
+- **An address counts as refused exactly when it has a `?herd=` and doesn't lead to the herd that it
+  names.** It then leads to the furthest open stop, as the plain address does. That the page says so
+  is only tested.
 
 The proofs stop at the edge of site/src/rules. They don't say that game.stet hands those rules the
 right place, word and progress, that it clears the draft or the save only when it should, or that the
@@ -178,6 +188,8 @@ views draw what the rules return.
 - That the page files a charge or a hint under the herd on the stage, goes by the player's own date,
   and adds up the trail's stars.
 - That the page puts a herd's name in the address when it should, and in a copied result's link.
+- That a friend's herd has its land, title and victory, and that the notice of a refusal is in sight
+  on three screens and goes when it should.
 - That the page pays and saves the price when Spar is pressed, and shows nothing else about how an
   unsent draft would fare.
 - Stepping: that each step shows its own moment, both ways, and that Done leaves the draft as it was.
