@@ -122,13 +122,15 @@ muster.tests fails, the edit could move a herd, so change the edit and not the t
 
 ## What's proved
 
-`stet prove` proves these of the code in site/src/rules, for every input.
+`stet prove` proves these of the code in site/src/rules, for every input. The *draft* is the letters
+and blank stones in the player's slots. A herd's *record* is its tries, hints and stars, and whether
+sparring was paid for.
 
 - **Every letter has one shape.** It's in exactly one shape's list of letters, which the keyboard is
   drawn from. That's the shape that it fights with, and that the rules give its stone.
 - **A bout follows the rules above,** clash by clash from the front. Its result depends only on the
-  shapes of the two sides, and the same one wins if they change places. No record of a bout can exist
-  with other clashes or another outcome, so this covers each bout that's sent or sparred.
+  shapes of the two sides, and the same one wins if they change places. This covers every bout that's
+  sent or sparred.
 - **Each clash removes at least one letter,** so every bout ends, in fewer clashes than it has letters.
 - **A herd can be beaten.** No herd can exist unless its three rivals differ, and five different
   words within its limit beat them all. The winners that it counts are all such words. At every stop,
@@ -136,45 +138,50 @@ muster.tests fails, the edit could move a herd, so change the edit and not the t
 - **Adding words moves no herd.** Whatever words are added, every stop, date and friend's herd has the
   rivals, limit and hints that the original list gives it. The playable words stay in order from A
   to Z.
-- **The search for a herd ends,** for every stop and date, with a herd that meets its terms by the
-  original list, or else the reserve. Three different rivals are refused only if five words can't
-  beat them. The search can't panic, except in making the reserve, which is only tested.
+- **The search for a herd ends,** for every stop and date. It checks each draw against the original
+  list, and gives a herd that's as hard as intended, or else the reserve. It can't crash, except in
+  making the reserve, which is only tested.
 - **The draft stays within the herd's limit,** whatever is typed or saved. While a word is being
   typed, a letter goes on its end if there's room, and is otherwise refused. Asking for the herd
   that's on the stage keeps the draft. The word that it spells is exactly the letters in its slots.
-- **After a refusal, the draft turns away one press of Enter,** however long it's held, and lets the
-  next one act. Deleting a letter, or replacing or sending the draft, ends the refusal. That the
-  page's two key handlers ask the draft before they act is only tested.
+- **After a letter is refused for lack of room, one press of Enter is turned away,** however long it's
+  held, and the next one acts. Deleting a letter, or replacing or sending the draft, ends that pause.
+  That the page heeds it is only tested.
 - **A charge is fair.** It takes just the herd's listed words within the limit, fights each rival in
-  turn, and is a victory exactly when the word is one of those winners. No record of a charge can
-  exist without three bouts of its own word.
+  turn, and is a victory exactly when the word beats all three. Every charge has three bouts of its
+  own word.
 - **Sparring never lies.** It fights the draft as it stands against each rival. Any listed word with
   exactly the draft's shapes has the same clashes, fallen stones and outcomes when it's sent.
 - **Sparring gives no bouts while there's a price to pay,** and otherwise gives three whenever it's on
   and the draft has a stone. Switching it leaves the draft alone, and it's off on arriving at a herd.
 - **Sparring's price is paid at most once for a herd,** and never at herds 1 to 3 or at one that's
   beaten. It counts as two misses. Paying adds no try, changes no stars, and so opens no herd.
-- **Hints don't mislead.** Some listed word begins with all of a herd's hinted shapes, and every
-  playable word that does so wins.
+- **Hints don't mislead.** Once every hint is taken, some listed word within the limit begins with
+  those shapes, and every such word wins.
 - **The search for words that fit a draft** finds them all and no others, shortest first.
 - **Recording a charge or a hint** changes its own herd's record, and no other. Only a victory wins
-  stars, and it wins as many as the rule above gives. Stars that were won never change.
+  stars: three with no misses or hints, two with one or two, and one with more. Playing on never
+  changes stars that were won.
 - **A stop is open exactly when all those before it are beaten.** Asking for an open herd leads to
   it, and asking for any other leads to the furthest open stop.
-- **A herd's name in the address leads back to it.** For a daily herd, that holds from two days
-  before its date and on every later day, and no name opens it sooner. "daily" names today's.
+- **An open herd's link leads back to it.** A daily herd's works from two days before its date and on
+  every later day, and no link opens it sooner. `?herd=daily` names today's.
 - **A friend's link gives the same herd on any day,** with its rivals in order and a limit of five.
   Three rivals of three to seven letters, in capitals or small letters, are refused only if two are
-  the same or five original words can't beat them. No other name opens a friend's herd.
+  the same or fewer than five words of the original list beat them all. No other name opens a
+  friend's herd.
 - **A friend's herd is always open, and has a record of its own.** A charge, a hint or paying to spar
   there changes no other herd's record, and so gives no stop stars and opens none.
-- **An address counts as refused exactly when it has a `?herd=` and doesn't lead to the herd that it
-  names.** It then leads to the furthest open stop, as the plain address does. That the page says so
-  is only tested.
+- **A link to a shut stop is refused, and an open herd's link never is.** A refused link leads to the
+  furthest open stop, as the plain address does. A link that's mistyped, or whose date is impossible
+  or too far ahead, is refused too, but that's only tested. So is the notice.
 
-The proofs stop at the edge of site/src/rules. They don't say that game.stet hands those rules the
-right place, word and progress, that it clears the draft or the save only when it should, or that the
-views draw what the rules return.
+**Saving and the copied result are only tested.** So nothing proves that a herd's record comes back
+after a reload, and a damaged save can lose stars.
+
+The proofs also stop at the edge of site/src/rules. They don't say that game.stet hands those rules
+the right place, word and progress, that it clears the draft or the save only when it should, or that
+the views draw what the rules return.
 
 ## What's only tested
 
