@@ -36,3 +36,54 @@ The built page was played in Chromium, with keys, a mouse and touch, at widths f
    no notice. Should the player be told?
 5. **At 360 by 640, the notice of a refused link covers the slots and Charge!** Open `?herd=9` with three
    herds beaten. The player has to dismiss it or scroll to see them.
+
+## 2027-01-09, a second review, at 431e865
+
+**Two small bugs found,** both in taking clicks and taps. Either can send a word that wasn't meant.
+No result, star count or record was wrong for the word that was sent.
+
+### Bugs
+
+1. **A tap on a key is lost when the slots are scrolled out of sight, and a second try can press
+   Charge!** Use a phone on its side, at 740 by 280, with nothing saved. Tap A, I and M, scroll up and
+   turn the sound off, scroll to the bottom, and tap S.
+   - The right answer is AIMS, since README.md says "Type a word or tap its letters". That's what
+     happens if the sound button wasn't touched, and AIMS wins three stars.
+   - The draft stayed AIM, and the page jumped by 177 pixels, which put Charge! where S had been. A
+     second tap on that spot sent AIM, which missed and left two stars in reach.
+   - The tap is also lost after choosing a word that was sent before. That was seen at 844 by 290, with
+     a mouse at 640 by 310 (a small laptop at 200% zoom), and upright at 360 by 640 with twenty tries.
+2. **A double click on a word that fits picks another word.** At herd 1, at 1280 by 800, type CA and
+   double-click CAR in the list.
+   - The right answer is CAR, as for one click, since it's the only word that the player chose.
+   - The slots held CARP, and Enter sent CARP. Likewise CAN gave CANE and TEN gave TENS, and a double
+     tap on BAN at 390 by 844 gave BANE. The harm is small, since the longer word wins whenever the
+     chosen one does.
+
+### What was tried
+
+The released page was played in Chromium, with keys, a mouse and emulated touch.
+
+- Over 1,400 random actions in two tabs, a desktop's and a phone's, against a separate model of
+  README.md's rules for typing, picking, hints, sparring, stepping, moves and reloads. They all agreed.
+- Eight languages and time zones, from UTC-12 to UTC+14, with other calendars, digits and directions.
+- Storage that's blocked, a browser that's killed, and a tab that's frozen and woken. A save with ten
+  years of dailies and 500 tries at one herd opened in under 3 seconds, on a processor slowed sixfold.
+- Phones on their side, a tablet, a screen 3,440 wide, forced colors and a large default font.
+- A friend's herd that 4,638 words beat, and a whole charge at herd 24, watched clash by clash.
+- The tests that pin the herds, run as JavaScript. They pass there too.
+
+### For the owner to decide
+
+1. **A new word can run on from a short miss.** At herd 13, send CAR, skip its bouts, type PET and press
+   Enter. CARPET is sent, and counts as a second miss. README.md gives that rule, but after a miss that
+   fills the slots the same keys send PET. Should any miss begin a new word?
+2. **Enter on Hint, three times, sends a word.** At herd 4, the first press takes a hint, the second
+   picks BAD from the list, and the third sends it. A player at the keyboard may have meant three
+   hints. Should Hint keep the focus?
+3. **A browser that's killed forgets the latest play.** A miss and a hint at herd 2 were gone after a
+   kill 20 seconds later, though README.md says that a word counts as soon as it's sent. Stet's guide
+   puts the loss at up to a minute. Is that acceptable?
+4. **With a large default font, the rows' results overlap.** With the browser's font at 24 pixels, at
+   950 by 720, send HORNS at herd 24. Each result spills out of its row, and Watch again lands on the
+   next row's text. Should the rows grow?
