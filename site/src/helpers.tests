@@ -1,6 +1,6 @@
 import codec
 import sha256
-import test_tabs { BrowserTab, css, open_tab }
+import test_tabs { BoundingBox, BrowserTab, css, open_blank_tab, open_tab }
 
 // Opens the game at a low frame rate, since a test has to paint every frame that it waits through.
 pub fn open_game_at(address: Str) -> BrowserTab {
@@ -11,13 +11,57 @@ pub fn open_game_at(address: Str) -> BrowserTab {
 
 pub fn open_game() -> BrowserTab { open_game_at("/") }
 
-// Opens the game with one star won at each earlier stop.
-pub fn open_game_at_stop(stop: Int) -> BrowserTab {
-  tab = open_game()
+// Stores a save with one star won at each earlier stop, and nothing else.
+fn save_up_to(tab: BrowserTab, stop: Int) {
   records = List.filled_by(stop - 1, index => `"trail ` + "{index + 1}" + `":{"stars":1}`)
   tab.store(:local, "progress", `{"records":{` + records.join(",") + "}}")
+}
+
+pub fn open_game_at_stop(stop: Int) -> BrowserTab {
+  tab = open_game()
+  save_up_to(tab, stop)
   tab.reload()
   tab
+}
+
+pub type Pointer = mouse | finger
+
+// Opens the game at a stop, on a screen of this size that's made for this pointer.
+pub fn open_game_on(pointer: Pointer, width: Int, height: Int, stop: Int = 1) -> BrowserTab {
+  tab = open_blank_tab()
+  if pointer == :finger { tab.add_touch_screen() }
+  tab.resize(width, height)
+  save_up_to(tab, stop)
+  tab.visit("/")
+  tab.set_frame_rate(4)
+  tab
+}
+
+// A point of the window, in pixels from its top left corner.
+pub data Point { x: F64, y: F64 }
+
+pub fn middle(box: BoundingBox) -> Point {
+  Point { x: box.x + box.width / 2.0, y: box.y + box.height / 2.0 }
+}
+
+// Presses whatever is at a point of the window, without scrolling to it.
+pub fn put_down(tab: BrowserTab, pointer: Pointer, point: Point) {
+  y = point.y - tab.bounding_box(css("html")).y
+  if pointer == :finger {
+    tab.finger_down(css("html"), point.x, y)
+  } else {
+    tab.point_at(css("html"), point.x, y)
+    tab.pointer_down()
+  }
+}
+
+pub fn lift(tab: BrowserTab, pointer: Pointer) {
+  if pointer == :finger { tab.finger_up() } else { tab.pointer_up() }
+}
+
+pub fn press_at(tab: BrowserTab, pointer: Pointer, point: Point) {
+  put_down(tab, pointer, point)
+  lift(tab, pointer)
 }
 
 pub fn spell(tab: BrowserTab, keys: Str) {

@@ -1,5 +1,6 @@
-import test_tabs { BrowserTab, css }
+import test_tabs { BoundingBox, BrowserTab, css }
 import ../helpers { letters, marks, open_game, open_game_at_stop, send, spell, tiles }
+import ../helpers { middle, open_game_on, press_at }
 
 with test_tabs
 
@@ -216,4 +217,30 @@ test "the widest words have room inside their buttons, at any width" {
       expect room_beside_words(tab) >= 5.0
     }
   }
+}
+
+// Returns where the rows of keys then are.
+fn scroll_to_bottom(tab: BrowserTab) -> List<BoundingBox> {
+  tab.scroll_by(css(".keyboard"), 0.0, 2000.0)
+  tab.bounding_boxes(css(".keys"))
+}
+
+test "a tap on a key counts when the slots are out of sight and another button was just used" {
+  tab = open_game_on(:finger, 740, 280)
+  for key in ["A", "I", "M", "Turn sound off"] { tab.tap(key) }
+  keys = scroll_to_bottom(tab)
+  press_at(tab, :finger, middle(tab.bounding_box("S")))
+  expect letters(tab, ".slots") == "AIMS" and tab.bounding_boxes(css(".keys")) == keys
+  tab.tap("Charge!")
+  tab.tap("Skip")
+  expect tab.count(css(".victory .star.lit")) == 3
+}
+
+test "a click on a key counts when the slots are out of sight and a sent word was just chosen" {
+  tab = open_game_on(:mouse, 640, 310)
+  send(tab, "car")
+  tab.click(css(".tried button"))
+  keys = scroll_to_bottom(tab)
+  press_at(tab, :mouse, middle(tab.bounding_box("S")))
+  expect letters(tab, ".slots") == "S" and tab.bounding_boxes(css(".keys")) == keys
 }
