@@ -1,6 +1,6 @@
-import test_tabs { BoundingBox, BrowserTab, css }
+import test_tabs { BoundingBox, BrowserTab, css, wait }
 import ../helpers { letters, marks, open_game, open_game_at_stop, send, spell, tiles }
-import ../helpers { middle, open_game_on, press_at }
+import ../helpers { Point, Pointer, lift, middle, open_game_on, press_at, put_down }
 
 with test_tabs
 
@@ -243,4 +243,41 @@ test "a click on a key counts when the slots are out of sight and a sent word wa
   keys = scroll_to_bottom(tab)
   press_at(tab, :mouse, middle(tab.bounding_box("S")))
   expect letters(tab, ".slots") == "S" and tab.bounding_boxes(css(".keys")) == keys
+}
+
+// Presses a point for as long as a slow hand does, and expects no key to move meanwhile.
+fn press_slowly(tab: BrowserTab, pointer: Pointer, point: Point) {
+  keys = tab.bounding_boxes(css(".keys"))
+  put_down(tab, pointer, point)
+  wait(250ms)
+  expect tab.bounding_boxes(css(".keys")) == keys
+  lift(tab, pointer)
+  expect tab.bounding_boxes(css(".keys")) == keys
+}
+
+// Each press is at its key's edge, which a key that shrank or sank would lose.
+test "a press on any kind of key acts once and moves no key, wherever the focus and the page are" {
+  set_time_limit(2m)
+  pointer = each(Pointer.mouse, Pointer.finger)
+  (width, height) = each((740, 280), (360, 200), (1280, 240))
+  tab = open_game_on(pointer, width, height)
+  send(tab, "horn")
+  tab.click("Spar")
+  for (focused, key, draft) in [
+    ("Turn sound off", "Delete a letter", "HOR"),
+    ("Hint", "Clear", ""),
+    (css(".tried button"), "A", "A"),
+    ("Your word", "Any round letter", "Ar"),
+    ("Spar", "E", "ArE"),
+    ("Trail", "Z", "ArEZ"),
+    ("Daily", "Q", "ArEZ"),
+  ] {
+    tab.focus(focused)
+    _ = scroll_to_bottom(tab)
+    box = tab.bounding_box(key)
+    left = Point { ..middle(box), x: box.x + 1.0 }
+    top = Point { ..middle(box), y: box.y + 0.5 }
+    press_slowly(tab, pointer, if width == 740 { left } else { top })
+    expect letters(tab, ".slots") == draft and tab.is_focused("Your word")
+  }
 }
