@@ -76,6 +76,8 @@ somewhere else. It adds no stars to the trail. A copied result's link has the ri
   the place of the advice. The first Enter after each refusal does nothing, even if it's held down,
   and a second acts as usual. The Charge! button always acts, even when it's pressed with Enter. The
   notice and the pause end when the draft changes, is replaced or is sent.
+- A tap on a key, Clear or Delete a letter acts once and moves no key, even if the slots are out of
+  sight. It gives the slots the focus.
 - A draft that isn't sent doesn't outlast a reload, a move or a hint.
 - A word counts as soon as it's sent, so a reload doesn't take back a miss.
 - Beating a herd opens the next. The daily herd follows the player's own date.
@@ -202,6 +204,8 @@ the views draw what the rules return.
 - Stepping: that each step shows its own moment, both ways, and that Done leaves the draft as it was.
 - That at 360 by 640 the rows, slots and keys fit together, also after twenty tries and five hints,
   and that the stage, Back, Next and Done are in sight. The keys stay still at six widths.
+- That a slow press at a key's edge acts once and moves no key, with a mouse or a finger, on three
+  short screens.
 - Everything that's shown: the tiles, results, commentary and map, and the staging of a bout. Tests
   check where the letters are in each scene, and read the stones' colors back from the canvas.
 - The stage for reduced motion. Its stillness, its changes of scene and a bout are read back from

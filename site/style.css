@@ -75,9 +75,12 @@ button:not(.ghost, .plain):enabled:hover { background: var(--edge); }
 .keyboard { --tile: 100%; display: grid; gap: 2px; }
 .keys { display: flex; align-items: center; }
 .shape-name { flex: 0 0 13%; font-size: .85rem; font-weight: 700; text-transform: capitalize; }
-.key { display: flex; flex: 0 0 7.25%; min-width: 0; min-height: 0; padding: 0; touch-action: manipulation; transition: scale .1s; }
-.key:hover { scale: 1.12; }
-.key:active { scale: .92; }
+.key { display: flex; flex: 0 0 7.25%; min-width: 0; min-height: 0; padding: 0; touch-action: manipulation; }
+
+/* Only a key's stone changes size, so that a press at the key's edge is still on it when it's let go. */
+.key .tile { pointer-events: none; transition: scale .1s; }
+.key:hover .tile { scale: 1.12; }
+.key:active .tile { scale: .92; }
 .eraser { min-height: 34px; padding: 0 10px; touch-action: manipulation; }
 
 /* The herd. */

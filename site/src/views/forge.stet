@@ -1,4 +1,5 @@
 // Where the player builds a word: its slots, the listed words that fit, and a keyboard by shape.
+import browser
 import icons { Icon }
 import widgets/combobox
 import ../alphabet
@@ -105,9 +106,14 @@ fn about_draft() -> Text {
   }
 }
 
-// A press on these keys leaves the focus where it was, so that Enter still sends the word.
+// Window.focus would scroll to the slots, and so move the page from under a press.
+fn focus_slots_in_place() {
+  if document.get_element_by_id("horn") is some(slots) { slots.focus(prevent_scroll: true) }
+}
+
+// A press on these keys gives the slots the focus, so that Enter still sends the word.
 view Keyboard() {
-  <div class="keyboard" on.mousedown.prevent={Window.focus("horn")}>
+  <div class="keyboard" on.mousedown.prevent={focus_slots_in_place()}>
     for shape in Shape.all {
       <div class="keys" role="group" aria-label="{shape.name} letters">
         <span class="shape-name" style.color={alphabet.color(shape)} aria-hidden="true">
