@@ -70,8 +70,9 @@ somewhere else. It adds no stars to the trail. A copied result's link has the ri
 - A first word with no hints wins three stars. One or two misses or hints leave two, and more leave
   one. Sparring's price counts among the misses. A repeated word costs nothing, and stars don't
   change once they're won.
-- A letter starts a new word if the one on the horn was just sent or picked, and has either won or
-  missed with every slot full. A word that's being typed is never cleared.
+- A letter or a blank stone starts a new word whenever the horn holds a sent word, of any length, that
+  hasn't been typed in since it was sent, picked or put back on a return. Backspace still edits it. A
+  word that's being typed is never cleared.
 - A letter or a blank stone that there's no room for is refused, and "Only 4 letters fit here." takes
   the place of the advice. The first Enter after each refusal does nothing, even if it's held down,
   and a second acts as usual. The Charge! button always acts, even when it's pressed with Enter. The
@@ -146,6 +147,8 @@ sparring was paid for.
 - **The draft stays within the herd's limit,** whatever is typed or saved. While a word is being
   typed, a letter goes on its end if there's room, and is otherwise refused. Asking for the herd
   that's on the stage keeps the draft. The word that it spells is exactly the letters in its slots.
+- **A new word never runs on from a sent one.** A letter or a blank stone replaces the draft exactly
+  when that's one of the herd's tries, and hasn't been typed in since it was sent or put in the slots.
 - **After a letter is refused for lack of room, one press of Enter is turned away,** however long it's
   held, and the next one acts. Deleting a letter, or replacing or sending the draft, ends that pause.
   That the page heeds it is only tested.

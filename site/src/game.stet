@@ -81,7 +81,7 @@ pub live lineup = Lineup {
 }
 
 pub fn add_slot(slot: Slot) {
-  if @current.add(slot, @verdict) { sound.stone(slot.shape()) }
+  if @current.add(slot, @record.tried) { sound.stone(slot.shape()) }
 }
 
 // A handler asks this before it acts on Enter, since the first one after a refusal does nothing.

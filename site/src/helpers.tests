@@ -87,6 +87,11 @@ pub fn send(tab: BrowserTab, word: Str) {
 // The ticks, crosses and equals signs inside an element, as "won", "lost" and "tied".
 pub fn marks(tab: BrowserTab, selector: Str) -> List<Text> { tab.texts(css("{selector} .mark")) }
 
+// The words that are listed as sent.
+pub fn tries(tab: BrowserTab) -> List<Text> {
+  tab.texts(css(".tried button")).map(text => Text(text.cut(' ').0))
+}
+
 // What the rivals' rows say.
 pub fn results(tab: BrowserTab) -> List<Text> { tab.texts(css(".result")) }
 

@@ -1,7 +1,7 @@
 // Where the player is, and the draft that they're building there. The two are one value, so that
 // nothing can leave a draft at a herd whose limit it's over.
+import ./bout { Word }
 import ./draft { Slot, slots_of }
-import ./herd { Charge }
 import ./progress { Progress }
 import ./trail { Place }
 
@@ -53,14 +53,14 @@ pub fn Visit.toward(self, asked: Place, progress: Progress) -> Visit {
 
 fn Visit.is_full(self) -> Bool { @slots.size == @place.limit() }
 
-// Returns false if there's no room. `verdict` is how the draft fared, if it has been sent. Typing
-// begins a new word after one that has either won or has no room to grow.
-pub fn Visit.add(edit self, slot: Slot, verdict: Charge?) -> Bool {
+// Returns false if there's no room. `sent` has the words that were sent against this herd, and
+// typing begins a new word after any of those.
+pub fn Visit.add(edit self, slot: Slot, sent: [Word]) -> Bool {
   spec had_room = old @slots.size < (old @place).limit()
-  spec is_done = verdict is some(charge) and (charge.is_victory() or not had_room)
+  spec was_sent = any word in sent { old @slots == slots_of(word) }
 
-  // A word that's being typed is never thrown away.
-  claim if old @is_typing or not is_done {
+  // A word that's being typed is never thrown away, and a new one never runs on from a sent one.
+  claim if old @is_typing or not was_sent {
     result == had_room and @slots == (if had_room { old @slots + [slot] } else { old @slots })
   } else {
     result and @slots == [slot]
@@ -69,10 +69,7 @@ pub fn Visit.add(edit self, slot: Slot, verdict: Charge?) -> Bool {
   claim @is_typing
   claim @refusal == if result { :no } else { :before_enter }
 
-  if not @is_typing and verdict is some(charge) and (charge.is_victory() or @is_full()) {
-    @slots = []
-  }
-
+  if not @is_typing and sent.any(word => slots_of(word) == @slots) { @slots = [] }
   @is_typing = true
   if @is_full() {
     @refusal = :before_enter
@@ -134,7 +131,7 @@ pub fn Visit.start_with(edit self, slots: [Slot]) {
 test "a draft stops at the limit, and has room again once a letter is deleted" {
   var visit = Visit(:trail(1), Progress())
   visit.start_with(slots_of("RAM"))
-  expect visit.add(:letter('S'), none) and not visit.add(:blank(:round), none)
+  expect visit.add(:letter('S'), []) and not visit.add(:blank(:round), [])
   visit.remove_last()
-  expect visit.add(:letter('P'), none) and visit.slots == slots_of("RAMP")
+  expect visit.add(:letter('P'), []) and visit.slots == slots_of("RAMP")
 }

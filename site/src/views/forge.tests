@@ -1,6 +1,6 @@
 import test_tabs { BoundingBox, BrowserTab, css, wait }
 import ../helpers { letters, marks, open_game, open_game_at_stop, send, spell, tiles }
-import ../helpers { Point, Pointer, lift, middle, open_game_on, press_at, put_down }
+import ../helpers { Point, Pointer, lift, middle, open_game_on, press_at, put_down, tries }
 
 with test_tabs
 
@@ -47,6 +47,41 @@ test "the horn shows just what's typed, whichever words were sent before" {
   tab.press("backspace")
   tab.click("Q")
   expect letters(tab, ".slots") == "{word[..3]}Q"
+}
+
+test "a new word doesn't run on from a short miss, and can be typed through a sent one" {
+  tab = open_game_at_stop(13)
+  send(tab, "car")
+  send(tab, "pet")
+  expect tries(tab) == ["CAR", "PET"]
+  spell(tab, "carpet")
+  expect letters(tab, ".slots") == "CARPET"
+}
+
+test "a short miss that's put back gives way to a new word, unless Backspace edits it" {
+  tab = open_game()
+  send(tab, "cat")
+  spell(tab, "dog")
+  expect letters(tab, ".slots") == "DOG" and not tab.is_visible("Only 4 letters fit here.")
+  tab.reload()
+  expect letters(tab, ".slots") == "CAT"
+  spell(tab, "1")
+  expect tiles(tab, ".slots") == ["round"]
+  tab.reload()
+  tab.press("backspace")
+  spell(tab, "rp")
+  expect letters(tab, ".slots") == "CARP"
+}
+
+// ACE is a winner that was saved without its stars, and ZZZ isn't listed.
+test "any saved try that's put back gives way to a new word" {
+  tab = open_game()
+  word = each("ACE", "ZZZ")
+  tab.store(:local, "progress", `{"records":{"trail 1":{"tried":["` + word + `"]}}}`)
+  tab.reload()
+  expect letters(tab, ".slots") == word
+  spell(tab, "s")
+  expect letters(tab, ".slots") == "S"
 }
 
 test "a word that isn't listed can't be sent" {
