@@ -68,6 +68,13 @@ pub fn spell(tab: BrowserTab, keys: Str) {
   for key in keys.chars { tab.press("{key}") }
 }
 
+// Holds a key down until it has repeated five times.
+pub fn hold(tab: BrowserTab, key: Str) {
+  tab.key_down(key)
+  for _ in 0..5 { tab.key_repeat(key) }
+  tab.key_up(key)
+}
+
 // The tiles inside an element, as a screen reader gives them.
 pub fn tiles(tab: BrowserTab, selector: Str) -> List<Text> { tab.texts(css("{selector} .tile")) }
 

@@ -1,5 +1,6 @@
 import test_tabs { css }
-import ../helpers { letters, marks, open_game, spell, tiles }
+import ../helpers { hold, letters, marks, open_game, open_game_at_stop, spell, stars_in_reach }
+import ../helpers { tiles, tries }
 
 with test_tabs
 
@@ -50,4 +51,23 @@ test "a save with more hints than the herd has shows just the ones that there ar
   tab.store(:local, "progress", `{"records":{"trail 1":{"hints":99}}}`)
   tab.reload()
   expect tiles(tab, ".hints") == ["slanted", "round", "straight"] and not tab.is_visible("Hint")
+}
+
+test "each Enter on Hint takes one hint, and the last gives the slots the focus" {
+  tab = open_game_at_stop(4)
+  tab.focus("Hint")
+  for _ in 0..3 { tab.press("enter") }
+  expect tiles(tab, ".hints") == ["round", "straight", "slanted"] and tab.is_focused("Hint")
+  expect tries(tab) == [] and stars_in_reach(tab) == 1
+  tab.press("enter")
+  expect tiles(tab, ".hints") == ["round", "straight", "slanted", "round"]
+  expect tab.is_focused("Your word") and tries(tab) == [] and not tab.is_visible("Skip")
+}
+
+test "an Enter that's held down on Hint takes one hint, and picks nothing" {
+  tab = open_game_at_stop(4)
+  tab.focus("Hint")
+  hold(tab, "enter")
+  expect tiles(tab, ".hints") == ["round"] and tiles(tab, ".slots") == ["round"]
+  expect tries(tab) == [] and not tab.is_visible("Skip")
 }
