@@ -84,8 +84,11 @@ pub fn Visit.add(edit self, slot: Slot, sent: [Word]) -> Bool {
 pub fn Visit.admit_enter(edit self, is_repeat: Bool) -> Bool {
   spec was = old @refusal
 
-  // One press never acts on a word that was cut short, however long it's held. A second one does.
-  claim result == (was == :no or (was == :after_enter and not is_repeat))
+  // A key that's held down may have been pressed for something else, so it picks and sends nothing.
+  claim if is_repeat { not result }
+
+  // One press never acts on a word that was cut short. A second one does.
+  claim if not is_repeat { result == (was != :before_enter) }
   claim @refusal == if was == :before_enter and not is_repeat { :after_enter } else { was }
   claim @slots == old @slots and @is_typing == old @is_typing
 
