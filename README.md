@@ -79,6 +79,9 @@ somewhere else. It adds no stars to the trail. A copied result's link has the ri
   notice and the pause end when the draft changes, is replaced or is sent.
 - A tap on a key, Clear or Delete a letter acts once and moves no key, even if the slots are out of
   sight. It gives the slots the focus.
+- Hint keeps the focus when it's pressed with the keyboard, so each press takes one hint. The slots get
+  it after the last hint, a click or a tap on Hint, a typed letter or a click on a word that fits.
+- A key that's held down takes one hint. The repeats of a held Enter pick and send nothing.
 - A draft that isn't sent doesn't outlast a reload, a move or a hint.
 - A word counts as soon as it's sent, so a reload doesn't take back a miss.
 - Beating a herd opens the next. The daily herd follows the player's own date.
@@ -151,7 +154,7 @@ sparring was paid for.
   when that's one of the herd's tries, and hasn't been typed in since it was sent or put in the slots.
 - **After a letter is refused for lack of room, one press of Enter is turned away,** however long it's
   held, and the next one acts. Deleting a letter, or replacing or sending the draft, ends that pause.
-  That the page heeds it is only tested.
+  A held Enter's repeats are always turned away. That the page heeds all this is only tested.
 - **A charge is fair.** It takes just the herd's listed words within the limit, fights each rival in
   turn, and is a victory exactly when the word beats all three. Every charge has three bouts of its
   own word.
@@ -207,6 +210,7 @@ the views draw what the rules return.
 - Stepping: that each step shows its own moment, both ways, and that Done leaves the draft as it was.
 - That at 360 by 640 the rows, slots and keys fit together, also after twenty tries and five hints,
   and that the stage, Back, Next and Done are in sight. The keys stay still at six widths.
+- Where the focus goes after a hint, and that a held Enter or Space takes just one.
 - That a slow press at a key's edge acts once and moves no key, with a mouse or a finger, on three
   short screens.
 - Everything that's shown: the tiles, results, commentary and map, and the staging of a bout. Tests

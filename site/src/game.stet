@@ -84,18 +84,21 @@ pub fn add_slot(slot: Slot) {
   if @current.add(slot, @record.tried) { sound.stone(slot.shape()) }
 }
 
-// A handler asks this before it acts on Enter, since the first one after a refusal does nothing.
+// A handler asks this before it acts on Enter, since a repeat does nothing, and nor does the first
+// one after a refusal.
 pub fn admit_enter(key: KeyEvent) -> Bool { @current.admit_enter(key.repeat) }
 
 pub fn remove_slot() { @current.remove_last() }
 pub fn clear_slots() { @current.start_with([]) }
 pub fn choose(word: Word) { @current.start_with(slots_of(word)) }
 
-pub fn take_hint() {
+// At the keyboard, Hint keeps the focus while there's another hint to take.
+pub fn take_hint(is_by_key: Bool) {
   here = @place
   @saved.change(it => it.note_hint(here))
   if here is :daily(_) { put_place_in_address() }
-  use_hints()
+  @current.start_with(@hints_given)
+  if not (is_by_key and @has_more_hints) { Window.focus("horn") }
 }
 
 pub fn use_hints() {

@@ -92,7 +92,7 @@ pub fn Visit.admit_enter(edit self, is_repeat: Bool) -> Bool {
   claim @refusal == if was == :before_enter and not is_repeat { :after_enter } else { was }
   claim @slots == old @slots and @is_typing == old @is_typing
 
-  if is_repeat { return @refusal == :no }
+  if is_repeat { return false }
   if @refusal != :before_enter { return true }
   @refusal = :after_enter
   false

@@ -4,6 +4,7 @@ import icons { Icon }
 import widgets/combobox
 import ../alphabet
 import ../game
+import ../rules/bout { Word }
 import ../rules/draft { Slot }
 import ../rules/shapes { Letter, Shape }
 import ./tiles { Tile }
@@ -13,7 +14,13 @@ const most_words_shown = 120
 pub view Forge() {
   live offered =
     game.fitting_words[..min(game.fitting_words.size, most_words_shown)].map(word => word)
-  live list = combobox.choices(@offered, mode: :always_open, on.pick: game.choose(value))
+  live list = combobox.choices(@offered, mode: :always_open, on.pick: pick(value))
+
+  // If Hint still had the focus, the Enter that's meant to send this word would take a hint.
+  fn pick(word: Word) {
+    game.choose(word)
+    focus_slots_in_place()
+  }
 
   task follow_draft {
     restart on game.slots
@@ -26,7 +33,7 @@ pub view Forge() {
     if key.key == "Enter" and not game.admit_enter(key) { return }
     if key.key == "Enter" and game.can_charge and @list.active == 0 {
       key.prevent_default()
-      if not key.repeat { game.send_word() }
+      game.send_word()
     } else {
       _ = @list.press(key)
     }

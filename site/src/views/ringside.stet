@@ -39,7 +39,7 @@ view Steps(count: Size) {
     <button aria-disabled={playback.struck == count} on.click={playback.step_forward()}>
       "Next"
     </button>
-    // Enter acts when it's let go. If it were held, it would go on to pick a word for the draft.
+    // Enter acts when it's let go. If it were held, it could go on to press Next herd.
     <button
       on.click={playback.finish_stepping()}
       on.keydown.enter={event.prevent_default()}

@@ -51,7 +51,8 @@ view Hints() {
         class="small"
         data-tip="Shows one shape of a winning word, and counts as a miss"
         disabled={playback.show is not none}
-        on.click={game.take_hint()}
+        on.keydown={if event.key == "Enter" and event.repeat { event.prevent_default() }}
+        on.click={game.take_hint(event.click_count == 0)}
       >
         <Icon name={icons.lightbulb}/>
         "Hint"

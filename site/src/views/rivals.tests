@@ -71,3 +71,23 @@ test "an Enter that's held down on Hint takes one hint, and picks nothing" {
   expect tiles(tab, ".hints") == ["round"] and tiles(tab, ".slots") == ["round"]
   expect tries(tab) == [] and not tab.is_visible("Skip")
 }
+
+test "the slots get the focus after a click or a tap on Hint, or a letter that's typed there" {
+  tab = open_game_at_stop(4)
+  tab.click("Hint")
+  expect tab.is_focused("Your word")
+  tab.tap("Hint")
+  expect tab.is_focused("Your word")
+  tab.press_in("Hint", "space")
+  expect tab.is_focused("Hint")
+  spell(tab, "d")
+  expect tab.is_focused("Your word") and letters(tab, ".slots") == "rssD"
+}
+
+test "Enter sends a word that was clicked while Hint had the focus" {
+  tab = open_game_at_stop(4)
+  tab.press_in("Hint", "enter")
+  tab.click(css("[role=option]", text: "BAD"))
+  tab.press("enter")
+  expect tab.is_visible("BAD charges MANE!") and tiles(tab, ".hints") == ["round"]
+}
