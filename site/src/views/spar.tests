@@ -1,6 +1,6 @@
-import test_tabs { BrowserTab, css }
+import test_tabs { BrowserTab, becomes_true, css, wait }
 import ../helpers { advice, is_sparring, letters, open_game, open_game_at, open_game_at_stop }
-import ../helpers { results, send, spell, stars_in_reach }
+import ../helpers { Point, middle, open_game_on, press_at, results, send, spell, stars_in_reach }
 
 with test_tabs
 
@@ -179,4 +179,24 @@ test "sparring has its price even when nothing can be saved" {
   expect results(tab).size == 3
   send(tab, "")
   expect tab.count(css(".victory .star.lit")) == 2
+}
+
+test "a late tap on Skip doesn't pay for sparring, and a later one on Spar does" {
+  set_time_limit(2m)
+  (width, height) = each((360, 640), (390, 844))
+  is_skipped = each(true, false)
+  tab = open_game_on(:finger, width, height, stop: 4)
+  spell(tab, "horn")
+  tab.press("enter")
+  skip = tab.bounding_box("Skip")
+  right_end = Point { ..middle(skip), x: skip.x + skip.width - 5.0 }
+  if is_skipped { press_at(tab, :finger, right_end) }
+  expect becomes_true(30s, () => not tab.is_visible("Skip"))
+  expect tab.bounding_box("Spar").overlaps(skip)
+  wait(700ms)
+  press_at(tab, :finger, right_end)
+  expect stars_in_reach(tab) == 2 and not is_sparring(tab) and shows_price(tab)
+  wait(2s)
+  press_at(tab, :finger, right_end)
+  expect stars_in_reach(tab) == 1 and is_sparring(tab)
 }
