@@ -1,0 +1,53 @@
+import test_tabs { BrowserTab, css, wait }
+import ./helpers { Point, Pointer, is_sparring, letters, lift, middle, open_game_on, press_at }
+import ./helpers { put_down, send, spell, stars_in_reach }
+
+with test_tabs
+
+fn save(tab: BrowserTab) -> Text? { tab.stored(:local, "progress") }
+
+// These are the controls that can cost a star, each with a screen that can bring it close to Skip.
+test "a press within ten pixels of Skip costs nothing for a second, whatever has come there" {
+  set_time_limit(2m)
+  pointer = each(Pointer.mouse, Pointer.finger)
+  (control, width) = each(("Spar", 360), ("Hint", 270), ("Charge!", 270))
+  tab = open_game_on(pointer, width, 600, stop: 4)
+  spell(tab, "horn")
+  tab.press("enter")
+  skip = tab.bounding_box("Skip")
+  if pointer == :mouse { tab.press("escape") } else { tab.tap("Skip") }
+  spell(tab, "bad")
+  tab.scroll_by(css(".stakes"), 0.0, (middle(tab.bounding_box(control)).y - middle(skip).y).round())
+  point = Point { x: skip.x + skip.width + 9.9, y: middle(tab.bounding_box(control)).y }
+  expect skip.y <= point.y <= skip.y + skip.height
+
+  before = save(tab)
+  wait(990ms)
+  put_down(tab, pointer, point)
+  wait(100ms)
+  lift(tab, pointer)
+  expect save(tab) == before and letters(tab, ".slots") == "BAD" and tab.is_focused("Your word")
+  wait(600ms)
+  press_at(tab, pointer, point)
+  expect save(tab) != before
+}
+
+test "Spar can be paid for at once after the bouts, with the keyboard or away from Skip" {
+  tab = open_game_on(:finger, 360, 640, stop: 4)
+  send(tab, "horn")
+  spar = tab.bounding_box("Spar")
+  right_end = Point { ..middle(spar), x: spar.x + spar.width - 5.0 }
+  if each(true, false) { tab.press_in("Spar", "enter") } else { press_at(tab, :finger, right_end) }
+  expect is_sparring(tab) and stars_in_reach(tab) == 1
+}
+
+test "a key that has come where Skip was can be pressed at once" {
+  tab = open_game_on(:mouse, 1280, 800)
+  spell(tab, "horn")
+  tab.press("enter")
+  skip = tab.bounding_box("Skip")
+  tab.click("Skip")
+  expect tab.bounding_box("E").overlaps(skip)
+  tab.click("E")
+  expect letters(tab, ".slots") == "E"
+}
