@@ -104,6 +104,8 @@ somewhere else. It adds no stars to the trail. A copied result's link has the ri
 - While a charge plays, the rows show no sparring results. Stepping counts as a bout, so Spar, Hint and
   the rows' buttons wait for Done. Only a sent word has Watch again.
 - A click on Spar leaves the focus alone, so Enter still sends the word.
+- For a second after the bouts end or are skipped, a tap or a click where Skip was, or within 10 pixels
+  of it, doesn't pay for sparring, take a hint or send a word. Anything else there acts as usual.
 - In a bout, a draft with a blank stone is called "Your horn", and the stone is "Your round stone".
 - A paused bout shows the next two stones locked together, and its row has a result only at the end.
   Done scrolls back to where the player was.
@@ -211,6 +213,7 @@ the views draw what the rules return.
 - That at 360 by 640 the rows, slots and keys fit together, also after twenty tries and five hints,
   and that the stage, Back, Next and Done are in sight. The keys stay still at six widths.
 - Where the focus goes after a hint, and that a held Enter or Space takes just one.
+- That a late tap on Skip costs nothing, whether Spar, Hint or Charge! has come under it.
 - That a slow press at a key's edge acts once and moves no key, with a mouse or a finger, on three
   short screens.
 - Everything that's shown: the tiles, results, commentary and map, and the staging of a bout. Tests
@@ -234,6 +237,7 @@ The artwork was checked by eye. The sounds run in the tests, but nobody has list
 | stage/ | The canvas. lineup, duel, debris and ambience work out a scene as plain values, and painter paints it |
 | views/ | The markup around the canvas |
 | game.stet, playback.stet | The state, and the clock that plays or steps through the bouts |
+| pointer.stet | Turns away a click or a tap that was meant for something else |
 | alphabet.stet, sound.stet | The capitals and their stones, and the tones |
 
 The page uses Stet's look, icons, dialog, toasts, tooltips and the combobox's list. It leaves three

@@ -83,6 +83,9 @@ button:not(.ghost, .plain):enabled:hover { background: var(--edge); }
 .key:active .tile { scale: .92; }
 .eraser { min-height: 34px; padding: 0 10px; touch-action: manipulation; }
 
+/* The look shrinks a button that's pressed. An eraser would lose a press at its edge, and Skip would be measured short. */
+.eraser:active, #skip:active { scale: none; }
+
 /* The herd. */
 .herd > header { display: flex; align-items: center; justify-content: space-between; gap: 12px; }
 .rivals { display: grid; gap: 8px; margin: 0; padding: 0; list-style: none; }

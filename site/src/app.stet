@@ -3,6 +3,7 @@ import widgets/toasts
 import widgets/tooltips
 import ./game
 import ./playback
+import ./pointer
 import ./rules/draft { slot_for_key }
 import ./stage/stage { Stage }
 import ./views/forge { Forge }
@@ -55,7 +56,7 @@ fn press_while_stepping(key: KeyEvent) {
 }
 
 view Page() {
-  <div class="game dark" on.keydown={press(event)}>
+  <div class="game dark" on.keydown={press(event)} on.mount={pointer.watch()}>
     <Masthead/>
     <main>
       <div id="stage" class="stage">

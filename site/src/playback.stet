@@ -1,5 +1,6 @@
 // Plays a charge's bouts one after another, or holds a bout still for the player to step through.
 import browser
+import ./pointer
 import ./rules/bout { Bout }
 import ./rules/herd { Charge }
 import ./sound
@@ -37,7 +38,7 @@ pub action play(charge: Charge, first: Size, last: Size) {
     await run_clock(charge.bouts[index])
   }
 
-  @show = none
+  leave_stage()
 }
 
 fn run_clock(bout: Bout) {
@@ -89,6 +90,11 @@ pub fn finish_stepping() {
 
 pub fn stop() {
   play.stop()
+  leave_stage()
+}
+
+fn leave_stage() {
+  pointer.remember_skip()
   @show = none
 }
 

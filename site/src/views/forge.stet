@@ -58,7 +58,12 @@ pub view Forge() {
         </span>
       }
     </div>
-    <button class="primary charge" disabled={not game.can_charge} on.click={game.send_word()}>
+    <button
+      class="primary charge"
+      data-costs
+      disabled={not game.can_charge}
+      on.click={game.send_word()}
+    >
       "Charge!"
     </button>
   </div>

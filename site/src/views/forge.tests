@@ -310,8 +310,8 @@ test "a press on any kind of key acts once and moves no key, wherever the focus 
     tab.focus(focused)
     _ = scroll_to_bottom(tab)
     box = tab.bounding_box(key)
-    left = Point { ..middle(box), x: box.x + 1.0 }
-    top = Point { ..middle(box), y: box.y + 0.5 }
+    left = Point { ..middle(box), x: box.x + 0.2 }
+    top = Point { ..middle(box), y: box.y + 0.2 }
     press_slowly(tab, pointer, if width == 740 { left } else { top })
     expect letters(tab, ".slots") == draft and tab.is_focused("Your word")
   }

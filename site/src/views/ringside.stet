@@ -25,7 +25,7 @@ pub view Ringside(show: Show) {
         <Icon name={icons.fast_forward}/>
         "Faster"
       </button>
-      <button on.click={playback.stop()}><Icon name={icons.skip_forward}/>"Skip"</button>
+      <button id="skip" on.click={playback.stop()}><Icon name={icons.skip_forward}/>"Skip"</button>
     </div>
   }
 }

@@ -50,6 +50,7 @@ view Hints() {
       <button
         class="small"
         data-tip="Shows one shape of a winning word, and counts as a miss"
+        data-costs
         disabled={playback.show is not none}
         on.keydown={if event.key == "Enter" and event.repeat { event.prevent_default() }}
         on.click={game.take_hint(event.click_count == 0)}

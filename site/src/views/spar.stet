@@ -10,6 +10,7 @@ pub view Spar() {
       class="small"
       aria-pressed={game.is_sparring}
       aria-describedby={if game.must_pay_to_spar { "price" }}
+      data-costs={if game.must_pay_to_spar { "" }}
       disabled={playback.show is not none}
       on.mousedown={event.prevent_default()}
       on.click={game.toggle_sparring()}
