@@ -1,6 +1,6 @@
 import test_tabs { BrowserTab, css, wait }
 import ./helpers { Point, Pointer, is_sparring, letters, lift, middle, open_game_on, press_at }
-import ./helpers { put_down, send, spell, stars_in_reach }
+import ./helpers { put_down, send, spell, stars_in_reach, tries }
 
 with test_tabs
 
@@ -50,4 +50,26 @@ test "a key that has come where Skip was can be pressed at once" {
   expect tab.bounding_box("E").overlaps(skip)
   tab.click("E")
   expect letters(tab, ".slots") == "E"
+}
+
+fn listed(word: Str) -> Text { css("[role=option]", text: word) }
+
+test "a double click picks the word that it began on, and a later click picks another" {
+  tab = open_game_on(:mouse, 1280, 800)
+  spell(tab, "ca")
+  tab.double_click(listed("CAR"))
+  expect letters(tab, ".slots") == "CAR" and tries(tab) == [] and not tab.is_visible("Skip")
+  wait(1s)
+  tab.click(listed("CARP"))
+  expect letters(tab, ".slots") == "CARP"
+}
+
+test "a double tap picks the word that it began on" {
+  tab = open_game_on(:finger, 390, 844)
+  spell(tab, "ba")
+  point = middle(tab.bounding_box(listed("BAN")))
+  press_at(tab, :finger, point)
+  wait(150ms)
+  press_at(tab, :finger, point)
+  expect letters(tab, ".slots") == "BAN"
 }
