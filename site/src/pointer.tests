@@ -73,3 +73,66 @@ test "a double tap picks the word that it began on" {
   press_at(tab, :finger, point)
   expect letters(tab, ".slots") == "BAN"
 }
+
+// The first tap is near the end of its target, and the second strays over the edge.
+fn press_twice(tab: BrowserTab, pointer: Pointer, target: Str) {
+  if pointer == :mouse {
+    tab.double_click(target)
+  } else {
+    box = tab.bounding_box(target)
+    press_at(tab, :finger, Point { x: box.x + box.width - 4.0, y: middle(box).y })
+    wait(300ms)
+    press_at(tab, :finger, Point { x: box.x + box.width + 8.0, y: middle(box).y })
+  }
+
+  wait(1s)
+}
+
+// The list changes after each pick, except that of BAR itself, which is already the draft.
+test "a double press on any word that fits picks that word, and changes nothing else" {
+  set_time_limit(2m)
+  (pointer, width) = each((Pointer.mouse, 1280), (Pointer.finger, 360))
+  tab = open_game_on(pointer, width, 900, stop: 13)
+  before = save(tab)
+  for start in ["ba", "bar"] {
+    for index in 0..3 {
+      tab.press("escape")
+      spell(tab, start)
+      word = tab.texts(css("[role=option]"))[index]
+      press_twice(tab, pointer, listed(word))
+      expect letters(tab, ".slots") == word and save(tab) == before
+    }
+  }
+}
+
+// A victory and the keys take each other's place, and on a phone that moves the sent words too.
+test "a double press on a word holds, even when it changes the whole panel" {
+  set_time_limit(2m)
+  pointer = each(Pointer.mouse, Pointer.finger)
+  tab = open_game_on(pointer, 360, 1100)
+  send(tab, "horn")
+  send(tab, "aft")
+  wait(2s)
+  before = save(tab)
+  press_twice(tab, pointer, css(".tried button", showing: "HORN"))
+  expect letters(tab, ".slots") == "HORN" and not tab.is_visible("Skip")
+  spell(tab, "a")
+  press_twice(tab, pointer, listed("AFT"))
+  expect tab.is_visible("AFT outlasts the whole herd!") and save(tab) == before
+}
+
+test "a double press on a key types twice, and quick presses on other words and keys all count" {
+  pointer = each(Pointer.mouse, Pointer.finger)
+  tab = open_game_on(pointer, 1280, 800)
+  for target in ["E", "E", listed("EEL"), "S"] {
+    press_at(tab, pointer, middle(tab.bounding_box(target)))
+  }
+
+  expect letters(tab, ".slots") == "EELS"
+  tab.press("escape")
+  spell(tab, "ca")
+  for word in ["CAR", "CARS"] {
+    press_at(tab, pointer, middle(tab.bounding_box(listed(word))))
+    expect letters(tab, ".slots") == word
+  }
+}
