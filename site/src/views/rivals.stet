@@ -52,7 +52,6 @@ view Hints() {
         data-tip="Shows one shape of a winning word, and counts as a miss"
         data-costs
         disabled={playback.show is not none}
-        on.keydown={if event.key == "Enter" and event.repeat { event.prevent_default() }}
         on.click={game.take_hint(event.click_count == 0)}
       >
         <Icon name={icons.lightbulb}/>
