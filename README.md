@@ -106,6 +106,8 @@ somewhere else. It adds no stars to the trail. A copied result's link has the ri
 - A click on Spar leaves the focus alone, so Enter still sends the word.
 - For a second after the bouts end or are skipped, a tap or a click where Skip was, or within 10 pixels
   of it, doesn't pay for sparring, take a hint or send a word. Anything else there acts as usual.
+- A double click or a double tap on a word that fits picks the word that its first press was on. The
+  second press is dropped, if it comes within half a second.
 - In a bout, a draft with a blank stone is called "Your horn", and the stone is "Your round stone".
 - A paused bout shows the next two stones locked together, and its row has a result only at the end.
   Done scrolls back to where the player was.
@@ -214,6 +216,7 @@ the views draw what the rules return.
   and that the stage, Back, Next and Done are in sight. The keys stay still at six widths.
 - Where the focus goes after a hint, and that a held Enter or Space takes just one.
 - That a late tap on Skip costs nothing, whether Spar, Hint or Charge! has come under it.
+- That a double click or tap on a word picks that word, and does nothing else.
 - That a slow press at a key's edge acts once and moves no key, with a mouse or a finger, on three
   short screens.
 - Everything that's shown: the tiles, results, commentary and map, and the staging of a bout. Tests

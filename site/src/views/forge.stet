@@ -12,6 +12,10 @@ import ./tiles { Tile }
 const most_words_shown = 120
 
 pub view Forge() {
+  // Stet drops the rest of a double click only if a new control has come under it. So this is the
+  // list's key, which gives it new rows after each pick.
+  var picks = 0
+
   live offered =
     game.fitting_words[..min(game.fitting_words.size, most_words_shown)].map(word => word)
   live list = combobox.choices(@offered, mode: :always_open, on.pick: pick(value))
@@ -19,6 +23,7 @@ pub view Forge() {
   // If Hint still had the focus, the Enter that's meant to send this word would take a hint.
   fn pick(word: Word) {
     game.choose(word)
+    @picks += 1
     focus_slots_in_place()
   }
 
@@ -82,7 +87,7 @@ pub view Forge() {
         "in, and matching shapes knock each other out."
       </p>
     }
-    <combobox.Listbox list={@list} popup_label="Words that fit">
+    <combobox.Listbox key={@picks} list={@list} popup_label="Words that fit">
       view row(word) { <span>{word}</span> }
     </combobox.Listbox>
   </div>
