@@ -115,6 +115,11 @@ somewhere else. It adds no stars to the trail. A copied result's link has the ri
   keys fit on the screen together however many there are.
 - With reduced motion, only the bouts move on the stage, and a clash doesn't shake it.
 
+## Limits
+
+- A browser that's killed may forget the last minute of play.
+- With a very large default font, the rows' results can overlap.
+
 ## Adding a word
 
 A herd must never change under a player's saved tries and hints. So its rivals and hints are chosen
@@ -229,7 +234,7 @@ the views draw what the rules return.
   listed words have room in their buttons. A phone on its side may still have to scroll to Skip.
 
 A save is checked as it's read. A malformed word or count loses that herd's record and no other, and
-a save that isn't JSON starts the trail afresh.
+a save that isn't JSON starts the trail afresh. Neither gets a notice.
 The artwork was checked by eye. The sounds run in the tests, but nobody has listened to them.
 
 ## The code

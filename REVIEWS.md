@@ -1,5 +1,9 @@
 # Reviews
 
+The ticket "Make my taps and keys do what I meant" settled everything below. Both bugs are mended, and
+so are the late tap on Skip, the word that ran on and Enter on Hint. The rest stay as they were, and
+README.md gives the killed browser and the large font as limits.
+
 ## 2027-01-09, at 1e4bd10
 
 **No bug found.** Five things that could hurt a player are listed below for the owner.
