@@ -106,8 +106,8 @@ somewhere else. It adds no stars to the trail. A copied result's link has the ri
 - A click on Spar leaves the focus alone, so Enter still sends the word.
 - For a second after the bouts end or are skipped, a tap or a click where Skip was, or within 10 pixels
   of it, doesn't pay for sparring, take a hint or send a word. Anything else there acts as usual.
-- A double click or a double tap on a word that fits picks the word that its first press was on. The
-  second press is dropped, if it comes within half a second.
+- A double click or a double tap on a word that fits picks the word that its first press was on, and
+  sends nothing. Two taps in one place within half a second are a double tap.
 - In a bout, a draft with a blank stone is called "Your horn", and the stone is "Your round stone".
 - A paused bout shows the next two stones locked together, and its row has a result only at the end.
   Done scrolls back to where the player was.
@@ -160,7 +160,8 @@ sparring was paid for.
   typed, a letter goes on its end if there's room, and is otherwise refused. Asking for the herd
   that's on the stage keeps the draft. The word that it spells is exactly the letters in its slots.
 - **A new word never runs on from a sent one.** A letter or a blank stone replaces the draft exactly
-  when that's one of the herd's tries, and hasn't been typed in since it was sent or put in the slots.
+  when that's among the sent words, and hasn't been typed in since it was sent, picked or put back.
+  That the page supplies this herd's sent words is only tested.
 - **After a letter is refused for lack of room, one press of Enter is turned away,** however long it's
   held, and the next one acts. Deleting a letter, or replacing or sending the draft, ends that pause.
   A held Enter's repeats are always turned away. That the page heeds all this is only tested.

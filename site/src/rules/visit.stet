@@ -34,6 +34,9 @@ pub fn Visit.new(asked: Place, progress: Progress) -> Visit {
     else => result.slots.is_empty()
   }
 
+  // That word isn't being typed, so a letter starts a new one.
+  claim not result.is_typing
+
   place: Place = if progress.is_open(asked) { asked } else { :trail(progress.frontier()) }
   var visit = Visit { place, slots: [] }
   if progress.at(place).tried.last() is some(word) { visit.start_with(slots_of(word)) }
