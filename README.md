@@ -119,6 +119,8 @@ somewhere else. It adds no stars to the trail. A copied result's link has the ri
 
 - A browser that's killed may forget the last minute of play.
 - With a very large default font, the rows' results can overlap.
+- The one-second guard against a late tap is for Skip alone. On a phone, a slow second tap on Done's
+  lower edge can land on Hint.
 
 ## Adding a word
 
