@@ -1,5 +1,5 @@
 import json
-import test_tabs { BrowserTab, css, open_blank_tab, open_tab, wait }
+import test_tabs { BoundingBox, BrowserTab, css, open_blank_tab, open_tab, wait }
 import ./helpers { is_in_sight, open_game, open_game_at_stop, results, send, shape_at, spell }
 import ./helpers { hold, letters, tiles, tries }
 import ./rules/words
@@ -187,4 +187,23 @@ test "no run of clicks and keys breaks the page" {
   tab = open_game()
   send(tab, "horn")
   tab.run_random_steps(80)
+}
+
+fn is_above(upper: BoundingBox, lower: BoundingBox) -> Bool { upper.y + upper.height <= lower.y }
+fn is_left_of(left: BoundingBox, right: BoundingBox) -> Bool { left.x + left.width <= right.x }
+
+test "the sent words come last on a phone, and otherwise below the herd" {
+  tab = open_game()
+  send(tab, "horn")
+  for width in [520, 521, 900, 901] {
+    tab.resize(width, 900)
+    herd = tab.bounding_box(css(".herd"))
+    player = tab.bounding_box(css(".player"))
+    sent = tab.bounding_box(css(".tried"))
+    expect match width {
+      520 => is_above(herd, player) and is_above(player, sent)
+      521 | 900 => is_above(herd, sent) and is_above(sent, player)
+      else => is_left_of(player, herd) and is_left_of(player, sent) and is_above(herd, sent)
+    }
+  }
 }

@@ -1,5 +1,7 @@
 import test_tabs { css, wait }
-import ./helpers { is_sparring, letters, open_game_at, open_game_at_stop, results, send, spell }
+import ./helpers {
+  is_sparring, letters, open_game, open_game_at, open_game_at_stop, results, send, spell,
+}
 import ./helpers { is_in_sight, stars_in_reach, tiles }
 
 with test_tabs
@@ -157,4 +159,37 @@ test "a refusal is in sight on any screen, and typing goes on once it's dismisse
   tab.click("OK")
   spell(tab, "ho")
   expect not tab.is_visible(refusal) and letters(tab, ".slots") == "HO"
+}
+
+test "a hint and sparring leave a refused address and its notice, and a charge replaces them" {
+  tab = open_game_at_stop(4)
+  tab.visit("/?herd=9")
+  tab.click("Hint")
+  tab.click("Spar")
+  expect tab.address() == "/?herd=9" and tab.is_visible(refusal) and stars_in_reach(tab) == 1
+  tab.click("Clear")
+  send(tab, "horn")
+  expect tab.address() == "/?herd=4" and not tab.is_visible(refusal)
+}
+
+test "a friend's link stays in small letters through a hint and sparring, until a charge" {
+  tab = open_game_at("/?herd=pizza-taco-curry")
+  tab.click("Hint")
+  tab.click("Spar")
+  expect tab.address() == "/?herd=pizza-taco-curry" and stars_in_reach(tab) == 1
+  tab.click("Clear")
+  send(tab, "horn")
+  expect tab.address() == "/?herd=PIZZA-TACO-CURRY"
+}
+
+// Each way of putting a bout on the stage has to hold the progress still.
+test "what another tab wins is shown only once the bout has left the stage" {
+  tab = open_game()
+  send(tab, "horn")
+  tab.click(each("Watch the bout against BOG again", "Step through the bout against BOG"))
+  expect stars_in_reach(tab) == 2
+  send(open_game(), "able")
+  expect tab.count(css(".tried button")) == 1
+  tab.press("escape")
+  expect tab.count(css(".tried button")) == 2
 }

@@ -1,5 +1,5 @@
 import test_tabs { BoundingBox, BrowserTab, css, wait }
-import ../helpers { letters, marks, open_game, open_game_at_stop, send, spell, tiles }
+import ../helpers { is_in_sight, letters, marks, open_game, open_game_at_stop, send, spell, tiles }
 import ../helpers { Point, Pointer, lift, middle, open_game_on, press_at, put_down, tries }
 
 with test_tabs
@@ -315,4 +315,36 @@ test "a press on any kind of key acts once and moves no key, wherever the focus 
     press_slowly(tab, pointer, if width == 740 { left } else { top })
     expect letters(tab, ".slots") == draft and tab.is_focused("Your word")
   }
+}
+
+test "the advice counts the words that fit, and at most 120 are offered" {
+  tab = open_game()
+  spell(tab, "1")
+  expect helpers.advice(tab) == "1,046 listed words fit. Here are the 120 shortest."
+  expect tab.count(css("[role=option]")) == 120
+  tab.click("Clear")
+  spell(tab, "hor3")
+  expect helpers.advice(tab) == "1 listed word fits."
+    and tab.texts(css("[role=option]")) == ["HORN"]
+}
+
+test "Enter picks from the list only while the slots have the focus" {
+  tab = open_game()
+  spell(tab, "ho13")
+  tab.click(css("canvas"))
+  tab.press("enter")
+  expect letters(tab, ".slots") == "HOrs"
+  tab.click("Your word")
+  tab.press("enter")
+  expect letters(tab, ".slots") == "HOOK" and tries(tab) == [] and not tab.is_visible("Skip")
+}
+
+test "a letter that's typed gives the slots the focus, and brings them into sight" {
+  tab = open_game_on(:mouse, 740, 280)
+  tab.scroll_by(css(".slots"), 0.0, -2000.0)
+  tab.click("Turn sound off")
+  expect not is_in_sight(tab, ".slots", 280.0)
+  spell(tab, "a")
+  expect letters(tab, ".slots") == "A" and tab.is_focused("Your word")
+  expect is_in_sight(tab, ".slots", 280.0)
 }

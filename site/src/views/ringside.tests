@@ -214,3 +214,23 @@ test "a bout that's watched again plays by itself after stepping, and the arrows
   expect tab.is_visible("HORN charges VEX!") and not tab.is_visible("Next")
   expect becomes_true(8s, () => tab.is_visible("Charge!"))
 }
+
+test "the hints, the sent words and the rows' buttons wait for Done" {
+  tab = open_game_at_stop(4)
+  tab.click("Hint")
+  tab.click("Clear")
+  send(tab, "horn")
+  tab.click("Step through the bout against MANE")
+  buttons: List<Text> = [
+    "Hint",
+    css("button", showing: "A winner begins"),
+    css(".tried button", showing: "HORN"),
+    "Step through the bout against LASH",
+    "Watch the bout against LASH again",
+  ]
+
+  for button in buttons { expect tab.is_disabled(button) }
+  tab.click("Done")
+  for button in buttons { expect tab.is_enabled(button) }
+  expect letters(tab, ".slots") == "HORN"
+}

@@ -186,3 +186,17 @@ test "a charge and a hint count against the herd that's on the stage, and no oth
   tab.click("Herd 1, 1 of 3 stars")
   expect tab.count(css(".tried button")) == 0
 }
+
+test "the map shows a victory only once its charge has played, and keeps it through a replay" {
+  tab = open_game()
+  spell(tab, "able")
+  tab.press("enter")
+  tab.click("Trail")
+  expect tab.is_visible("0 of 72 stars") and tab.is_disabled("Herd 2, 0 of 3 stars")
+  tab.click("Close")
+  tab.click("Skip")
+  tab.click("Watch the bout against BOG again")
+  expect tab.is_visible("ABLE charges BOG!")
+  tab.click("Trail")
+  expect tab.is_visible("3 of 72 stars") and tab.is_enabled("Herd 2, 0 of 3 stars")
+}
