@@ -1,28 +1,20 @@
 // The state of the game, and everything that the player can do to it.
-import browser
-import locale
-import router
-import storage
-import time { Date }
-import widgets/toasts
+import ./address_bar
+import ./calendar
 import ./playback
-import ./rules/address { arrive, name_of }
 import ./rules/bout { Bout, Word }
 import ./rules/draft { Slot, matches, slots_of, spelled_by }
 import ./rules/herd { Charge }
 import ./rules/hints { hints_for }
-import ./rules/progress { Progress, read_save }
+import ./rules/progress { Progress }
 import ./rules/sparring
 import ./rules/trail { Place, last_stop }
 import ./rules/visit { Visit }
+import ./save { Entry }
 import ./sound
 import ./stage/lineup { Lineup }
 
-live saved = storage.slot("progress", Progress(), from_text: read_save)
-
-// The address names the herd, so that a reload comes back to it.
-var arrival = arrive(router.query("herd"), today(), @saved.value)
-var current = Visit(@arrival.place, @saved.value)
+var current = Visit(address_bar.arrival.place, save.progress)
 pub live place = @current.place
 pub live slots = @current.slots
 pub live is_cut_short = @current.refusal != :no
@@ -30,7 +22,7 @@ pub live is_cut_short = @current.refusal != :no
 // A charge is recorded as soon as it's sent. While it plays, the page goes on showing the progress
 // from before it, so as not to give away the ending.
 var progress_before_show = Progress()
-pub live progress = if playback.show is none { @saved.value } else { @progress_before_show }
+pub live progress = if playback.show is none { save.progress } else { @progress_before_show }
 
 pub live herd = @place.herd()
 pub live record = @progress.at(@place)
@@ -92,11 +84,13 @@ pub fn remove_slot() { @current.remove_last() }
 pub fn clear_slots() { @current.start_with([]) }
 pub fn choose(word: Word) { @current.start_with(slots_of(word)) }
 
+fn add_to_record(entry: Entry) {
+  if save.add(entry, @place) { address_bar.follow_entry(entry, @place) }
+}
+
 // At the keyboard, Hint keeps the focus while there's another hint to take.
 pub fn take_hint(is_by_key: Bool) {
-  here = @place
-  @saved.change(it => it.note_hint(here))
-  if here is :daily(_) { put_place_in_address() }
+  add_to_record(:hint)
   @current.start_with(@hints_given)
   if not (is_by_key and @has_more_hints) { Window.focus("horn") }
 }
@@ -112,73 +106,40 @@ pub fn toggle_sparring() {
     return
   }
 
-  here = @place
-  has_paid = @must_pay_to_spar and @saved.change(it => it.pay_to_spar(here))
-  if has_paid and here is :daily(_) { put_place_in_address() }
+  if @must_pay_to_spar { add_to_record(:sparring_price) }
   @current.set_sparring(true)
 }
 
 pub fn send_word() {
   charge = copy (@prospect else return)
-  @progress_before_show = @saved.value
-  here = @place
-  @saved.change(it => it.note_charge(here, charge))
+  @progress_before_show = save.progress
+  add_to_record(:charge(charge))
   @current.note_sent()
-  put_place_in_address()
   playback.play(charge, 0, charge.bouts.size - 1)
 }
 
 pub fn replay(index: Size) {
   charge = copy (@verdict else return)
-  @progress_before_show = @saved.value
+  @progress_before_show = save.progress
   playback.play(charge, index, index)
 }
 
 pub fn step_through(index: Size) {
   if @bouts.is_empty() { return }
-  @progress_before_show = @saved.value
+  @progress_before_show = save.progress
   playback.pause_at_start(@bouts, index)
 }
 
-// This toast has no time limit, since a link may be opened in a tab that isn't looked at until
-// later.
-task tell_of_refusal {
-  run while @arrival.is_refused
-
-  _ = await toasts.show_with_button(
-    "That herd can't be opened.",
-    "OK",
-    kind: :warning,
-    duration: 0s,
-  )
-}
-
-pub fn link_to(name: Str) -> Text { "{window.origin}{window.location.pathname}?herd={name}" }
-
-fn put_in_address(name: Str) {
-  router.replace("?herd={name}")
-  @arrival.is_refused = false
-}
-
-// A page that has only been opened keeps its plain address, which is the one to bookmark.
-fn put_place_in_address() { put_in_address(name_of(@place)) }
-
 pub fn visit(destination: Place) {
   playback.stop()
-  @current = @current.toward(destination, @saved.value)
-  if destination == todays_place() { put_in_address("daily") } else { put_place_in_address() }
+  @current = @current.toward(destination, save.progress)
+  address_bar.follow_move(@place)
   if @winning_word is none { Window.focus("horn") }
 }
 
-fn today() -> Date {
-  locale.local_date(Clock.now()) else panic("the clock is beyond the calendar")
-}
-
-pub fn todays_place() -> Place { :daily(today()) }
-
 pub fn move_on() {
   visit(match @place {
-    :trail(stop) => if stop < last_stop { :trail(stop + 1) } else { todays_place() }
+    :trail(stop) => if stop < last_stop { :trail(stop + 1) } else { calendar.todays_place() }
     :daily(_) | :friend(_) => :trail(@progress.frontier())
   })
 }

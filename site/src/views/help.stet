@@ -1,7 +1,7 @@
 // The rules, with an example that the real rules fight.
 import icons { Icon }
 import widgets/dialog
-import ../game
+import ../address_bar
 import ../rules/bout { fight }
 import ../rules/draft { slots_of }
 import ../rules/shapes { Shape }
@@ -11,7 +11,7 @@ import ./tiles { Stones, Tile, Tiles }
 const example = fight(slots_of("HORN"), "MAUL")
 
 pub view Help(on.close) {
-  var example_link = game.link_to("PIZZA-TACO-CURRY")
+  var example_link = address_bar.link_to("PIZZA-TACO-CURRY")
 
   <dialog.Dialog aria-label="How to play" on.close={on.close()}>
     <div class="sheet help">

@@ -1,6 +1,7 @@
 // The bar along the top: the game's name, where the player is, and the ways to go elsewhere.
 import icons { Icon }
 import ../alphabet
+import ../calendar
 import ../game
 import ../rules/bout { Word }
 import ../rules/shapes { Letter, shape_of }
@@ -21,7 +22,7 @@ pub view Masthead() {
       <button class="ghost" aria-label="Trail" on.click={@is_map_open = true}>
         <Icon name={icons.map}/><span class="wide-only">"Trail"</span>
       </button>
-      <button class="ghost" aria-label="Daily" on.click={game.visit(game.todays_place())}>
+      <button class="ghost" aria-label="Daily" on.click={game.visit(calendar.todays_place())}>
         <Icon name={icons.calendar_days}/><span class="wide-only">"Daily"</span>
       </button>
       <button class="ghost" aria-label="How to play" on.click={@is_help_open = true}>

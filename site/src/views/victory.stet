@@ -1,6 +1,7 @@
 // What the player sees once a word has beaten the whole herd.
 import icons { Icon }
 import widgets/toasts
+import ../address_bar
 import ../game
 import ../rules/address { name_of }
 import ../rules/boast { boast }
@@ -37,7 +38,7 @@ pub view Victory(word: Word) {
 
 fn copy_result() {
   // The address itself may say "daily", which is another herd tomorrow.
-  link = game.link_to(name_of(game.place))
+  link = address_bar.link_to(name_of(game.place))
   if await Clipboard.write("{boast(game.place, game.herd, game.record)}\n{link}") {
     toasts.show("Copied. It doesn't give your word away.", kind: :success)
   } else {
