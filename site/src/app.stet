@@ -1,6 +1,7 @@
 // The page: the stage on top, with the player's panel and the herd's below it.
 import widgets/toasts
 import widgets/tooltips
+import ./focus
 import ./game
 import ./playback
 import ./pointer
@@ -41,7 +42,7 @@ fn press(key: KeyEvent) {
   }
 
   key.prevent_default()
-  Window.focus("horn")
+  focus.to_slots()
 }
 
 fn press_while_stepping(key: KeyEvent) {

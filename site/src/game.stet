@@ -1,6 +1,5 @@
-// The state of the game, and everything that the player can do to it.
+// The state of the game at one herd, and what the player can do there.
 import ./address_bar
-import ./calendar
 import ./playback
 import ./rules/bout { Bout, Word }
 import ./rules/draft { Slot, matches, slots_of, spelled_by }
@@ -8,7 +7,7 @@ import ./rules/herd { Charge }
 import ./rules/hints { hints_for }
 import ./rules/progress { Progress }
 import ./rules/sparring
-import ./rules/trail { Place, last_stop }
+import ./rules/trail { Place }
 import ./rules/visit { Visit }
 import ./save { Entry }
 import ./sound
@@ -88,17 +87,12 @@ fn add_to_record(entry: Entry) {
   if save.add(entry, @place) { address_bar.follow_entry(entry, @place) }
 }
 
-// At the keyboard, Hint keeps the focus while there's another hint to take.
-pub fn take_hint(is_by_key: Bool) {
+pub fn take_hint() {
   add_to_record(:hint)
-  @current.start_with(@hints_given)
-  if not (is_by_key and @has_more_hints) { Window.focus("horn") }
+  use_hints()
 }
 
-pub fn use_hints() {
-  @current.start_with(@hints_given)
-  Window.focus("horn")
-}
+pub fn use_hints() { @current.start_with(@hints_given) }
 
 pub fn toggle_sparring() {
   if @is_sparring {
@@ -130,16 +124,8 @@ pub fn step_through(index: Size) {
   playback.pause_at_start(@bouts, index)
 }
 
+// A view calls `travel.go_to`, which also sees to the address and the focus.
 pub fn visit(destination: Place) {
   playback.stop()
   @current = @current.toward(destination, save.progress)
-  address_bar.follow_move(@place)
-  if @winning_word is none { Window.focus("horn") }
-}
-
-pub fn move_on() {
-  visit(match @place {
-    :trail(stop) => if stop < last_stop { :trail(stop + 1) } else { calendar.todays_place() }
-    :daily(_) | :friend(_) => :trail(@progress.frontier())
-  })
 }

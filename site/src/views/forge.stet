@@ -1,8 +1,8 @@
 // Where the player builds a word: its slots, the listed words that fit, and a keyboard by shape.
-import browser
 import icons { Icon }
 import widgets/combobox
 import ../alphabet
+import ../focus
 import ../game
 import ../rules/bout { Word }
 import ../rules/draft { Slot }
@@ -24,7 +24,7 @@ pub view Forge() {
   fn pick(word: Word) {
     game.choose(word)
     @picks += 1
-    focus_slots_in_place()
+    focus.to_slots_in_place()
   }
 
   task follow_draft {
@@ -46,7 +46,7 @@ pub view Forge() {
 
   <div class="entry">
     <div
-      id="horn"
+      id={focus.slots_id}
       class="slots"
       role="combobox"
       tabindex="0"
@@ -123,14 +123,9 @@ fn about_draft() -> Text {
   }
 }
 
-// Window.focus would scroll to the slots, and so move the page from under a press.
-fn focus_slots_in_place() {
-  if document.get_element_by_id("horn") is some(slots) { slots.focus(prevent_scroll: true) }
-}
-
 // A press on these keys gives the slots the focus, so that Enter still sends the word.
 view Keyboard() {
-  <div class="keyboard" on.mousedown.prevent={focus_slots_in_place()}>
+  <div class="keyboard" on.mousedown.prevent={focus.to_slots_in_place()}>
     for shape in Shape.all {
       <div class="keys" role="group" aria-label="{shape.name} letters">
         <span class="shape-name" style.color={alphabet.color(shape)} aria-hidden="true">

@@ -6,6 +6,7 @@ import ../game
 import ../rules/bout { Word }
 import ../rules/shapes { Letter, shape_of }
 import ../sound
+import ../travel
 import ./help { Help }
 import ./trail_map { TrailMap }
 
@@ -22,7 +23,7 @@ pub view Masthead() {
       <button class="ghost" aria-label="Trail" on.click={@is_map_open = true}>
         <Icon name={icons.map}/><span class="wide-only">"Trail"</span>
       </button>
-      <button class="ghost" aria-label="Daily" on.click={game.visit(calendar.todays_place())}>
+      <button class="ghost" aria-label="Daily" on.click={travel.go_to(calendar.todays_place())}>
         <Icon name={icons.calendar_days}/><span class="wide-only">"Daily"</span>
       </button>
       <button class="ghost" aria-label="How to play" on.click={@is_help_open = true}>

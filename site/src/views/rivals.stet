@@ -1,5 +1,6 @@
 // The herd's three words to study, how each one fared, and the words that were sent before.
 import icons { Icon }
+import ../focus
 import ../game
 import ../playback
 import ../stage/schedule { fallen_after }
@@ -37,9 +38,24 @@ view Stakes() {
 }
 
 view Hints() {
+  fn use_hints() {
+    game.use_hints()
+    focus.to_slots()
+  }
+
+  // At the keyboard, Hint keeps the focus while there's another hint to take. Otherwise a second
+  // Enter would pick a word, and a third would send it.
+  fn take_hint(click: PointerEvent) {
+    game.take_hint()
+
+    // The browser gives a click no count if Enter or Space made it.
+    is_by_key = click.click_count == 0
+    if not (is_by_key and game.has_more_hints) { focus.to_slots() }
+  }
+
   <div class="hints">
     if not game.hints_given.is_empty() {
-      <button class="ghost small" disabled={playback.show is not none} on.click={game.use_hints()}>
+      <button class="ghost small" disabled={playback.show is not none} on.click={use_hints()}>
         if game.has_more_hints { "A winner begins" } else { "These win" }
         <span class="tiles">
           for index, slot in game.hints_given key index { <Tile slot={slot}/> }
@@ -52,7 +68,7 @@ view Hints() {
         data-tip="Shows one shape of a winning word, and counts as a miss"
         data-costs
         disabled={playback.show is not none}
-        on.click={game.take_hint(event.click_count == 0)}
+        on.click={take_hint(event)}
       >
         <Icon name={icons.lightbulb}/>
         "Hint"

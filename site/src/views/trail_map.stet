@@ -3,6 +3,7 @@ import icons { Icon }
 import widgets/dialog
 import ../game
 import ../rules/trail { Land, Stop, last_stop, stops_per_land }
+import ../travel
 import ./tiles { StarRow }
 
 pub view TrailMap(on.close) {
@@ -39,7 +40,7 @@ view StopButton(stop: Stop, on.visit) {
     autofocus={@is_here}
     disabled={not @is_open}
     on.click={
-      game.visit(:trail(stop))
+      travel.go_to(:trail(stop))
       on.visit()
     }
   >

@@ -7,6 +7,7 @@ import ../rules/address { name_of }
 import ../rules/boast { boast }
 import ../rules/bout { Word }
 import ../rules/trail { last_stop }
+import ../travel
 import ./tiles { StarRow, Tiles }
 
 const most_others_shown = 10
@@ -58,7 +59,7 @@ pub view Onward(is_main: Bool = false) {
     class.primary={is_main}
     class.small={not is_main}
     autofocus={is_main}
-    on.click={game.move_on()}
+    on.click={travel.go_on()}
   >
     match game.place {
       :trail(stop) => if stop < last_stop { "Next herd" } else { "On to the daily herd" }
