@@ -24,7 +24,7 @@ fn press(key: KeyEvent) {
     return
   }
 
-  if playback.show is not none {
+  if playback.is_stepping {
     press_while_stepping(key)
     return
   }
@@ -64,7 +64,7 @@ view Page() {
         <Stage/>
         if playback.show is some(show) { <Commentary show={show}/> }
       </div>
-      <div class="panels" class.in-bout={playback.show is not none}>
+      <div class="panels" class.in-bout={playback.is_in_bout}>
         <section class="herd" aria-label="The herd"><Rivals/></section>
         if not game.record.tried.is_empty() { <Tried/> }
         <section class="player" aria-label="Your horn">

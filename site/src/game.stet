@@ -5,7 +5,6 @@ import ./rules/bout { Bout, Word }
 import ./rules/draft { Slot, matches, slots_of, spelled_by }
 import ./rules/herd { Charge }
 import ./rules/hints { hints_for }
-import ./rules/progress { Progress }
 import ./rules/sparring
 import ./rules/trail { Place }
 import ./rules/visit { Visit }
@@ -20,8 +19,7 @@ pub live is_cut_short = @current.refusal != :no
 
 // A charge is recorded as soon as it's sent. While it plays, the page goes on showing the progress
 // from before it, so as not to give away the ending.
-var progress_before_show = Progress()
-pub live progress = if playback.show is none { save.progress } else { @progress_before_show }
+pub live progress = if playback.is_in_bout { playback.progress_before_show } else { save.progress }
 
 pub live herd = @place.herd()
 pub live record = @progress.at(@place)
@@ -106,22 +104,21 @@ pub fn toggle_sparring() {
 
 pub fn send_word() {
   charge = copy (@prospect else return)
-  @progress_before_show = save.progress
+
+  // The show begins first, so that the progress which it holds still is without this charge.
+  playback.play(charge, 0, charge.bouts.size - 1)
   add_to_record(:charge(charge))
   @current.note_sent()
-  playback.play(charge, 0, charge.bouts.size - 1)
 }
 
 pub fn replay(index: Size) {
   charge = copy (@verdict else return)
-  @progress_before_show = save.progress
   playback.play(charge, index, index)
 }
 
 pub fn step_through(index: Size) {
   if @bouts.is_empty() { return }
-  @progress_before_show = save.progress
-  playback.pause_at_start(@bouts, index)
+  playback.start_stepping(@bouts, index)
 }
 
 // A view calls `travel.go_to`, which also sees to the address and the focus.

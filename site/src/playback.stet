@@ -3,13 +3,16 @@ import browser
 import ./pointer
 import ./rules/bout { Bout }
 import ./rules/herd { Charge }
+import ./rules/progress { Progress }
+import ./save
 import ./sound
 import ./stage/schedule
 
 const fast_speed = 2.5
 
-// There's a bout for each rival, and `index` says which is on the stage.
-pub data Show { bouts: List<Bout>, index: Size, is_paused: Bool = false }
+// There's a bout for each rival, and `index` says which is on the stage. `is_stepping` says that
+// the player moves it on, and not the clock.
+pub data Show { bouts: List<Bout>, index: Size, is_stepping: Bool = false }
 
 pub fn Show.bout(self) -> read Bout { @bouts[@index] }
 
@@ -17,10 +20,17 @@ pub var show: Show? = none
 pub var seconds = 0.0
 pub var is_fast = false
 
+// What the player had tried and won when the show began.
+pub var progress_before_show = Progress()
+
 // How far down the page the player was before they began to step.
 var scrolled_to = 0
 
-pub live is_playing = @show is some(show) and not show.is_paused
+// While a bout is on the stage, whether it's playing or being stepped through, the draft can't be
+// changed and nothing can be spent.
+pub live is_in_bout = @show is not none
+pub live is_playing = @show is some(show) and not show.is_stepping
+pub live is_stepping = @show is some(show) and show.is_stepping
 
 pub live struck: Size = if @show is some(show) {
   schedule.struck_by(show.bout(), @seconds)
@@ -32,7 +42,7 @@ pub live struck: Size = if @show is some(show) {
 pub action play(charge: Charge, first: Size, last: Size) {
   restart if running
 
-  Window.scroll_into_view("stage")
+  enter_stage()
   for index in first..=last {
     @show = Show { bouts: charge.bouts, index }
     await run_clock(charge.bouts[index])
@@ -61,12 +71,12 @@ fn sound_latest_clash(bout: Bout) {
 }
 
 // Puts a bout on the stage before its first clash. Its clock moves only by the two steps below.
-pub fn pause_at_start(bouts: [Bout], index: Size) {
+pub fn start_stepping(bouts: [Bout], index: Size) {
   play.stop()
   @scrolled_to = window.scroll_y.round().to_int_clamped()
-  @show = Show { bouts, index, is_paused: true }
+  enter_stage()
+  @show = Show { bouts, index, is_stepping: true }
   @seconds = schedule.pause_after(bouts[index], 0)
-  Window.scroll_into_view("stage")
 }
 
 pub fn step_forward() {
@@ -91,6 +101,11 @@ pub fn finish_stepping() {
 pub fn stop() {
   play.stop()
   leave_stage()
+}
+
+fn enter_stage() {
+  @progress_before_show = save.progress
+  Window.scroll_into_view("stage")
 }
 
 fn leave_stage() {

@@ -17,7 +17,7 @@ pub view Ringside(show: Show) {
     <Stones slots={@bout.hero} fallen={fallen_after(@bout, playback.struck).hero}/>
   </div>
   <Clashes bout={@bout} count={playback.struck}/>
-  if show.is_paused {
+  if show.is_stepping {
     <Steps count={@bout.clashes.size}/>
   } else {
     <div class="row">

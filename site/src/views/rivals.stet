@@ -55,7 +55,7 @@ view Hints() {
 
   <div class="hints">
     if not game.hints_given.is_empty() {
-      <button class="ghost small" disabled={playback.show is not none} on.click={use_hints()}>
+      <button class="ghost small" disabled={playback.is_in_bout} on.click={use_hints()}>
         if game.has_more_hints { "A winner begins" } else { "These win" }
         <span class="tiles">
           for index, slot in game.hints_given key index { <Tile slot={slot}/> }
@@ -67,7 +67,7 @@ view Hints() {
         class="small"
         data-tip="Shows one shape of a winning word, and counts as a miss"
         data-costs
-        disabled={playback.show is not none}
+        disabled={playback.is_in_bout}
         on.click={take_hint(event)}
       >
         <Icon name={icons.lightbulb}/>
@@ -118,7 +118,7 @@ view Result(index: Size, bout: Bout) {
     <button
       class="small step"
       aria-label="Step through the bout against {bout.rival}"
-      disabled={playback.show is not none}
+      disabled={playback.is_in_bout}
       on.click={game.step_through(index)}
     >
       "Step through"
@@ -128,7 +128,7 @@ view Result(index: Size, bout: Bout) {
         class="ghost icon small"
         aria-label="Watch the bout against {bout.rival} again"
         data-tip="Watch again"
-        disabled={playback.show is not none}
+        disabled={playback.is_in_bout}
         on.click={game.replay(index)}
       >
         <Icon name={icons.rotate_ccw}/>
@@ -157,7 +157,7 @@ pub view Tried() {
   <div class="tried" role="group" aria-label="Words that you've sent">
     for word in game.record.tried {
       charge = game.herd.charge(word) else continue
-      <button class="small" disabled={playback.show is not none} on.click={game.choose(word)}>
+      <button class="small" disabled={playback.is_in_bout} on.click={game.choose(word)}>
         {word}
         for index, outcome in charge.outcomes() key index { <Mark outcome={outcome}/> }
       </button>

@@ -11,7 +11,7 @@ pub view Spar() {
       aria-pressed={game.is_sparring}
       aria-describedby={if game.must_pay_to_spar { "price" }}
       data-costs={if game.must_pay_to_spar { "" }}
-      disabled={playback.show is not none}
+      disabled={playback.is_in_bout}
       on.mousedown={event.prevent_default()}
       on.click={game.toggle_sparring()}
     >
