@@ -14,7 +14,7 @@ import ./views/rivals { Rivals, Tried }
 import ./views/victory { Victory }
 
 // The player can type from anywhere on the page.
-fn press(key: KeyEvent) {
+fn press_on_page(key: KeyEvent) {
   if key.ctrl or key.meta or key.alt { return }
 
   // An Escape that's held down would skip a bout and then clear its results too.
@@ -33,9 +33,11 @@ fn press(key: KeyEvent) {
     "Backspace" => game.remove_slot()
     "Escape" => game.clear_slots()
 
-    // A button has its own use for Enter, so this is only for when no control has the focus.
+    // This Enter can send the word, but never picks from the list. It's only for when no control
+    // has the focus, since a button has its own use for Enter, and so do the slots (views/forge.stet).
     "Enter" if key.target_is_self => {
-      if game.admit_enter(key) { game.send_word() }
+      may_act = game.note_enter(key)
+      if may_act { game.send_word() }
       return
     }
     else => game.add_slot(slot_for_key(key.key) else return)
@@ -57,7 +59,7 @@ fn press_while_stepping(key: KeyEvent) {
 }
 
 view Page() {
-  <div class="game dark" on.keydown={press(event)} on.mount={pointer.watch()}>
+  <div class="game dark" on.keydown={press_on_page(event)} on.mount={pointer.watch()}>
     <Masthead/>
     <main>
       <div id="stage" class="stage">

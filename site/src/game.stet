@@ -73,9 +73,9 @@ pub fn add_slot(slot: Slot) {
   if @current.add(slot, @record.tried) { sound.stone(slot.shape()) }
 }
 
-// A handler asks this before it acts on Enter, since a repeat does nothing, and nor does the first
-// one after a refusal.
-pub fn admit_enter(key: KeyEvent) -> Bool { @current.admit_enter(key.repeat) }
+// Returns whether this Enter may act. The first one after a word was cut short may not, and noting
+// it lets the next one through, so call this just once for each press.
+pub fn note_enter(key: KeyEvent) -> Bool { @current.note_enter(key.repeat) }
 
 pub fn remove_slot() { @current.remove_last() }
 pub fn clear_slots() { @current.start_with([]) }

@@ -83,8 +83,9 @@ pub fn Visit.add(edit self, slot: Slot, sent: [Word]) -> Bool {
   true
 }
 
-// Returns whether this Enter may act. `is_repeat` says that the key is being held down.
-pub fn Visit.admit_enter(edit self, is_repeat: Bool) -> Bool {
+// Counts a press of Enter, and returns whether it may act. `is_repeat` says that the key is being
+// held down.
+pub fn Visit.note_enter(edit self, is_repeat: Bool) -> Bool {
   spec was = old @refusal
 
   // A key that's held down may have been pressed for something else, so it picks and sends nothing.

@@ -16,8 +16,7 @@ pub view Forge() {
   // list's key, which gives it new rows after each pick.
   var picks = 0
 
-  live offered =
-    game.fitting_words[..min(game.fitting_words.size, most_words_shown)].map(word => word)
+  live offered: List<Word> = game.fitting_words[..min(game.fitting_words.size, most_words_shown)]
   live list = combobox.choices(@offered, mode: :always_open, on.pick: pick(value))
 
   // If Hint still had the focus, the Enter that's meant to send this word would take a hint.
@@ -33,10 +32,18 @@ pub view Forge() {
     @list.start_over()
   }
 
-  // A draft that's a listed word leads the list, so Enter sends it unless the arrows chose another.
-  fn press(key: KeyEvent) {
-    if key.key == "Enter" and not game.admit_enter(key) { return }
-    if key.key == "Enter" and game.can_charge and @list.active == 0 {
+  // Only the slots work the list. Every key goes on to the page (app.stet), which types the letters
+  // and leaves this Enter alone.
+  fn press_in_slots(key: KeyEvent) {
+    if key.key == "Enter" { send_or_pick(key) } else { _ = @list.press(key) }
+  }
+
+  fn send_or_pick(key: KeyEvent) {
+    may_act = game.note_enter(key)
+    if not may_act { return }
+
+    // A draft that's a listed word leads the list, so it's sent unless the arrows chose another.
+    if game.can_charge and @list.active == 0 {
       key.prevent_default()
       game.send_word()
     } else {
@@ -55,7 +62,7 @@ pub view Forge() {
       aria-expanded="true"
       aria-controls={@list.id}
       aria-activedescendant={@list.active_id}
-      on.keydown={press(event)}
+      on.keydown={press_in_slots(event)}
     >
       for index in 0..game.herd.limit {
         <span class="slot" class.next={index == game.slots.size}>
