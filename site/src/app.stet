@@ -5,7 +5,7 @@ import ./focus
 import ./game
 import ./playback
 import ./pointer
-import ./rules/draft { slot_for_key }
+import ./rules/draft { stone_for_key }
 import ./stage/stage { Stage }
 import ./views/forge { Forge }
 import ./views/masthead { Masthead }
@@ -30,7 +30,7 @@ fn press_on_page(key: KeyEvent) {
   }
 
   match key.key {
-    "Backspace" => game.remove_slot()
+    "Backspace" => game.remove_stone()
     "Escape" => game.clear_slots()
 
     // This Enter can send the word, but never picks from the list. It's only for when no control
@@ -40,7 +40,7 @@ fn press_on_page(key: KeyEvent) {
       if may_act { game.send_word() }
       return
     }
-    else => game.add_slot(slot_for_key(key.key) else return)
+    else => game.add_stone(stone_for_key(key.key) else return)
   }
 
   key.prevent_default()

@@ -2,7 +2,7 @@
 import ./address_bar
 import ./playback
 import ./rules/bout { Bout, Word }
-import ./rules/draft { Slot, matches, slots_of, spelled_by }
+import ./rules/draft { Stone, matches, stones_of, spelled_by }
 import ./rules/herd { Charge }
 import ./rules/hints { hints_for }
 import ./rules/sparring
@@ -14,7 +14,7 @@ import ./stage/lineup { Lineup }
 
 var current = Visit(address_bar.arrival.place, save.progress)
 pub live place = @current.place
-pub live slots = @current.slots
+pub live stones = @current.stones
 pub live is_cut_short = @current.refusal != :no
 
 // A charge is recorded as soon as it's sent. While it plays, the page goes on showing the progress
@@ -24,14 +24,14 @@ pub live progress = if playback.is_in_bout { playback.progress_before_show } els
 pub live herd = @place.herd()
 pub live record = @progress.at(@place)
 
-pub live fitting_words: List<Word> = if @slots.is_empty() {
+pub live fitting_words: List<Word> = if @stones.is_empty() {
   []
 } else {
-  matches(@slots, @herd.playable)
+  matches(@stones, @herd.playable)
 }
 
 // What would happen if the draft were sent. It's none unless the draft is a playable word.
-live prospect: Charge? = if spelled_by(@slots) is some(word) { @herd.charge(word) } else { none }
+live prospect: Charge? = if spelled_by(@stones) is some(word) { @herd.charge(word) } else { none }
 pub live can_charge = @prospect is not none
 
 // How the draft fared, if it's a word that has been sent.
@@ -59,27 +59,27 @@ live is_triumphant = not @current.is_typing and @verdict?.is_victory() == true
 pub live winning_word: Word? = if @is_triumphant { @verdict?.word } else { none }
 
 live all_hints = hints_for(@herd)
-pub live hints_given: List<Slot> = @all_hints[..min(@record.hints, @all_hints.size)]
+pub live hints_given: List<Stone> = @all_hints[..min(@record.hints, @all_hints.size)]
 pub live has_more_hints = @record.hints < @all_hints.size
 
 pub live lineup = Lineup {
-  horn: @slots,
+  horn: @stones,
   limit: @herd.limit,
   rivals: @herd.rivals,
   outcomes: @verdict?.outcomes() else [],
 }
 
-pub fn add_slot(slot: Slot) {
-  if @current.add(slot, @record.tried) { sound.stone(slot.shape()) }
+pub fn add_stone(stone: Stone) {
+  if @current.add(stone, @record.tried) { sound.stone(stone.shape()) }
 }
 
 // Returns whether this Enter may act. The first one after a word was cut short may not, and noting
 // it lets the next one through, so call this just once for each press.
 pub fn note_enter(key: KeyEvent) -> Bool { @current.note_enter(key.repeat) }
 
-pub fn remove_slot() { @current.remove_last() }
+pub fn remove_stone() { @current.remove_last() }
 pub fn clear_slots() { @current.start_with([]) }
-pub fn choose(word: Word) { @current.start_with(slots_of(word)) }
+pub fn choose(word: Word) { @current.start_with(stones_of(word)) }
 
 fn add_to_record(entry: Entry) {
   if save.add(entry, @place) { address_bar.follow_entry(entry, @place) }

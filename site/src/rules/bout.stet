@@ -1,16 +1,16 @@
 // A bout between the player's horn, which is the hero, and a rival's word.
-import ./draft { Slot }
+import ./draft { Stone }
 import ./shapes { Shape, shape_of }
 
 pub type Word = Text where it.size >= 1 and it.bytes.all(letter => letter is 'A'..='Z')
 
 // The hero's stones, from the front. They needn't spell a word, and a blank one fights as its
 // shape.
-pub type Horn = List<Slot> where it.size >= 1
+pub type Horn = List<Stone> where it.size >= 1
 
 // Shapes are all that the rules go by.
 pub spec fn shapes_in(word: Word) -> [Shape] { word.bytes.map(letter => shape_of(letter)) }
-pub spec fn shapes_on(stones: [Slot]) -> [Shape] { stones.map(stone => stone.shape()) }
+pub spec fn shapes_on(stones: [Stone]) -> [Shape] { stones.map(stone => stone.shape()) }
 
 // How a clash or a whole bout went for the hero.
 pub type Outcome = won | lost | tied

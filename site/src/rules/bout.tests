@@ -1,28 +1,28 @@
-import ./draft { slots_of }
+import ./draft { stones_of }
 import ./shapes { Letter }
 
 fn outcomes(bout: Bout) -> List<Outcome> { bout.clashes.map(step => step.outcome) }
 
 test "a winning letter stays, and can knock out a whole word" {
-  bout = fight(slots_of("ON"), "TILT")
+  bout = fight(stones_of("ON"), "TILT")
   expect outcomes(bout) == [:won, :won, :won, :won]
   expect bout.outcome == :won and bout.fallen == Fallen { hero: 0, rival: 4 }
 }
 
 test "letters meet from the front" {
   // H beats M and A, and falls to U. O and U fall together, and R beats L.
-  bout = fight(slots_of("HORN"), "MAUL")
+  bout = fight(stones_of("HORN"), "MAUL")
   expect outcomes(bout) == [:won, :won, :lost, :tied, :won]
   expect bout.outcome == :won and bout.fallen == Fallen { hero: 2, rival: 4 }
 }
 
 test "a long word loses to one letter that it has no answer to" {
-  bout = fight(slots_of("CROSS"), "AX")
+  bout = fight(stones_of("CROSS"), "AX")
   expect bout.outcome == :lost and bout.fallen == Fallen { hero: 5, rival: 0 }
 }
 
 test "when the last two letters fall together, nobody has won" {
-  expect fight(slots_of("CAT"), "ONE").outcome == :tied
+  expect fight(stones_of("CAT"), "ONE").outcome == :tied
   expect not beats("CAT", "ONE") and beats("CATS", "ONE")
 }
 
@@ -41,5 +41,5 @@ fn spell(first: Letter, rest: [Letter]) -> Word {
 
 test "a word ties with itself" (first: Letter, rest: List<Letter>) {
   word = spell(first, rest)
-  expect outcomes(fight(slots_of(word), word)) == List.filled(word.size, Outcome.tied)
+  expect outcomes(fight(stones_of(word), word)) == List.filled(word.size, Outcome.tied)
 }

@@ -1,15 +1,15 @@
-fn typed(keys: Str) -> List<Slot> { keys.char_list().filter_map(key => slot_for_key("{key}")) }
+fn typed(keys: Str) -> List<Stone> { keys.char_list().filter_map(key => stone_for_key("{key}")) }
 
 test "a key is a letter in either case, or a shape, or nothing" {
-  expect slot_for_key("h") == :letter('H') and slot_for_key("H") == :letter('H')
+  expect stone_for_key("h") == :letter('H') and stone_for_key("H") == :letter('H')
   expect typed("123") == [:blank(:round), :blank(:straight), :blank(:slanted)]
-  for key in ["", "0", "4", " ", "é", "Enter", "["] { expect slot_for_key(key) is none }
+  for key in ["", "0", "4", " ", "é", "Enter", "["] { expect stone_for_key(key) is none }
 }
 
 test "only letters spell a word" {
   expect spelled_by(typed("horn")) == "HORN"
   expect spelled_by(typed("h1rn")) is none and spelled_by([]) is none
-  expect slots_of("HORN") == typed("horn")
+  expect stones_of("HORN") == typed("horn")
 }
 
 test "shapes and letters can be mixed, and an exact fit comes first" {

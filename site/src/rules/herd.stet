@@ -1,6 +1,6 @@
 // A herd is three rivals and a limit on the length of the word that's sent against them.
 import ./bout { Bout, Outcome, Word, beats, fight, outcome_of }
-import ./draft { slots_of }
+import ./draft { stones_of }
 
 pub const size = 3
 
@@ -100,7 +100,7 @@ pub fn Herd.with_words(self, added: [Word]) -> Herd {
 // make or change one, so a victory can't leave a rival out.
 pub type Charge { pub readonly word: Word, pub readonly bouts: List<Bout> }
   claim @bouts.size == 3
-  claim every bout in @bouts { bout.hero == slots_of(@word) }
+  claim every bout in @bouts { bout.hero == stones_of(@word) }
 
 pub fn Charge.outcomes(self) -> List<Outcome> {
   claim result.size == @bouts.size
@@ -121,12 +121,12 @@ pub fn Herd.charge(self, word: Word) -> Charge? {
   claim if result is some(charge) { charge.word == word and charge.bouts.size == size }
   claim if result is some(charge) {
     every i, bout in charge.bouts {
-      bout.hero == slots_of(word) and bout.rival == @rivals[i] and bout.follows_the_rules()
+      bout.hero == stones_of(word) and bout.rival == @rivals[i] and bout.follows_the_rules()
     }
   }
 
   claim if result is some(charge) { charge.is_victory() == @winners.has(word) }
 
   if not @playable.has(word) { return none }
-  Charge { word, bouts: @rivals.map(rival => fight(slots_of(word), rival)) }
+  Charge { word, bouts: @rivals.map(rival => fight(stones_of(word), rival)) }
 }

@@ -1,11 +1,11 @@
 // Hints give away the shapes of one winning word, from the front, one at a time.
 import ./bout { Word, shapes_in }
-import ./draft { Slot, begins_with }
+import ./draft { Stone, begins_with }
 import ./herd { Herd }
 import ./shapes { shape_of }
 
 // All of a herd's hints, in the order that they're given.
-pub fn hints_for(herd: Herd) -> List<Slot> {
+pub fn hints_for(herd: Herd) -> List<Stone> {
   // Hints never mislead. Some word fits them all, and any playable word that does is a winner.
   claim any word in herd.winners { begins_with(word, result) }
   claim every word in herd.playable {
@@ -15,7 +15,7 @@ pub fn hints_for(herd: Herd) -> List<Slot> {
   claim result.size <= herd.limit
 
   winner = herd.hinted
-  hints: List<Slot> = winner.bytes.map(letter => :blank(shape_of(letter)))
+  hints: List<Stone> = winner.bytes.map(letter => :blank(shape_of(letter)))
   prove every word in herd.playable {
     if begins_with(word, hints) { herd.winners.has(word) }
   } by {
@@ -25,7 +25,7 @@ pub fn hints_for(herd: Herd) -> List<Slot> {
   hints
 }
 
-proof fn lookalike_wins(herd: Herd, winner: Word, word: Word, hints: [Slot]) {
+proof fn lookalike_wins(herd: Herd, winner: Word, word: Word, hints: [Stone]) {
   require herd.winners.has(winner) and herd.playable.has(word)
   require hints.size == winner.size
     and every i, hint in hints { hint == :blank(shape_of(winner[i])) }

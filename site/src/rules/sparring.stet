@@ -15,22 +15,22 @@ pub fn bouts(visit: Visit, herd: Herd, progress: Progress) -> List<Bout> {
   // Nothing is given away while there's a price to pay.
   claim if progress.must_pay_to_spar(visit.place) { result.is_empty() }
   claim if not progress.must_pay_to_spar(visit.place) {
-    result.size == if visit.is_sparring and not visit.slots.is_empty() { 3 } else { 0 }
+    result.size == if visit.is_sparring and not visit.stones.is_empty() { 3 } else { 0 }
   }
 
   claim every i, sparred in result {
-    sparred.hero == visit.slots and sparred.rival == herd.rivals[i]
+    sparred.hero == visit.stones and sparred.rival == herd.rivals[i]
   }
 
   if not is_on(visit, progress) { return [] }
-  horn = Horn.of(copy visit.slots) else return []
+  horn = Horn.of(copy visit.stones) else return []
   herd.rivals.map(rival => fight(horn, rival))
 }
 
 // Any listed word with exactly the draft's shapes fights, when it's sent, as sparring showed.
 pub proof fn never_lies(visit: Visit, herd: Herd, progress: Progress, word: Word) {
-  require word.size == visit.slots.size
-  require every i, slot in visit.slots { slot.shape().letters.has(word[i]) }
+  require word.size == visit.stones.size
+  require every i, stone in visit.stones { stone.shape().letters.has(word[i]) }
   claim if herd.charge(word) is some(charge) {
     every i, sparred in bouts(visit, herd, progress) {
       sparred.clashes == charge.bouts[i].clashes

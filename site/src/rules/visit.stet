@@ -1,7 +1,7 @@
 // Where the player is, and the draft that they're building there. The two are one value, so that
 // nothing can leave a draft at a herd whose limit it's over.
 import ./bout { Word }
-import ./draft { Slot, slots_of }
+import ./draft { Stone, stones_of }
 import ./progress { Progress }
 import ./trail { Place }
 
@@ -11,16 +11,16 @@ pub type Refusal = no | before_enter | after_enter
 
 pub type Visit {
   pub readonly place: Place,
-  pub readonly slots: List<Slot>,
+  pub readonly stones: List<Stone>,
   // This is true from a typed or deleted letter until the draft is sent or replaced. Meanwhile, any
   // word that the draft spells may be only the start of a longer one.
   pub readonly is_typing: Bool = false,
   pub readonly refusal: Refusal = :no,
   pub readonly is_sparring: Bool = false,
 }
-  claim @slots.size <= @place.limit()
+  claim @stones.size <= @place.limit()
   // A refusal never outlasts the full draft that it's about.
-  claim if @refusal != :no { @slots.size == @place.limit() and @is_typing }
+  claim if @refusal != :no { @stones.size == @place.limit() and @is_typing }
   claim every method { @place == old @place }
 
 // This is the only way to a herd. Asking for one that isn't open leads to the furthest that is.
@@ -30,16 +30,16 @@ pub fn Visit.new(asked: Place, progress: Progress) -> Visit {
 
   // A player who comes back to a herd finds the last new word that they sent against it.
   claim match progress.at(result.place).tried.last() {
-    some(word) if word.size <= result.place.limit() => result.slots == slots_of(word)
-    else => result.slots.is_empty()
+    some(word) if word.size <= result.place.limit() => result.stones == stones_of(word)
+    else => result.stones.is_empty()
   }
 
   // That word isn't being typed, so a letter starts a new one.
   claim not result.is_typing
 
   place: Place = if progress.is_open(asked) { asked } else { :trail(progress.frontier()) }
-  var visit = Visit { place, slots: [] }
-  if progress.at(place).tried.last() is some(word) { visit.start_with(slots_of(word)) }
+  var visit = Visit { place, stones: [] }
+  if progress.at(place).tried.last() is some(word) { visit.start_with(stones_of(word)) }
   visit
 }
 
@@ -54,32 +54,32 @@ pub fn Visit.toward(self, asked: Place, progress: Progress) -> Visit {
   if next.place == @place { self } else { next }
 }
 
-fn Visit.is_full(self) -> Bool { @slots.size == @place.limit() }
+fn Visit.is_full(self) -> Bool { @stones.size == @place.limit() }
 
 // Returns false if there's no room. `sent` has the words that were sent against this herd, and
 // typing begins a new word after any of those.
-pub fn Visit.add(edit self, slot: Slot, sent: [Word]) -> Bool {
-  spec had_room = old @slots.size < (old @place).limit()
-  spec was_sent = any word in sent { old @slots == slots_of(word) }
+pub fn Visit.add(edit self, stone: Stone, sent: [Word]) -> Bool {
+  spec had_room = old @stones.size < (old @place).limit()
+  spec was_sent = any word in sent { old @stones == stones_of(word) }
 
   // A word that's being typed is never thrown away, and a new one never runs on from a sent one.
   claim if old @is_typing or not was_sent {
-    result == had_room and @slots == (if had_room { old @slots + [slot] } else { old @slots })
+    result == had_room and @stones == (if had_room { old @stones + [stone] } else { old @stones })
   } else {
-    result and @slots == [slot]
+    result and @stones == [stone]
   }
 
   claim @is_typing
   claim @refusal == if result { :no } else { :before_enter }
 
-  if not @is_typing and sent.any(word => slots_of(word) == @slots) { @slots = [] }
+  if not @is_typing and sent.any(word => stones_of(word) == @stones) { @stones = [] }
   @is_typing = true
   if @is_full() {
     @refusal = :before_enter
     return false
   }
 
-  @slots.push(slot)
+  @stones.push(stone)
   true
 }
 
@@ -94,7 +94,7 @@ pub fn Visit.note_enter(edit self, is_repeat: Bool) -> Bool {
   // One press never acts on a word that was cut short. A second one does.
   claim if not is_repeat { result == (was != :before_enter) }
   claim @refusal == if was == :before_enter and not is_repeat { :after_enter } else { was }
-  claim @slots == old @slots and @is_typing == old @is_typing
+  claim @stones == old @stones and @is_typing == old @is_typing
 
   if is_repeat { return false }
   if @refusal != :before_enter { return true }
@@ -103,15 +103,15 @@ pub fn Visit.note_enter(edit self, is_repeat: Bool) -> Bool {
 }
 
 pub fn Visit.remove_last(edit self) {
-  claim @slots == (old @slots)[..max(old @slots.size - 1, 0)] and @is_typing and @refusal == :no
+  claim @stones == (old @stones)[..max(old @stones.size - 1, 0)] and @is_typing and @refusal == :no
 
-  _ = @slots.pop()
+  _ = @stones.pop()
   @is_typing = true
   @refusal = :no
 }
 
 pub fn Visit.note_sent(edit self) {
-  claim @slots == old @slots and not @is_typing and @refusal == :no
+  claim @stones == old @stones and not @is_typing and @refusal == :no
 
   @is_typing = false
   @refusal = :no
@@ -119,26 +119,26 @@ pub fn Visit.note_sent(edit self) {
 
 pub fn Visit.set_sparring(edit self, is_on: Bool) {
   claim @is_sparring == is_on
-  claim @slots == old @slots and @is_typing == old @is_typing and @refusal == old @refusal
+  claim @stones == old @stones and @is_typing == old @is_typing and @refusal == old @refusal
 
   @is_sparring = is_on
 }
 
 // Replaces the draft. A save can hold a word of any length, and one that's too long leaves it
 // empty.
-pub fn Visit.start_with(edit self, slots: [Slot]) {
-  claim if slots.size <= @place.limit() { @slots == slots } else { @slots.is_empty() }
+pub fn Visit.start_with(edit self, stones: [Stone]) {
+  claim if stones.size <= @place.limit() { @stones == stones } else { @stones.is_empty() }
   claim not @is_typing and @refusal == :no and @is_sparring == old @is_sparring
 
-  @slots = if slots.size <= @place.limit() { slots } else { [] }
+  @stones = if stones.size <= @place.limit() { stones } else { [] }
   @is_typing = false
   @refusal = :no
 }
 
 test "a draft stops at the limit, and has room again once a letter is deleted" {
   var visit = Visit(:trail(1), Progress())
-  visit.start_with(slots_of("RAM"))
+  visit.start_with(stones_of("RAM"))
   expect visit.add(:letter('S'), []) and not visit.add(:blank(:round), [])
   visit.remove_last()
-  expect visit.add(:letter('P'), []) and visit.slots == slots_of("RAMP")
+  expect visit.add(:letter('P'), []) and visit.stones == stones_of("RAMP")
 }

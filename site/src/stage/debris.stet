@@ -38,7 +38,7 @@ fn knocked_off(actor: Actor, seed: Int, age: F64) -> LooseStone {
   y = start.y - lift * time + gravity * time * time / 2.0
   turn = -actor.facing * (5.9 + 0.8 * scatter(seed, 3)) * time / flight
   LooseStone {
-    slot: actor.horn[0],
+    stone: actor.horn[0],
     at: Point { x, y },
     angle: turn,
     size: 1.08 - 0.36 * time / flight,
@@ -84,9 +84,9 @@ fn puff(x: F64, facing: F64, seed: Int, age: F64) -> Puff? {
 }
 
 test "the stones in the dust are the letters that have fallen" {
-  duel = Duel { bout: bout.fight(draft.slots_of("HORN"), "JAW"), rival_index: 0 }
+  duel = Duel { bout: bout.fight(draft.stones_of("HORN"), "JAW"), rival_index: 0 }
   expect debris_of(duel, 1.0).stones.is_empty()
   settled = debris_of(duel, schedule.duration(duel.bout))
-  expect draft.spelled_by(settled.stones.map(stone => stone.slot)) == "HOJRNA"
+  expect draft.spelled_by(settled.stones.map(loose => loose.stone)) == "HOJRNA"
   expect settled.stones.all(stone => 0.0 < stone.at.y < 15.0) and settled.puffs.is_empty()
 }

@@ -1,6 +1,6 @@
 // Stages a bout. The scene depends only on the time, so a bout can be skipped, hurried or replayed.
 import ../rules/bout { Bout }
-import ../rules/draft { Slot, slots_of }
+import ../rules/draft { Stone, stones_of }
 import ./lineup { hero_size, rival_size }
 import ./motion { Point, arch, ease_out, mix }
 import ./scene { Actor, Frame, Scene, horn_length, rival_coats }
@@ -42,7 +42,7 @@ pub fn Duel.locked(self, clash: Size) -> Stance {
     feet: Point {},
     facing: -1.0,
     size: rival_size(@rival_index),
-    horn: slots_of(@bout.rival)[fallen.rival..],
+    horn: stones_of(@bout.rival)[fallen.rival..],
   }
 
   Stance {
@@ -124,12 +124,12 @@ fn Duel.aftermath(self, since: F64) -> (Stance, Frame) {
 fn Duel.settled(self, last: Stance, since: F64) -> Stance {
   Stance {
     hero: settling(last.hero, @bout.hero[@bout.fallen.hero..], since),
-    rival: settling(last.rival, slots_of(@bout.rival)[@bout.fallen.rival..], since),
+    rival: settling(last.rival, stones_of(@bout.rival)[@bout.fallen.rival..], since),
   }
 }
 
 // A winner raises what's left of its word and hops. Anyone else skids back and flops down.
-fn settling(take actor: Actor, letters_left: [Slot], since: F64) -> Actor {
+fn settling(take actor: Actor, letters_left: [Stone], since: F64) -> Actor {
   share = ease_out(since / 0.7)
   actor.horn = letters_left
   if not letters_left.is_empty() {

@@ -5,7 +5,7 @@ import ./debris { debris_of }
 fn spelling(actor: Actor) -> Text { draft.spelled_by(actor.horn) else "" }
 
 test "the horns lose their letters clash by clash, and the loser ends up dazed" {
-  duel = Duel { bout: fight(slots_of("HORN"), "JAW"), rival_index: 1 }
+  duel = Duel { bout: fight(stones_of("HORN"), "JAW"), rival_index: 1 }
   horns =
     [0.5, 1.5, 2.3, 3.2, 4.0].map(seconds => duel.scene(seconds).actors.map(spelling).join(" "))
   expect horns == ["JAW HORN", "JAW ORN", "AW RN", "AW N", "W "]
@@ -13,7 +13,7 @@ test "the horns lose their letters clash by clash, and the loser ends up dazed" 
 }
 
 test "at each clash, the two letters that the rules name are touching" (a: u16, b: u16) {
-  bout = fight(slots_of(words.all[a % words.all.size]), words.all[b % words.all.size])
+  bout = fight(stones_of(words.all[a % words.all.size]), words.all[b % words.all.size])
   duel = Duel { bout, rival_index: 2 }
   for index, clash in bout.clashes {
     [rival, hero] = duel.scene(time_of(index) - 1e-9).actors else panic("a duel has two actors")
@@ -25,8 +25,8 @@ test "at each clash, the two letters that the rules name are touching" (a: u16, 
 }
 
 test "a paused bout has just the stones that are left on its horns, and the rest on the ground" (
-  first: Slot,
-  rest: List<Slot>,
+  first: Stone,
+  rest: List<Stone>,
   pick: u16,
 ) {
   bout = fight([first] + rest[..min(rest.size, 5)], words.all[pick % words.all.size])
@@ -36,7 +36,7 @@ test "a paused bout has just the stones that are left on its horns, and the rest
     expect struck_by(bout, seconds) == struck
     fallen = schedule.fallen_after(bout, struck)
     expect duel.scene(seconds).actors.map(actor => actor.horn)
-      == [slots_of(bout.rival)[fallen.rival..], bout.hero[fallen.hero..]]
+      == [stones_of(bout.rival)[fallen.rival..], bout.hero[fallen.hero..]]
     expect debris_of(duel, seconds).stones.size == fallen.hero + fallen.rival
   }
 }
@@ -44,7 +44,7 @@ test "a paused bout has just the stones that are left on its horns, and the rest
 test "no letter on a horn leaves the frame once the horns have met" {
   hero: Word = each("ACE", "HORN", "TYRANT", "GROUPS")
   rival: Word = each("HIT", "THISTLE", "MAMMOTH", "BOULDER")
-  duel = Duel { bout: fight(slots_of(hero), rival), rival_index: 2 }
+  duel = Duel { bout: fight(stones_of(hero), rival), rival_index: 2 }
   var seconds = run_up
   while seconds < schedule.duration(duel.bout) {
     shown = duel.scene(seconds)

@@ -1,14 +1,15 @@
 // The scene between charges, where the hero faces the whole herd.
 import ../rules/bout { Bout, Outcome, Word }
-import ../rules/draft { Slot, slots_of }
+import ../rules/draft { Stone, stones_of }
 import ../rules/shapes { Shape }
 import ./motion { Point, arch, mix, scatter }
 import ./scene { Actor, Debris, Frame, LooseStone, Scene, horn_length, rival_coats }
 
 pub const hero_size = 0.82
 
-// `outcomes` says how each rival fared against the latest word, and is empty before the first.
-pub data Lineup { horn: List<Slot>, limit: Size, rivals: List<Word>, outcomes: List<Outcome> }
+// `horn` is the draft. If that has been sent, `outcomes` says how it fared against each rival, and
+// otherwise it's empty.
+pub data Lineup { horn: List<Stone>, limit: Size, rivals: List<Word>, outcomes: List<Outcome> }
 
 // `aspect` is the stage's width over its height. On a narrow stage, the animals stand closer.
 pub fn Lineup.scene(self, aspect: F64, seconds: F64) -> Scene {
@@ -46,7 +47,7 @@ fn confetti(frame: Frame, seconds: F64) -> List<LooseStone> {
     fall = (seconds * mix(0.14, 0.26, scatter(i, 1)) + scatter(i, 2)).floor_mod(1.0)
     x = frame.center + (scatter(i, 3) - 0.5) * frame.width + 24.0 * (seconds * 1.7 + F64(i)).sin()
     LooseStone {
-      slot: :blank(Shape.all[i % 3]),
+      stone: :blank(Shape.all[i % 3]),
       at: Point { x, y: (fall - 1.0) * 640.0 },
       angle: seconds * 2.0 + F64(i),
       size: 0.36 * min(arch(fall) * 4.0, 1.0),
@@ -82,7 +83,7 @@ fn rival(index: Int, word: Word, feet: Point, outcome: Outcome?, seconds: F64) -
     mood: if is_beaten { :dazed } else { :fierce },
     nod: 0.04 * sway + (if is_beaten { 0.2 } else { 0.0 }),
     slump: if is_beaten { 1.0 } else { 0.0 },
-    horn: slots_of(word),
+    horn: stones_of(word),
     horn_angle: (if is_beaten { 0.9 } else { 1.08 }) - 0.015 * sway,
   }
 }

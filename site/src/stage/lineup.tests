@@ -1,7 +1,7 @@
 import ../rules/herd { Herd }
 
 fn lineup_after(outcomes: List<Outcome>) -> Lineup {
-  Lineup { horn: slots_of("HORN"), limit: 6, rivals: ["RAM", "STOMP", "THUNDER"], outcomes }
+  Lineup { horn: stones_of("HORN"), limit: 6, rivals: ["RAM", "STOMP", "THUNDER"], outcomes }
 }
 
 test "each animal carries its own word, and only the beaten ones lie down" {
@@ -29,7 +29,7 @@ test "every letter is in the frame, on a phone and on a wide screen" {
 
 test "the longest horns don't cross, even on a phone" {
   crowded = Lineup {
-    horn: slots_of("GLOOMY"),
+    horn: stones_of("GLOOMY"),
     limit: 6,
     rivals: ["TYPHOON", "WHIRLER", "INFERNO"],
     outcomes: List.filled(3, each(Outcome.won, Outcome.lost)),

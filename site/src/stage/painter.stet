@@ -49,14 +49,14 @@ fn draw_action(pen: Pen, picture: Picture) {
   draw_dust(pen, debris, landscape.dust_color(picture.land))
   if debris.spark is some(spark) { draw_spark(pen, spark) }
   for actor in actors { triceratops.draw_horn(pen, actor) }
-  for stone in debris.stones {
+  for loose in debris.stones {
     placed(
       pen,
-      stone.at.x,
-      stone.at.y,
-      angle: stone.angle,
-      size: stone.size,
-      () => triceratops.draw_stone(pen, stone.slot),
+      loose.at.x,
+      loose.at.y,
+      angle: loose.angle,
+      size: loose.size,
+      () => triceratops.draw_stone(pen, loose.stone),
     )
   }
 }

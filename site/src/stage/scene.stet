@@ -1,5 +1,5 @@
 // What's on the stage at one instant, as plain values. The ground is at y = 0.
-import ../rules/draft { Slot }
+import ../rules/draft { Stone }
 import ./motion { Point, mix }
 
 pub table Coat | hide: Str | shade: Str | belly: Str | frill: Str {
@@ -21,11 +21,11 @@ pub data Actor {
   facing: F64,
   size: F64 = 1.0,
   mood: Mood = :calm,
-  stride: F64 = 0.0,      // How far the legs are swung.
-  nod: F64 = 0.0,         // How far the head is lowered.
-  slump: F64 = 0.0,       // This goes from 0 when standing to 1 when lying down.
-  horn: List<Slot> = [],  // The stones on the horn, with the one at its tip first.
-  horn_angle: F64 = 1.1,  // How far the horn points above level.
+  stride: F64 = 0.0,       // How far the legs are swung.
+  nod: F64 = 0.0,          // How far the head is lowered.
+  slump: F64 = 0.0,        // This goes from 0 when standing to 1 when lying down.
+  horn: List<Stone> = [],  // The stones on the horn, with the one at its tip first.
+  horn_angle: F64 = 1.1,   // How far the horn points above level.
 }
 
 // These two say where the head joins the body, and where the horn joins the head.
@@ -68,7 +68,7 @@ pub fn Frame.toward(self, other: Frame, share: F64) -> Frame {
   }
 }
 
-pub data LooseStone { slot: Slot, at: Point, angle: F64, size: F64 }
+pub data LooseStone { stone: Stone, at: Point, angle: F64, size: F64 }
 pub data Puff { at: Point, radius: F64, opacity: F64 }
 
 // The flash of a clash. `share` goes from 0 to 1 as it fades.

@@ -2,7 +2,7 @@
 import browser
 import math { tau }
 import ../alphabet { ink }
-import ../rules/draft { Slot }
+import ../rules/draft { Stone }
 import ./brush { Pen, disc, fill, oval, placed, stroke }
 import ./scene { Actor, Coat, Mood, horn_length, neck, slump_depth }
 
@@ -151,15 +151,15 @@ pub fn draw_horn(pen: Pen, actor: Actor) {
     }
   }
 
-  for index, slot in reverse actor.horn {
+  for index, stone in reverse actor.horn {
     at = actor.stone_position(index)
-    placed(pen, at.x, at.y, size: 1.08, () => draw_stone(pen, slot))
+    placed(pen, at.x, at.y, size: 1.08, () => draw_stone(pen, stone))
   }
 }
 
-pub fn draw_stone(pen: Pen, slot: Slot) {
-  outline = alphabet.outline(slot.shape())
-  fill(pen, outline, alphabet.color(slot.shape()))
+pub fn draw_stone(pen: Pen, stone: Stone) {
+  outline = alphabet.outline(stone.shape())
+  fill(pen, outline, alphabet.color(stone.shape()))
   stroke(pen, outline, ink, 2.0)
-  if slot is :letter(letter) { stroke(pen, alphabet.strokes(letter), ink, 2.7) }
+  if stone is :letter(letter) { stroke(pen, alphabet.strokes(letter), ink, 2.7) }
 }

@@ -5,7 +5,7 @@ import ../alphabet
 import ../focus
 import ../game
 import ../rules/bout { Word }
-import ../rules/draft { Slot }
+import ../rules/draft { Stone }
 import ../rules/shapes { Letter, Shape }
 import ./tiles { Tile }
 
@@ -27,7 +27,7 @@ pub view Forge() {
   }
 
   task follow_draft {
-    restart on game.slots
+    restart on game.stones
 
     @list.start_over()
   }
@@ -65,8 +65,8 @@ pub view Forge() {
       on.keydown={press_in_slots(event)}
     >
       for index in 0..game.herd.limit {
-        <span class="slot" class.next={index == game.slots.size}>
-          if game.slots.get(index) is some(slot) { <Tile slot={slot}/> }
+        <span class="slot" class.next={index == game.stones.size}>
+          if game.stones.get(index) is some(stone) { <Tile stone={stone}/> }
         </span>
       }
     </div>
@@ -88,7 +88,7 @@ pub view Forge() {
     {advice()}
   </p>
   <div class="fitting" style.--letters="{game.herd.limit}">
-    if game.slots.is_empty() {
+    if game.stones.is_empty() {
       <p class="primer">
         "Find one word that outlasts all three rivals. Letters meet from the front. The winner stays "
         "in, and matching shapes knock each other out."
@@ -111,7 +111,7 @@ fn advice() -> Text {
 }
 
 fn about_draft() -> Text {
-  if game.slots.is_empty() {
+  if game.stones.is_empty() {
     return "Spell a word of up to {game.herd.limit} letters, or plan with blank stones."
   }
 
@@ -138,9 +138,9 @@ view Keyboard() {
         <span class="shape-name" style.color={alphabet.color(shape)} aria-hidden="true">
           {shape.name}
         </span>
-        <Key slot={:blank(shape)} label="Any {shape.name} letter"/>
+        <Key stone={:blank(shape)} label="Any {shape.name} letter"/>
         for letter in shape.letters.bytes {
-          <Key slot={:letter(Letter(letter))} label="{Char(letter)}"/>
+          <Key stone={:letter(Letter(letter))} label="{Char(letter)}"/>
         }
         if shape == :straight { <Erasers/> }
       </div>
@@ -148,15 +148,15 @@ view Keyboard() {
   </div>
 }
 
-view Key(slot: Slot, label: Str) {
-  <button class="plain key" aria-label={label} on.click={game.add_slot(slot)}>
-    <Tile slot={slot}/>
+view Key(stone: Stone, label: Str) {
+  <button class="plain key" aria-label={label} on.click={game.add_stone(stone)}>
+    <Tile stone={stone}/>
   </button>
 }
 
 view Erasers() {
   <button class="ghost eraser end" on.click={game.clear_slots()}>"Clear"</button>
-  <button class="ghost eraser" aria-label="Delete a letter" on.click={game.remove_slot()}>
+  <button class="ghost eraser" aria-label="Delete a letter" on.click={game.remove_stone()}>
     <Icon name={icons.delete}/>
   </button>
 }

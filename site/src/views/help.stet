@@ -3,12 +3,12 @@ import icons { Icon }
 import widgets/dialog
 import ../address_bar
 import ../rules/bout { fight }
-import ../rules/draft { slots_of }
+import ../rules/draft { stones_of }
 import ../rules/shapes { Shape }
 import ./ringside { Clashes }
 import ./tiles { Stones, Tile, Tiles }
 
-const example = fight(slots_of("HORN"), "MAUL")
+const example = fight(stones_of("HORN"), "MAUL")
 
 pub view Help(on.close) {
   var example_link = address_bar.link_to("PIZZA-TACO-CURRY")
@@ -29,7 +29,7 @@ pub view Help(on.close) {
       <ul>
         for shape in Shape.all {
           <li>
-            <Tile slot={:blank(shape)}/>
+            <Tile stone={:blank(shape)}/>
             <span>
               <strong>{shape.name}</strong> " ({shape.description}) beats {shape.prey().name}"
             </span>
@@ -42,7 +42,7 @@ pub view Help(on.close) {
       </p>
       <figure>
         <div class="row">
-          <Stones slots={example.hero}/> "against" <Tiles word={example.rival}/>
+          <Stones stones={example.hero}/> "against" <Tiles word={example.rival}/>
         </div>
         <div class="row">
           <Clashes bout={example} count={example.clashes.size}/>

@@ -2,7 +2,7 @@
 import icons { Icon }
 import ../playback { Show }
 import ../rules/bout { Bout, Clash }
-import ../rules/draft { Slot, title_of }
+import ../rules/draft { Stone, title_of }
 import ../stage/schedule { fallen_after }
 import ./tiles { Mark, Stones, Tile }
 
@@ -14,7 +14,7 @@ pub view Ringside(show: Show) {
     <h2>"Bout {show.index + 1} of 3: {title_of(@bout.hero)} against {@bout.rival}"</h2>
   </header>
   <div class="standing">
-    <Stones slots={@bout.hero} fallen={fallen_after(@bout, playback.struck).hero}/>
+    <Stones stones={@bout.hero} fallen={fallen_after(@bout, playback.struck).hero}/>
   </div>
   <Clashes bout={@bout} count={playback.struck}/>
   if show.is_stepping {
@@ -55,9 +55,9 @@ pub view Clashes(bout: Bout, count: Size) {
   <ol class="clashes" aria-label="The clashes">
     for index, clash in bout.clashes[..count] key index {
       <li>
-        <Tile slot={bout.hero[clash.before.hero]}/>
+        <Tile stone={bout.hero[clash.before.hero]}/>
         <Mark outcome={clash.outcome}/>
-        <Tile slot={:letter(bout.rival[clash.before.rival])}/>
+        <Tile stone={:letter(bout.rival[clash.before.rival])}/>
       </li>
     }
   </ol>
@@ -80,7 +80,7 @@ fn commentary(bout: Bout, struck: Size) -> Text {
 }
 
 fn describe(bout: Bout, clash: Clash) -> Text {
-  (ours, theirs) = (bout.hero[clash.before.hero], Slot.letter(bout.rival[clash.before.rival]))
+  (ours, theirs) = (bout.hero[clash.before.hero], Stone.letter(bout.rival[clash.before.rival]))
   match clash.outcome {
     :won => "Your {with_shape(ours)} beats {with_shape(theirs)}"
     :lost => "Your {with_shape(ours)} falls to {with_shape(theirs)}"
@@ -89,8 +89,8 @@ fn describe(bout: Bout, clash: Clash) -> Text {
   }
 }
 
-fn with_shape(stone: Slot) -> Text { "{stone.shape().name} {name_of(stone)}" }
+fn with_shape(stone: Stone) -> Text { "{stone.shape().name} {name_of(stone)}" }
 
-fn name_of(stone: Slot) -> Text {
+fn name_of(stone: Stone) -> Text {
   if stone is :letter(letter) { "{Char(letter)}" } else { "stone" }
 }

@@ -58,7 +58,7 @@ view Hints() {
       <button class="ghost small" disabled={playback.is_in_bout} on.click={use_hints()}>
         if game.has_more_hints { "A winner begins" } else { "These win" }
         <span class="tiles">
-          for index, slot in game.hints_given key index { <Tile slot={slot}/> }
+          for index, stone in game.hints_given key index { <Tile stone={stone}/> }
         </span>
       </button>
     }

@@ -2,37 +2,37 @@
 import icons { Icon }
 import ../alphabet
 import ../rules/bout { Outcome, Word }
-import ../rules/draft { Slot, slots_of }
+import ../rules/draft { Stone, stones_of }
 import ../rules/shapes { Shape }
 
-pub view Tile(slot: Slot, is_fallen: Bool = false) {
-  <span class="tile {slot.shape().name}" class.fallen={is_fallen}>
+pub view Tile(stone: Stone, is_fallen: Bool = false) {
+  <span class="tile {stone.shape().name}" class.fallen={is_fallen}>
     <svg viewBox="-21 -21 42 42" aria-hidden="true">
-      <path d={alphabet.outline(slot.shape())} fill={alphabet.color(slot.shape())}/>
-      if slot is :letter(letter) { <path class="letter" d={alphabet.strokes(letter)}/> }
+      <path d={alphabet.outline(stone.shape())} fill={alphabet.color(stone.shape())}/>
+      if stone is :letter(letter) { <path class="letter" d={alphabet.strokes(letter)}/> }
     </svg>
     <span class="sr-only">
-      if slot is :letter(letter) { "{Char(letter)} " }
-      {slot.shape().name}
+      if stone is :letter(letter) { "{Char(letter)} " }
+      {stone.shape().name}
       if is_fallen { ", out" }
     </span>
   </span>
 }
 
-pub view Tiles(word: Word, fallen: Size = 0) { <Stones slots={slots_of(word)} fallen={fallen}/> }
+pub view Tiles(word: Word, fallen: Size = 0) { <Stones stones={stones_of(word)} fallen={fallen}/> }
 
 // A row of stones, whose first `fallen` have been knocked out.
-pub view Stones(slots: [Slot], fallen: Size = 0) {
+pub view Stones(stones: [Stone], fallen: Size = 0) {
   <span class="tiles">
-    for index, slot in slots key index { <Tile slot={slot} is_fallen={index < fallen}/> }
+    for index, stone in stones key index { <Tile stone={stone} is_fallen={index < fallen}/> }
   </span>
 }
 
 // The one rule that the player has to keep in mind.
 pub view Cycle() {
   <p class="cycle">
-    for shape in Shape.all { <Tile slot={:blank(shape)}/> " beats " }
-    <Tile slot={:blank(:round)}/>
+    for shape in Shape.all { <Tile stone={:blank(shape)}/> " beats " }
+    <Tile stone={:blank(:round)}/>
   </p>
 }
 
