@@ -47,18 +47,18 @@ button:not(.ghost, .plain):enabled:hover { background: var(--edge); }
 .herd { grid-area: herd; }
 
 /* Letters on stones. */
-.tiles { display: inline-flex; }
-.tile { position: relative; display: inline-block; flex: none; width: var(--tile, 44px); }
-.tile svg { display: block; width: 100%; height: auto; transition: opacity .25s, scale .25s; }
-.tile .letter { fill: none; stroke: #2b1a17; stroke-width: 2.7; stroke-linecap: round; stroke-linejoin: round; }
-.tile.fallen svg { opacity: .55; scale: .78; }
-.cycle { --tile: 24px; display: flex; align-items: center; gap: 5px; color: var(--faded); font-size: .9rem; }
+.stones { display: inline-flex; }
+.stone { position: relative; display: inline-block; flex: none; width: var(--stone, 44px); }
+.stone svg { display: block; width: 100%; height: auto; transition: opacity .25s, scale .25s; }
+.stone .letter { fill: none; stroke: #2b1a17; stroke-width: 2.7; stroke-linecap: round; stroke-linejoin: round; }
+.stone.fallen svg { opacity: .55; scale: .78; }
+.cycle { --stone: 24px; display: flex; align-items: center; gap: 5px; color: var(--faded); font-size: .9rem; }
 
 /* The player's word. */
 .entry { display: flex; align-items: center; gap: 14px; }
-.slots { --tile: 100%; display: flex; flex: 1; gap: 5px; min-width: 0; outline: none; }
+.slots { --stone: 100%; display: flex; flex: 1; gap: 5px; min-width: 0; outline: none; }
 .slot { display: flex; flex: 0 1 58px; aspect-ratio: 1; padding: 2px; border: 2px solid var(--edge); border-radius: 12px; background: var(--clay); }
-.slot .tile { animation: pop .16s; }
+.slot .stone { animation: pop .16s; }
 .slots:focus .slot { border-color: #8a6c60; }
 .slots:focus .slot.next { border-color: var(--cream); }
 .charge { height: 54px; padding-inline: 24px; font-size: 1.15rem; font-weight: 800; }
@@ -72,15 +72,15 @@ button:not(.ghost, .plain):enabled:hover { background: var(--edge); }
 .fitting [role=option] { justify-content: center; min-height: 0; padding: 4px 0; border-radius: 7px; background: var(--clay); font-size: .88rem; font-weight: 600; letter-spacing: .04em; cursor: pointer; }
 .fitting [role=option][aria-selected=true] { background: var(--cream); color: #2b1a17; }
 
-.keyboard { --tile: 100%; display: grid; gap: 2px; }
+.keyboard { --stone: 100%; display: grid; gap: 2px; }
 .keys { display: flex; align-items: center; }
 .shape-name { flex: 0 0 13%; font-size: .85rem; font-weight: 700; text-transform: capitalize; }
 .key { display: flex; flex: 0 0 7.25%; min-width: 0; min-height: 0; padding: 0; touch-action: manipulation; }
 
 /* Only a key's stone changes size, so that a press at the key's edge is still on it when it's let go. */
-.key .tile { pointer-events: none; transition: scale .1s; }
-.key:hover .tile { scale: 1.12; }
-.key:active .tile { scale: .92; }
+.key .stone { pointer-events: none; transition: scale .1s; }
+.key:hover .stone { scale: 1.12; }
+.key:active .stone { scale: .92; }
 .eraser { min-height: 34px; padding: 0 10px; touch-action: manipulation; }
 
 /* The look shrinks a button that's pressed. An eraser would lose a press at its edge, and Skip would be measured short. */
@@ -109,7 +109,7 @@ button:not(.ghost, .plain):enabled:hover { background: var(--edge); }
 .stakes > button, .hints { margin-left: auto; }
 .spar { display: flex; align-items: center; gap: 6px; }
 .spar span { font-size: .8rem; }
-.hints { --tile: min(22px, 5.5vw); display: flex; gap: 4px; }
+.hints { --stone: min(22px, 5.5vw); display: flex; gap: 4px; }
 .stars, .star { display: inline-flex; gap: 2px; color: #85695e; }
 .star svg { width: var(--star, 20px); height: var(--star, 20px); }
 .star.lit { color: #ffd15c; }
@@ -120,7 +120,7 @@ button:not(.ghost, .plain):enabled:hover { background: var(--edge); }
 .sheet { display: grid; gap: 12px; }
 .sheet > header { display: flex; align-items: center; gap: 14px; }
 .sheet > header button { margin-left: auto; }
-.help { --tile: 32px; font-size: .95rem; }
+.help { --stone: 32px; font-size: .95rem; }
 .help ul { display: grid; gap: 2px; margin: 0; padding: 0; list-style: none; }
 .help li { display: flex; align-items: center; gap: 10px; margin: 0; }
 .help li strong { text-transform: capitalize; }
@@ -140,7 +140,7 @@ button:not(.ghost, .plain):enabled:hover { background: var(--edge); }
 .stop[aria-current], .stop:enabled:hover { box-shadow: inset 0 0 0 2px var(--cream); }
 
 /* A victory. */
-.victory { --tile: min(56px, 10.5vw); --star: min(38px, 8vw); display: grid; gap: 14px; }
+.victory { --stone: min(56px, 10.5vw); --star: min(38px, 8vw); display: grid; gap: 14px; }
 .victory h2 { color: var(--good); font-size: clamp(1.15rem, 3vw, 1.6rem); }
 .victory .stars { margin-left: auto; }
 .victory .star { animation: pop .5s; }
@@ -150,8 +150,8 @@ button:not(.ghost, .plain):enabled:hover { background: var(--edge); }
 .stage { position: relative; }
 .commentary { position: absolute; top: 10px; left: 50%; translate: -50%; width: max-content; max-width: 96%; padding: 6px 18px; border-radius: 99px; background: #231715d9; font-size: clamp(.75rem, 2vw, 1.15rem); font-weight: 700; text-align: center; }
 .rival.fighting { outline: 2px solid var(--coat); }
-.standing { --tile: min(54px, 15vw); }
-.clashes { --tile: 100%; display: flex; gap: 3px; min-height: 108px; margin: 0; padding: 0; list-style: none; }
+.standing { --stone: min(54px, 15vw); }
+.clashes { --stone: 100%; display: flex; gap: 3px; min-height: 108px; margin: 0; padding: 0; list-style: none; }
 .clashes li { display: flex; flex: 0 1 44px; flex-direction: column; align-items: center; justify-content: center; gap: 2px; min-width: 0; margin: 0; padding: 2px; border-radius: var(--radius); background: var(--clay); animation: pop .16s; }
 .steps { display: flex; align-items: center; gap: 6px; outline: none; }
 .steps p { flex: 0 1 8.5em; line-height: 1.1; font-weight: 700; font-variant-numeric: tabular-nums; }
@@ -164,7 +164,7 @@ button:not(.ghost, .plain):enabled:hover { background: var(--edge); }
 }
 
 @media (max-width: 1100px) {
-  .rivals { --tile: 36px; }
+  .rivals { --stone: 36px; }
   .rival { gap: 2px; padding: 0 4px; }
   .outcome { gap: 2px; font-size: .75rem; }
   .shape-name { font-size: .7rem; }
@@ -190,12 +190,12 @@ button:not(.ghost, .plain):enabled:hover { background: var(--edge); }
   .whereabouts { font-size: .72rem; }
   .land { --star: 12px; gap: 4px; padding: 8px; }
   h2 { font-size: 1rem; }
-  .cycle { --tile: 20px; gap: 3px; font-size: .75rem; }
+  .cycle { --stone: 20px; gap: 3px; font-size: .75rem; }
 
   /* The tries come last, so that however many there are, the rows and the keys share the screen. */
   .panels { grid-template-areas: "herd" "player" "tried"; }
 
-  .rivals { --tile: min(7.6vw, (100vw - 154px) / 7); gap: 4px; }
+  .rivals { --stone: min(7.6vw, (100vw - 154px) / 7); gap: 4px; }
   .outcome { font-size: .7rem; line-height: 1.1; text-align: right; }
   .outcome .mark { position: relative; display: none; }
   .entry { gap: 8px; }
@@ -211,5 +211,5 @@ button:not(.ghost, .plain):enabled:hover { background: var(--edge); }
 }
 
 @media (prefers-reduced-motion: reduce) {
-  .slot .tile, .clashes li, .victory .star { animation: none; }
+  .slot .stone, .clashes li, .victory .star { animation: none; }
 }

@@ -34,7 +34,8 @@ fn press_on_page(key: KeyEvent) {
     "Escape" => game.clear_slots()
 
     // This Enter can send the word, but never picks from the list. It's only for when no control
-    // has the focus, since a button has its own use for Enter, and so do the slots (views/forge.stet).
+    // has the focus, since a button has its own use for Enter, and so do the slots
+    // (views/forge.stet).
     "Enter" if key.target_is_self => {
       may_act = game.note_enter(key)
       if may_act { game.send_word() }

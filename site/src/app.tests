@@ -1,7 +1,7 @@
 import json
 import test_tabs { BoundingBox, BrowserTab, css, open_blank_tab, open_tab, wait }
 import ./helpers { is_in_sight, open_game, open_game_at_stop, results, send, shape_at, spell }
-import ./helpers { hold, letters, tiles, tries }
+import ./helpers { hold, letters, stones, tries }
 import ./rules/words
 
 with test_tabs
@@ -171,7 +171,7 @@ test "a key that's held down on a control takes, picks and sends no more than on
   ] {
     tab.focus(control)
     hold(tab, key)
-    expect tiles(tab, ".hints").size == hints and letters(tab, ".slots") == draft
+    expect stones(tab, ".hints").size == hints and letters(tab, ".slots") == draft
     expect tries(tab) == [] and not tab.is_visible("Skip")
   }
 

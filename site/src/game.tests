@@ -2,7 +2,7 @@ import test_tabs { css, wait }
 import ./helpers {
   is_sparring, letters, open_game, open_game_at, open_game_at_stop, results, send, spell,
 }
-import ./helpers { is_in_sight, stars_in_reach, tiles }
+import ./helpers { is_in_sight, stars_in_reach, stones }
 
 with test_tabs
 
@@ -39,10 +39,10 @@ test "a friend's herd keeps its hints through a reload" {
   tab = open_game_at("/?herd=PIZZA-TACO-CURRY")
   for _ in 0..4 { tab.click("Hint") }
   expect not tab.is_visible("Hint")
-  expect tiles(tab, ".hints") == ["slanted", "round", "straight", "slanted"]
+  expect stones(tab, ".hints") == ["slanted", "round", "straight", "slanted"]
   tab.reload()
   expect letters(tab, ".rivals") == "PIZZATACOCURRY" and stars_in_reach(tab) == 1
-  expect tiles(tab, ".hints") == ["slanted", "round", "straight", "slanted"]
+  expect stones(tab, ".hints") == ["slanted", "round", "straight", "slanted"]
 }
 
 test "a friend's herd with the first stop's rivals is a herd of its own" {

@@ -75,13 +75,13 @@ pub fn hold(tab: BrowserTab, key: Str) {
   tab.key_up(key)
 }
 
-// The tiles inside an element, as a screen reader gives them.
-pub fn tiles(tab: BrowserTab, selector: Str) -> List<Text> { tab.texts(css("{selector} .tile")) }
+// The stones inside an element, as a screen reader gives them.
+pub fn stones(tab: BrowserTab, selector: Str) -> List<Text> { tab.texts(css("{selector} .stone")) }
 
-// The letters on those tiles, with a blank stone as the first letter of its shape's name, and a
+// The letters on those stones, with a blank stone as the first letter of its shape's name, and a
 // fallen letter as a dot.
 pub fn letters(tab: BrowserTab, selector: Str) -> Text {
-  tiles(tab, selector).map(tile => if tile.ends_with("out") { "." } else { tile[..1] }).join("")
+  stones(tab, selector).map(stone => if stone.ends_with("out") { "." } else { stone[..1] }).join("")
 }
 
 // Types a word, sends it, and skips its bouts.

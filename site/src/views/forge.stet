@@ -7,7 +7,7 @@ import ../game
 import ../rules/bout { Word }
 import ../rules/draft { Stone }
 import ../rules/shapes { Letter, Shape }
-import ./tiles { Tile }
+import ./stones { StoneIcon }
 
 const most_words_shown = 120
 
@@ -66,7 +66,7 @@ pub view Forge() {
     >
       for index in 0..game.herd.limit {
         <span class="slot" class.next={index == game.stones.size}>
-          if game.stones.get(index) is some(stone) { <Tile stone={stone}/> }
+          if game.stones.get(index) is some(stone) { <StoneIcon stone={stone}/> }
         </span>
       }
     </div>
@@ -150,7 +150,7 @@ view Keyboard() {
 
 view Key(stone: Stone, label: Str) {
   <button class="plain key" aria-label={label} on.click={game.add_stone(stone)}>
-    <Tile stone={stone}/>
+    <StoneIcon stone={stone}/>
   </button>
 }
 

@@ -1,5 +1,5 @@
 import test_tabs { BoundingBox, BrowserTab, css, wait }
-import ../helpers { is_in_sight, letters, marks, open_game, open_game_at_stop, send, spell, tiles }
+import ../helpers { is_in_sight, letters, marks, open_game, open_game_at_stop, send, spell, stones }
 import ../helpers { Point, Pointer, lift, middle, open_game_on, press_at, put_down, tries }
 
 with test_tabs
@@ -19,7 +19,7 @@ test "typed and tapped letters fill the slots, up to the limit" {
   tab.click("O")
   tab.click("Any slanted letter")
   spell(tab, "2x")
-  expect tiles(tab, ".slots") == ["H straight", "O round", "slanted", "straight"]
+  expect stones(tab, ".slots") == ["H straight", "O round", "slanted", "straight"]
   tab.press("backspace")
   tab.click("Delete a letter")
   expect letters(tab, ".slots") == "HO"
@@ -66,7 +66,7 @@ test "a short miss that's put back gives way to a new word, unless Backspace edi
   tab.reload()
   expect letters(tab, ".slots") == "CAT"
   spell(tab, "1")
-  expect tiles(tab, ".slots") == ["round"]
+  expect stones(tab, ".slots") == ["round"]
   tab.reload()
   tab.press("backspace")
   spell(tab, "rp")

@@ -6,7 +6,7 @@ import ../rules/bout { fight }
 import ../rules/draft { stones_of }
 import ../rules/shapes { Shape }
 import ./ringside { Clashes }
-import ./tiles { Stones, Tile, Tiles }
+import ./stones { StoneIcon, StoneRow }
 
 const example = fight(stones_of("HORN"), "MAUL")
 
@@ -29,7 +29,7 @@ pub view Help(on.close) {
       <ul>
         for shape in Shape.all {
           <li>
-            <Tile stone={:blank(shape)}/>
+            <StoneIcon stone={:blank(shape)}/>
             <span>
               <strong>{shape.name}</strong> " ({shape.description}) beats {shape.prey().name}"
             </span>
@@ -42,7 +42,7 @@ pub view Help(on.close) {
       </p>
       <figure>
         <div class="row">
-          <Stones stones={example.hero}/> "against" <Tiles word={example.rival}/>
+          <StoneRow stones={example.hero}/> "against" <StoneRow stones={stones_of(example.rival)}/>
         </div>
         <div class="row">
           <Clashes bout={example} count={example.clashes.size}/>

@@ -4,7 +4,8 @@ import ../playback { Show }
 import ../rules/bout { Bout, Clash }
 import ../rules/draft { Stone, title_of }
 import ../stage/schedule { fallen_after }
-import ./tiles { Mark, Stones, Tile }
+import ./marks { Mark }
+import ./stones { StoneIcon, StoneRow }
 
 // This takes the forge's place.
 pub view Ringside(show: Show) {
@@ -14,7 +15,7 @@ pub view Ringside(show: Show) {
     <h2>"Bout {show.index + 1} of 3: {title_of(@bout.hero)} against {@bout.rival}"</h2>
   </header>
   <div class="standing">
-    <Stones stones={@bout.hero} fallen={fallen_after(@bout, playback.struck).hero}/>
+    <StoneRow stones={@bout.hero} fallen={fallen_after(@bout, playback.struck).hero}/>
   </div>
   <Clashes bout={@bout} count={playback.struck}/>
   if show.is_stepping {
@@ -55,9 +56,9 @@ pub view Clashes(bout: Bout, count: Size) {
   <ol class="clashes" aria-label="The clashes">
     for index, clash in bout.clashes[..count] key index {
       <li>
-        <Tile stone={bout.hero[clash.before.hero]}/>
+        <StoneIcon stone={bout.hero[clash.before.hero]}/>
         <Mark outcome={clash.outcome}/>
-        <Tile stone={:letter(bout.rival[clash.before.rival])}/>
+        <StoneIcon stone={:letter(bout.rival[clash.before.rival])}/>
       </li>
     }
   </ol>

@@ -1,7 +1,7 @@
 import json
 import test_tabs { BoundingBox, BrowserTab, becomes_true, css, wait }
 import ../helpers { advice, is_sparring, letters, marks, open_game, open_game_at_stop, results }
-import ../helpers { send, spell, stars_in_reach, tiles }
+import ../helpers { send, spell, stars_in_reach, stones }
 import ../rules/bout { fight }
 import ../rules/words
 
@@ -98,7 +98,7 @@ test "Skip is in sight and covers no letters, on six screens and after many trie
     wait(2s)
     skip = tab.bounding_box("Skip")
     expect 0.0 <= skip.y and skip.y + skip.height <= F64(height)
-    expect not tab.bounding_boxes(css("canvas, .tile, h2, .tried")).any(box => overlap(box, skip))
+    expect not tab.bounding_boxes(css("canvas, .stone, h2, .tried")).any(box => overlap(box, skip))
     tab.click("Skip")
   }
 }
@@ -154,13 +154,14 @@ test "a sparred bout can be stepped through, and Done goes back to the draft" {
     expect tab.texts(css(".commentary")) == [said]
   }
 
-  expect tiles(tab, ".standing") == ["slanted, out", "straight", "straight"]
-  expect tiles(tab, ".clashes")
+  expect stones(tab, ".standing") == ["slanted, out", "straight", "straight"]
+  expect stones(tab, ".clashes")
     == ["slanted", "J round", "slanted", "A slanted", "straight", "W slanted"]
   expect results(tab) == sparred
   tab.click("Done")
   spell(tab, "s")
-  expect tiles(tab, ".slots") == ["slanted", "straight", "straight", "S round"] and is_sparring(tab)
+  expect stones(tab, ".slots") == ["slanted", "straight", "straight", "S round"]
+    and is_sparring(tab)
   expect tab.stored(:local, "progress") is none
 }
 
@@ -189,7 +190,7 @@ test "an Enter that's held down on Done doesn't go on to change the draft" {
   tab.key_down("enter")
   tab.key_repeat("enter")
   tab.key_up("enter")
-  expect tiles(tab, ".slots") == ["slanted", "straight", "straight"]
+  expect stones(tab, ".slots") == ["slanted", "straight", "straight"]
 }
 
 test "stepping through a victory goes back to it, and a move to another herd ends the stepping" {

@@ -5,10 +5,11 @@ import ../game
 import ../playback
 import ../stage/schedule { fallen_after }
 import ../rules/bout { Bout, Word }
-import ../rules/draft { title_of }
+import ../rules/draft { stones_of, title_of }
 import ../stage/scene { rival_coats }
+import ./marks { Mark, StarRow }
 import ./spar { Spar }
-import ./tiles { Cycle, Mark, StarRow, Tile, Tiles }
+import ./stones { Cycle, StoneRow }
 import ./victory { Onward }
 
 pub view Rivals() {
@@ -57,9 +58,7 @@ view Hints() {
     if not game.hints_given.is_empty() {
       <button class="ghost small" disabled={playback.is_in_bout} on.click={use_hints()}>
         if game.has_more_hints { "A winner begins" } else { "These win" }
-        <span class="tiles">
-          for index, stone in game.hints_given key index { <Tile stone={stone}/> }
-        </span>
+        <StoneRow stones={game.hints_given}/>
       </button>
     }
     if game.has_more_hints {
@@ -98,7 +97,7 @@ view Rival(index: Size, word: Word) {
   }
 
   <li class="rival coat-{rival_coats[index].name}" class.fighting={playback.show?.index == index}>
-    <Tiles word={word} fallen={@fallen}/>
+    <StoneRow stones={stones_of(word)} fallen={@fallen}/>
     if @seen is some((bout, struck)) and struck == bout.clashes.size {
       <Result index={index} bout={bout}/>
     }

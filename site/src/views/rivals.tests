@@ -1,13 +1,13 @@
 import test_tabs { css }
 import ../helpers { hold, letters, marks, open_game, open_game_at_stop, spell, stars_in_reach }
-import ../helpers { tiles, tries }
+import ../helpers { stones, tries }
 
 with test_tabs
 
 test "the first herd's words are shown with their shapes" {
   tab = open_game()
   expect letters(tab, ".rivals") == "BOGJAWVEX"
-  expect tiles(tab, ".coat-plum") == ["V slanted", "E straight", "X slanted"]
+  expect stones(tab, ".coat-plum") == ["V slanted", "E straight", "X slanted"]
 }
 
 test "a word's results show once it's sent, and only while it's the draft" {
@@ -30,12 +30,12 @@ test "a word's results show once it's sent, and only while it's the draft" {
 test "hints cost stars, and lead shape by shape to words that win" {
   tab = open_game()
   tab.click("Hint")
-  expect tiles(tab, ".hints") == ["slanted"] and tiles(tab, ".slots") == ["slanted"]
+  expect stones(tab, ".hints") == ["slanted"] and stones(tab, ".slots") == ["slanted"]
   expect tab.count(css(".stakes .star.lit")) == 2
   tab.click("Hint")
   tab.reload()
   tab.click("Hint")
-  expect tiles(tab, ".slots") == ["slanted", "round", "straight"] and not tab.is_visible("Hint")
+  expect stones(tab, ".slots") == ["slanted", "round", "straight"] and not tab.is_visible("Hint")
 
   tab.press("escape")
   tab.click(css(".hints button"))
@@ -50,17 +50,17 @@ test "a save with more hints than the herd has shows just the ones that there ar
   tab = open_game()
   tab.store(:local, "progress", `{"records":{"trail 1":{"hints":99}}}`)
   tab.reload()
-  expect tiles(tab, ".hints") == ["slanted", "round", "straight"] and not tab.is_visible("Hint")
+  expect stones(tab, ".hints") == ["slanted", "round", "straight"] and not tab.is_visible("Hint")
 }
 
 test "each Enter on Hint takes one hint, and the last gives the slots the focus" {
   tab = open_game_at_stop(4)
   tab.focus("Hint")
   for _ in 0..3 { tab.press("enter") }
-  expect tiles(tab, ".hints") == ["round", "straight", "slanted"] and tab.is_focused("Hint")
+  expect stones(tab, ".hints") == ["round", "straight", "slanted"] and tab.is_focused("Hint")
   expect tries(tab) == [] and stars_in_reach(tab) == 1
   tab.press("enter")
-  expect tiles(tab, ".hints") == ["round", "straight", "slanted", "round"]
+  expect stones(tab, ".hints") == ["round", "straight", "slanted", "round"]
   expect tab.is_focused("Your word") and tries(tab) == [] and not tab.is_visible("Skip")
 }
 
@@ -68,7 +68,7 @@ test "an Enter that's held down on Hint takes one hint, and picks nothing" {
   tab = open_game_at_stop(4)
   tab.focus("Hint")
   hold(tab, "enter")
-  expect tiles(tab, ".hints") == ["round"] and tiles(tab, ".slots") == ["round"]
+  expect stones(tab, ".hints") == ["round"] and stones(tab, ".slots") == ["round"]
   expect tries(tab) == [] and not tab.is_visible("Skip")
 }
 
@@ -89,5 +89,5 @@ test "Enter sends a word that was clicked while Hint had the focus" {
   tab.press_in("Hint", "enter")
   tab.click(css("[role=option]", text: "BAD"))
   tab.press("enter")
-  expect tab.is_visible("BAD charges MANE!") and tiles(tab, ".hints") == ["round"]
+  expect tab.is_visible("BAD charges MANE!") and stones(tab, ".hints") == ["round"]
 }

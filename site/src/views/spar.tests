@@ -89,7 +89,7 @@ test "shapes that no word has can win in sparring, and turning it off leaves the
   expect results(tab) == []
     and advice(tab) == unlisted
     and letters(tab, ".rivals") == "BRAWNSTOMPIVORY"
-  expect helpers.tiles(tab, ".slots") == ["slanted", "straight", "slanted", "slanted", "slanted"]
+  expect helpers.stones(tab, ".slots") == ["slanted", "straight", "slanted", "slanted", "slanted"]
 }
 
 test "paying at a daily herd dates the address, and the copied result owns up to it" {

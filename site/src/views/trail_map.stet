@@ -4,7 +4,7 @@ import widgets/dialog
 import ../game
 import ../rules/trail { Land, Stop, last_stop, stops_per_land }
 import ../travel
-import ./tiles { StarRow }
+import ./marks { StarRow }
 
 pub view TrailMap(on.close) {
   <dialog.Dialog aria-label="The trail" on.close={on.close()}>

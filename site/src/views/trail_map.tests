@@ -71,7 +71,7 @@ test "a hint puts a daily herd's date in the address, and leaves the trail's add
   tab.click("Hint")
   expect tab.address() == named
   tab.reload()
-  expect tab.count(css(".hints .tile")) == 1
+  expect tab.count(css(".hints .stone")) == 1
 }
 
 test "a date opens its herd until two days ahead, and otherwise the furthest open stop" {
@@ -176,12 +176,12 @@ test "a charge and a hint count against the herd that's on the stage, and no oth
   tab = open_game_at_stop(2)
   tab.click("Hint")
   tab.click("Daily")
-  expect tab.count(css(".hints .tile")) == 0 and tab.count(css(".stakes .star.lit")) == 3
+  expect tab.count(css(".hints .stone")) == 0 and tab.count(css(".stakes .star.lit")) == 3
   send(tab, "horn")
   expect tab.count(css(".tried button")) == 1
   tab.click("Trail")
   tab.click("Herd 2, 0 of 3 stars")
-  expect tab.count(css(".hints .tile")) == 1 and tab.count(css(".tried button")) == 0
+  expect tab.count(css(".hints .stone")) == 1 and tab.count(css(".tried button")) == 0
   tab.click("Trail")
   tab.click("Herd 1, 1 of 3 stars")
   expect tab.count(css(".tried button")) == 0

@@ -6,9 +6,11 @@ import ../game
 import ../rules/address { name_of }
 import ../rules/boast { boast }
 import ../rules/bout { Word }
+import ../rules/draft { stones_of }
 import ../rules/trail { last_stop }
 import ../travel
-import ./tiles { StarRow, Tiles }
+import ./marks { StarRow }
+import ./stones { StoneRow }
 
 const most_others_shown = 10
 
@@ -16,7 +18,9 @@ pub view Victory(word: Word) {
   live winners = game.herd.winners
 
   <div class="victory">
-    <div class="row"><Tiles word={word}/><StarRow count={game.record.stars else 0}/></div>
+    <div class="row">
+      <StoneRow stones={stones_of(word)}/><StarRow count={game.record.stars else 0}/>
+    </div>
     <h2 role="status">"{word} outlasts the whole herd!"</h2>
     <p class="advice">
       "{@winners.size.with_commas()} of the {game.herd.playable.size.with_commas()} words within the limit can do it. "
