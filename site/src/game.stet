@@ -15,7 +15,7 @@ import ./stage/lineup { Lineup }
 var current = Visit(address_bar.arrival.place, save.progress)
 pub live place = @current.place
 pub live stones = @current.stones
-pub live is_cut_short = @current.refusal != :no
+pub live is_cut_short = @current.cut_short != :no
 
 // A charge is recorded as soon as it's sent. While it plays, the page goes on showing the progress
 // from before it, so as not to give away the ending.

@@ -5,9 +5,9 @@ import ./draft { Stone, stones_of }
 import ./progress { Progress }
 import ./trail { Place }
 
-// Whether the draft has refused a letter for lack of room, and if so, whether Enter has been
+// Whether the word was cut short, by a letter that had no room, and if so, whether Enter has been
 // pressed since.
-pub type Refusal = no | before_enter | after_enter
+pub type CutShort = no | before_enter | after_enter
 
 pub type Visit {
   pub readonly place: Place,
@@ -15,17 +15,17 @@ pub type Visit {
   // This is true from a typed or deleted letter until the draft is sent or replaced. Meanwhile, any
   // word that the draft spells may be only the start of a longer one.
   pub readonly is_typing: Bool = false,
-  pub readonly refusal: Refusal = :no,
+  pub readonly cut_short: CutShort = :no,
   pub readonly is_sparring: Bool = false,
 }
   claim @stones.size <= @place.limit()
-  // A refusal never outlasts the full draft that it's about.
-  claim if @refusal != :no { @stones.size == @place.limit() and @is_typing }
+  // Only a full draft that's being typed can be cut short.
+  claim if @cut_short != :no { @stones.size == @place.limit() and @is_typing }
   claim every method { @place == old @place }
 
 // This is the only way to a herd. Asking for one that isn't open leads to the furthest that is.
 pub fn Visit.new(asked: Place, progress: Progress) -> Visit {
-  claim progress.is_open(result.place) and result.refusal == :no and not result.is_sparring
+  claim progress.is_open(result.place) and result.cut_short == :no and not result.is_sparring
   claim result.place == if progress.is_open(asked) { asked } else { :trail(progress.frontier()) }
 
   // A player who comes back to a herd finds the last new word that they sent against it.
@@ -70,12 +70,12 @@ pub fn Visit.add(edit self, stone: Stone, sent: [Word]) -> Bool {
   }
 
   claim @is_typing
-  claim @refusal == if result { :no } else { :before_enter }
+  claim @cut_short == if result { :no } else { :before_enter }
 
   if not @is_typing and sent.any(word => stones_of(word) == @stones) { @stones = [] }
   @is_typing = true
   if @is_full() {
-    @refusal = :before_enter
+    @cut_short = :before_enter
     return false
   }
 
@@ -86,40 +86,42 @@ pub fn Visit.add(edit self, stone: Stone, sent: [Word]) -> Bool {
 // Counts a press of Enter, and returns whether it may act. `is_repeat` says that the key is being
 // held down.
 pub fn Visit.note_enter(edit self, is_repeat: Bool) -> Bool {
-  spec was = old @refusal
+  spec was = old @cut_short
 
   // A key that's held down may have been pressed for something else, so it picks and sends nothing.
   claim if is_repeat { not result }
 
   // One press never acts on a word that was cut short. A second one does.
   claim if not is_repeat { result == (was != :before_enter) }
-  claim @refusal == if was == :before_enter and not is_repeat { :after_enter } else { was }
+  claim @cut_short == if was == :before_enter and not is_repeat { :after_enter } else { was }
   claim @stones == old @stones and @is_typing == old @is_typing
 
   if is_repeat { return false }
-  if @refusal != :before_enter { return true }
-  @refusal = :after_enter
+  if @cut_short != :before_enter { return true }
+  @cut_short = :after_enter
   false
 }
 
 pub fn Visit.remove_last(edit self) {
-  claim @stones == (old @stones)[..max(old @stones.size - 1, 0)] and @is_typing and @refusal == :no
+  claim @stones == (old @stones)[..max(old @stones.size - 1, 0)]
+    and @is_typing
+    and @cut_short == :no
 
   _ = @stones.pop()
   @is_typing = true
-  @refusal = :no
+  @cut_short = :no
 }
 
 pub fn Visit.note_sent(edit self) {
-  claim @stones == old @stones and not @is_typing and @refusal == :no
+  claim @stones == old @stones and not @is_typing and @cut_short == :no
 
   @is_typing = false
-  @refusal = :no
+  @cut_short = :no
 }
 
 pub fn Visit.set_sparring(edit self, is_on: Bool) {
   claim @is_sparring == is_on
-  claim @stones == old @stones and @is_typing == old @is_typing and @refusal == old @refusal
+  claim @stones == old @stones and @is_typing == old @is_typing and @cut_short == old @cut_short
 
   @is_sparring = is_on
 }
@@ -128,11 +130,11 @@ pub fn Visit.set_sparring(edit self, is_on: Bool) {
 // empty.
 pub fn Visit.start_with(edit self, stones: [Stone]) {
   claim if stones.size <= @place.limit() { @stones == stones } else { @stones.is_empty() }
-  claim not @is_typing and @refusal == :no and @is_sparring == old @is_sparring
+  claim not @is_typing and @cut_short == :no and @is_sparring == old @is_sparring
 
   @stones = if stones.size <= @place.limit() { stones } else { [] }
   @is_typing = false
-  @refusal = :no
+  @cut_short = :no
 }
 
 test "a draft stops at the limit, and has room again once a letter is deleted" {

@@ -209,7 +209,7 @@ test "the Charge! button sends a word that was cut short at once" {
   expect tab.is_visible("HORN charges BOG!")
 }
 
-test "the first Enter after a refusal doesn't pick from the list either" {
+test "the first Enter after a word is cut short doesn't pick from the list either" {
   tab = open_game()
   spell(tab, "ho131")
   tab.press("enter")

@@ -86,12 +86,12 @@ fn describe(bout: Bout, clash: Clash) -> Text {
     :won => "Your {with_shape(ours)} beats {with_shape(theirs)}"
     :lost => "Your {with_shape(ours)} falls to {with_shape(theirs)}"
     :tied if ours is :blank(_) => "Your {with_shape(ours)} and {with_shape(theirs)} both fall"
-    :tied => "Two {ours.shape().name} letters, {name_of(ours)} and {name_of(theirs)}, both fall"
+    :tied => "Two {ours.shape().name} letters, {noun_for(ours)} and {noun_for(theirs)}, both fall"
   }
 }
 
-fn with_shape(stone: Stone) -> Text { "{stone.shape().name} {name_of(stone)}" }
+fn with_shape(stone: Stone) -> Text { "{stone.shape().name} {noun_for(stone)}" }
 
-fn name_of(stone: Stone) -> Text {
+fn noun_for(stone: Stone) -> Text {
   if stone is :letter(letter) { "{Char(letter)}" } else { "stone" }
 }

@@ -147,7 +147,7 @@ test "only a move to another herd turns sparring off, even if the player comes s
   expect not is_sparring(tab) and not shows_price(tab) and stars_in_reach(tab) == 2
 }
 
-test "Spar leaves a refusal's notice and its pause as they were" {
+test "Spar leaves the notice and the pause of a word that's cut short" {
   tab = open_game()
   spell(tab, "horned")
   tab.click("Spar")
