@@ -10,7 +10,9 @@ import ./stage/stage { Stage }
 import ./views/forge { Forge }
 import ./views/masthead { Masthead }
 import ./views/ringside { Commentary, Ringside }
-import ./views/rivals { Rivals, Tried }
+import ./views/rivals { Rivals }
+import ./views/stakes { Stakes }
+import ./views/tried { Tried }
 import ./views/victory { Victory }
 
 // The player can type from anywhere on the page.
@@ -68,7 +70,7 @@ view Page() {
         if playback.show is some(show) { <Commentary show={show}/> }
       </div>
       <div class="panels" class.in-bout={playback.is_in_bout}>
-        <section class="herd" aria-label="The herd"><Rivals/></section>
+        <section class="herd" aria-label="The herd"><Rivals/><Stakes/></section>
         if not game.record.tried.is_empty() { <Tried/> }
         <section class="player" aria-label="Your horn">
           if playback.show is some(show) {

@@ -1,16 +1,13 @@
-// The herd's three words to study, how each one fared, and the words that were sent before.
+// The herd's three words to study, and how the draft fared against each.
 import icons { Icon }
-import ../focus
 import ../game
 import ../playback
-import ../stage/schedule { fallen_after }
 import ../rules/bout { Bout, Word }
 import ../rules/draft { stones_of, title_of }
 import ../stage/scene { rival_coats }
-import ./marks { Mark, StarRow }
-import ./spar { Spar }
+import ../stage/schedule { fallen_after }
+import ./marks { Mark }
 import ./stones { Cycle, StoneRow }
-import ./victory { Onward }
 
 pub view Rivals() {
   <header>
@@ -20,60 +17,6 @@ pub view Rivals() {
   <ol class="rivals">
     for index, word in game.herd.rivals key index { <Rival index={index} word={word}/> }
   </ol>
-  <Stakes/>
-}
-
-view Stakes() {
-  <div class="stakes">
-    <StarRow count={game.record.stars_in_reach()}/>
-    <span>
-      if game.record.stars is none { "still in reach" } else { "won" }
-    </span>
-    <Spar/>
-    if game.record.stars is none {
-      <Hints/>
-    } else if game.winning_word is none {
-      <Onward/>
-    }
-  </div>
-}
-
-view Hints() {
-  fn use_hints() {
-    game.use_hints()
-    focus.to_slots()
-  }
-
-  // At the keyboard, Hint keeps the focus while there's another hint to take. Otherwise a second
-  // Enter would pick a word, and a third would send it.
-  fn take_hint(click: PointerEvent) {
-    game.take_hint()
-
-    // The browser gives a click no count if Enter or Space made it.
-    is_by_key = click.click_count == 0
-    if not (is_by_key and game.has_more_hints) { focus.to_slots() }
-  }
-
-  <div class="hints">
-    if not game.hints_given.is_empty() {
-      <button class="ghost small" disabled={playback.is_in_bout} on.click={use_hints()}>
-        if game.has_more_hints { "A winner begins" } else { "These win" }
-        <StoneRow stones={game.hints_given}/>
-      </button>
-    }
-    if game.has_more_hints {
-      <button
-        class="small"
-        data-tip="Shows one shape of a winning word, and counts as a miss"
-        data-costs
-        disabled={playback.is_in_bout}
-        on.click={take_hint(event)}
-      >
-        <Icon name={icons.lightbulb}/>
-        "Hint"
-      </button>
-    }
-  </div>
 }
 
 // A rival's bout against the draft, and how many of its clashes the player has seen.
@@ -150,16 +93,4 @@ fn forecast(bout: Bout) -> Text {
     :lost => "Would lose, with {bout.rival.size - bout.fallen.rival} standing"
     :tied => "Would tie"
   }
-}
-
-pub view Tried() {
-  <div class="tried" role="group" aria-label="Words that you've sent">
-    for word in game.record.tried {
-      charge = game.herd.charge(word) else continue
-      <button class="small" disabled={playback.is_in_bout} on.click={game.choose(word)}>
-        {word}
-        for index, outcome in charge.outcomes() key index { <Mark outcome={outcome}/> }
-      </button>
-    }
-  </div>
 }
