@@ -1,5 +1,10 @@
 @import "stet/look";
 
+/*
+ * Each part's rules for smaller screens follow its own. There are three steps down: at 1100 pixels
+ * the two panels tighten, at 900 they stack, and 520 is a phone.
+ */
+
 @palette { color: #f58a3c; gray: warm }
 
 :root {
@@ -9,6 +14,7 @@
   --clay: #33231f;
   --edge: #55403a;
   --cream: #fff3d6;
+  --ink: #2b1a17;
   --faded: #cdb8a4;
   --good: #a8e070;
   --bad: #ff9d8a;
@@ -20,11 +26,18 @@ h2, p { margin: 0; }
 h2 { font-size: 1.15rem; }
 canvas { display: block; width: 100%; }
 
+@media (max-width: 520px) {
+  h2 { font-size: 1rem; }
+}
+
+/* Buttons. */
 button:not(.ghost, .plain) { background: #43302a; color: var(--cream); }
 button:not(.ghost, .plain):enabled:hover { background: var(--edge); }
-.game button.primary:enabled { background: #f58a3c; color: #2b1a17; font-weight: 800; }
+.game button.primary:enabled { background: #f58a3c; color: var(--ink); font-weight: 800; }
 .game button.primary:enabled:hover { background: #ffa35e; }
+.game button[aria-pressed=true], .game button[aria-pressed=true]:enabled:hover { background: var(--cream); color: var(--ink); }
 
+/* The bar along the top. */
 .masthead { display: flex; align-items: center; gap: 24px; height: 52px; padding: 0 12px 0 20px; }
 .masthead h1 { display: flex; gap: 9px; margin: 0; }
 .masthead h1 svg { height: 24px; fill: none; stroke-width: 2.7; stroke-linecap: round; stroke-linejoin: round; }
@@ -32,6 +45,18 @@ button:not(.ghost, .plain):enabled:hover { background: var(--edge); }
 .whereabouts { display: flex; gap: 0 10px; min-width: 0; white-space: nowrap; }
 .whereabouts > * { overflow: hidden; text-overflow: ellipsis; }
 .whereabouts span { color: var(--faded); }
+
+@media (max-width: 900px) {
+  .whereabouts { flex-direction: column; font-size: .8rem; line-height: 1.3; }
+}
+
+@media (max-width: 520px) {
+  .masthead { gap: 10px; height: 46px; padding: 0 4px 0 12px; }
+  .masthead h1 { flex-direction: column; align-items: start; gap: 1px; }
+  .masthead h1 svg { height: 14px; }
+  .masthead button { padding-inline: 7px; }
+  .whereabouts { font-size: .72rem; }
+}
 
 /* The panels mirror the stage, with the hero on the left. On a phone, the herd comes first. */
 .panels {
@@ -46,13 +71,30 @@ button:not(.ghost, .plain):enabled:hover { background: var(--edge); }
 .player { grid-area: player; }
 .herd { grid-area: herd; }
 
+@media (max-width: 900px) {
+  .panels { grid-template: "herd" "tried" "player" / minmax(0, 1fr); max-width: 620px; padding: 0 12px 20px; }
+  .panels > section { gap: 8px; margin-top: 10px; }
+
+  /* A bout comes first, so that Skip is in sight however many tries are listed. */
+  .panels.in-bout { grid-template-areas: "player" "herd" "tried"; }
+}
+
+/* The tries come last, so that however many there are, the rows and the keys share the screen. */
+@media (max-width: 520px) {
+  .panels { grid-template-areas: "herd" "player" "tried"; }
+}
+
 /* Letters on stones. */
 .stones { display: inline-flex; }
 .stone { position: relative; display: inline-block; flex: none; width: var(--stone, 44px); }
 .stone svg { display: block; width: 100%; height: auto; transition: opacity .25s, scale .25s; }
-.stone .letter { fill: none; stroke: #2b1a17; stroke-width: 2.7; stroke-linecap: round; stroke-linejoin: round; }
+.stone .letter { fill: none; stroke: var(--ink); stroke-width: 2.7; stroke-linecap: round; stroke-linejoin: round; }
 .stone.fallen svg { opacity: .55; scale: .78; }
 .cycle { --stone: 24px; display: flex; align-items: center; gap: 5px; color: var(--faded); font-size: .9rem; }
+
+@media (max-width: 520px) {
+  .cycle { --stone: 20px; gap: 3px; font-size: .75rem; }
+}
 
 /* The player's word. */
 .entry { display: flex; align-items: center; gap: 14px; }
@@ -62,16 +104,41 @@ button:not(.ghost, .plain):enabled:hover { background: var(--edge); }
 .slots:focus .slot { border-color: #8a6c60; }
 .slots:focus .slot.next { border-color: var(--cream); }
 .charge { height: 54px; padding-inline: 24px; font-size: 1.15rem; font-weight: 800; }
-.advice { color: var(--faded); font-size: .95rem; }
-.advice.notice { color: var(--bad); font-weight: 700; }
-@keyframes pop { from { scale: .5; } }
 
+@media (max-width: 520px) {
+  .entry { gap: 8px; }
+  .charge { height: 46px; padding-inline: 14px; font-size: 1rem; }
+}
+
+/* The advice keeps room for all the lines that it may take, so that the keys don't move under a typing finger. */
+.advice { --line: 17px; color: var(--faded); font-size: .95rem; }
+.advice.notice { color: var(--bad); font-weight: 700; }
+
+/* Here it's one line, until sparring adds another. The margins take that one's room from the gaps. */
+@media (width > 1100px) {
+  .player > .advice.sparring { align-content: center; min-height: calc(2 * var(--line)); margin-block: -5px; line-height: var(--line); }
+}
+
+@media (max-width: 1100px) {
+  .player > .advice { min-height: calc(2 * var(--line)); font-size: 13px; line-height: var(--line); }
+}
+
+@media (max-width: 520px) {
+  .player > .advice.sparring { min-height: calc(3 * var(--line)); }
+}
+
+/* The words that fit. */
 .fitting { height: 76px; }
 .primer { display: grid; align-content: center; height: 100%; padding: 0 12px; line-height: 1.3; border: 1px dashed var(--edge); border-radius: var(--radius); font-size: clamp(.8rem, 1.3vw, .92rem); }
 .fitting [role=listbox] { display: grid; grid-template-columns: repeat(auto-fill, minmax(max(5.1em, var(--letters) * 1rem), 1fr)); gap: 4px; max-height: 76px; margin: 0; padding: 0; overflow-y: auto; }
 .fitting [role=option] { justify-content: center; min-height: 0; padding: 4px 0; border-radius: 7px; background: var(--clay); font-size: .88rem; font-weight: 600; letter-spacing: .04em; cursor: pointer; }
-.fitting [role=option][aria-selected=true] { background: var(--cream); color: #2b1a17; }
+.fitting [role=option][aria-selected=true] { background: var(--cream); color: var(--ink); }
 
+@media (max-width: 520px) {
+  .fitting [role=listbox] { font-size: .92rem; }
+}
+
+/* The keys. */
 .keyboard { --stone: 100%; display: grid; gap: 2px; }
 .keys { display: flex; align-items: center; }
 .shape-name { flex: 0 0 13%; font-size: .85rem; font-weight: 700; text-transform: capitalize; }
@@ -85,6 +152,15 @@ button:not(.ghost, .plain):enabled:hover { background: var(--edge); }
 
 /* The look shrinks a button that's pressed. An eraser would lose a press at its edge, and Skip would be measured short. */
 .eraser:active, #skip:active { scale: none; }
+
+@media (max-width: 1100px) {
+  .shape-name { font-size: .7rem; }
+}
+
+@media (max-width: 520px) {
+  .shape-name { display: none; }
+  .key { flex-basis: 8.33%; padding-block: 4px; }
+}
 
 /* The herd. */
 .herd > header { display: flex; align-items: center; justify-content: space-between; gap: 12px; }
@@ -102,9 +178,26 @@ button:not(.ghost, .plain):enabled:hover { background: var(--edge); }
 .mark { position: relative; display: inline-flex; }
 .won { color: var(--good); }
 .lost, .tied { color: var(--bad); }
+
+@media (max-width: 1100px) {
+  .rivals { --stone: 36px; }
+  .rival { gap: 2px; padding: 0 4px; }
+  .outcome { gap: 2px; font-size: .75rem; }
+}
+
+@media (max-width: 520px) {
+  .rivals { --stone: min(7.6vw, (100vw - 154px) / 7); gap: 4px; }
+  .rival { height: 54px; }
+  .ending button { padding: 0 5px; font-size: .7rem; }
+  .outcome { font-size: .7rem; }
+  .outcome .mark { display: none; }
+}
+
+/* The words that were sent. */
 .tried { grid-area: tried; display: flex; flex-wrap: wrap; align-self: start; gap: 6px; margin-top: 10px; }
 .tried button { gap: 2px; letter-spacing: .04em; }
 
+/* The stars, Spar and the hints. */
 .stakes { display: flex; flex-wrap: wrap; align-items: center; gap: 8px; min-height: 34px; color: var(--faded); font-size: .9rem; }
 .stakes > button, .hints { margin-left: auto; }
 .spar { display: flex; align-items: center; gap: 6px; }
@@ -114,6 +207,11 @@ button:not(.ghost, .plain):enabled:hover { background: var(--edge); }
 .star svg { width: var(--star, 20px); height: var(--star, 20px); }
 .star.lit { color: #ffd15c; }
 .star.lit svg { fill: currentColor; }
+
+@media (max-width: 520px) {
+  .spar { flex: 1 1 0; }
+  .spar span { min-width: 6.4em; font-size: .7rem; line-height: 1.1; }
+}
 
 /* The dialogs. */
 .game dialog { width: min(640px, 100vw - 16px); max-width: none; border: 1px solid var(--edge); background: var(--earth); color: var(--cream); }
@@ -139,6 +237,10 @@ button:not(.ghost, .plain):enabled:hover { background: var(--edge); }
 .stop:disabled { background: #23171570; }
 .stop[aria-current], .stop:enabled:hover { box-shadow: inset 0 0 0 2px var(--cream); }
 
+@media (max-width: 520px) {
+  .land { --star: 12px; gap: 4px; padding: 8px; }
+}
+
 /* A victory. */
 .victory { --stone: min(56px, 10.5vw); --star: min(38px, 8vw); display: grid; gap: 14px; }
 .victory h2 { color: var(--good); font-size: clamp(1.15rem, 3vw, 1.6rem); }
@@ -156,59 +258,9 @@ button:not(.ghost, .plain):enabled:hover { background: var(--edge); }
 .steps { display: flex; align-items: center; gap: 6px; outline: none; }
 .steps p { flex: 0 1 8.5em; line-height: 1.1; font-weight: 700; font-variant-numeric: tabular-nums; }
 .steps button { touch-action: manipulation; }
-.game button[aria-pressed=true], .game button[aria-pressed=true]:enabled:hover { background: var(--cream); color: #2b1a17; }
 
-/* Sparring can add a line to the advice, and the keys mustn't move when it does. */
-@media (width > 1100px) {
-  .advice.sparring { align-content: center; min-height: 34px; margin-block: -5px; line-height: 17px; }
-}
-
-@media (max-width: 1100px) {
-  .rivals { --stone: 36px; }
-  .rival { gap: 2px; padding: 0 4px; }
-  .outcome { gap: 2px; font-size: .75rem; }
-  .shape-name { font-size: .7rem; }
-
-  /* The advice may take two lines here, and the keys mustn't move under a typing finger. */
-  .player > .advice { min-height: 34px; font-size: 13px; line-height: 17px; }
-}
-
-@media (max-width: 900px) {
-  .whereabouts { flex-direction: column; font-size: .8rem; line-height: 1.3; }
-  .panels { grid-template: "herd" "tried" "player" / minmax(0, 1fr); max-width: 620px; padding: 0 12px 20px; }
-  .panels > section { gap: 8px; margin-top: 10px; }
-
-  /* A bout comes first, so that Skip is in sight however many tries the herd's panel lists. */
-  .panels.in-bout { grid-template-areas: "player" "herd" "tried"; }
-}
-
-@media (max-width: 520px) {
-  .masthead { gap: 10px; height: 46px; padding: 0 4px 0 12px; }
-  .masthead h1 { flex-direction: column; align-items: start; gap: 1px; }
-  .masthead h1 svg { height: 14px; }
-  .masthead button { padding-inline: 7px; }
-  .whereabouts { font-size: .72rem; }
-  .land { --star: 12px; gap: 4px; padding: 8px; }
-  h2 { font-size: 1rem; }
-  .cycle { --stone: 20px; gap: 3px; font-size: .75rem; }
-
-  /* The tries come last, so that however many there are, the rows and the keys share the screen. */
-  .panels { grid-template-areas: "herd" "player" "tried"; }
-
-  .rivals { --stone: min(7.6vw, (100vw - 154px) / 7); gap: 4px; }
-  .outcome { font-size: .7rem; line-height: 1.1; text-align: right; }
-  .outcome .mark { position: relative; display: none; }
-  .entry { gap: 8px; }
-  .charge { height: 46px; padding-inline: 14px; font-size: 1rem; }
-  .fitting [role=listbox] { font-size: .92rem; }
-  .rival { height: 54px; }
-  .ending button { padding: 0 5px; font-size: .7rem; }
-  .spar { flex: 1 1 0; }
-  .spar span { min-width: 6.4em; font-size: .7rem; line-height: 1.1; }
-  .player > .advice.sparring { min-height: 51px; }
-  .shape-name { display: none; }
-  .key { flex-basis: 8.33%; padding-block: 4px; }
-}
+/* A new stone, clash or star pops into place. */
+@keyframes pop { from { scale: .5; } }
 
 @media (prefers-reduced-motion: reduce) {
   .slot .stone, .clashes li, .victory .star { animation: none; }
