@@ -1,7 +1,6 @@
-import json
-import test_tabs { BoundingBox, BrowserTab, css, open_blank_tab, open_tab, wait }
-import ./helpers { is_in_sight, open_game, open_game_at_stop, results, send, shape_at, spell }
-import ./helpers { hold, letters, stones, tries }
+import test_tabs { BoundingBox, BrowserTab, css, open_tab, wait }
+import ./helpers { SavedRecord, hold, is_in_sight, letters, open_game, open_game_at_stop }
+import ./helpers { open_game_on, results, send, shape_at, spell, stones, tries }
 import ./rules/words
 
 with test_tabs
@@ -81,19 +80,6 @@ test "the Hint button stays on the narrowest phone's screen beside five hints" {
   expect button.x + button.width <= 320.0
 }
 
-// Opens the last herd on a small phone, where this is its record.
-fn open_last_herd_on_phone(record: Str) -> BrowserTab {
-  tab = open_blank_tab()
-  tab.add_touch_screen()
-  tab.resize(360, 640)
-  tab.visit("/")
-  tab.set_frame_rate(4)
-  earlier = List.filled_by(23, index => `"trail ` + "{index + 1}" + `":{"stars":1},`).join("")
-  tab.store(:local, "progress", `{"records":{` + earlier + `"trail 24":` + record + "}}")
-  tab.reload()
-  tab
-}
-
 fn scroll_to_rows(tab: BrowserTab) {
   tab.scroll_by(css(".rivals"), 0.0, tab.bounding_box(css(".rivals")).y.floor())
 }
@@ -101,7 +87,8 @@ fn scroll_to_rows(tab: BrowserTab) {
 test "on a small phone, the keys stay still while I spar, and the steps stay in sight" {
   set_time_limit(2m)
   tried = words.all.filter(word => word.size == 6)[..20]
-  tab = open_last_herd_on_phone(each("\{}", `{"hints":5,"tried":` + json.encode(tried) + "}"))
+  record = each(SavedRecord {}, SavedRecord { hints: 5, tried })
+  tab = open_game_on(:finger, 360, 640, stop: 24, record: record)
   tab.tap("Clear")
   scroll_to_rows(tab)
   expect is_in_sight(tab, ".rival, .slots, .key", 640.0)

@@ -1,8 +1,6 @@
 import test_tabs { css, wait }
-import ./helpers {
-  is_sparring, letters, open_game, open_game_at, open_game_at_stop, results, send, spell,
-}
-import ./helpers { is_in_sight, stars_in_reach, stones }
+import ./helpers { is_in_sight, is_sparring, letters, open_game, open_game_at, open_game_at_stop }
+import ./helpers { results, send, spell, stars_in_reach, stones, stored_save }
 
 with test_tabs
 
@@ -99,7 +97,7 @@ const refusal = "That herd can't be opened."
 test "an address that's refused leads to the furthest open stop, and says so" {
   set_time_limit(2m)
   tab = open_game_at_stop(4)
-  before = tab.stored(:local, "progress")
+  before = stored_save(tab)
   for name in [
     "PIZZA-TACO", "PIZZA-TACO-CURRY-SOUP", "PIZZA-OX-CURRY", "PIZZA-TACO-PANCAKES",
     "PIZZA-TAC0-CURRY", "9", "2027-03-04", "5", "2027-02-30", "", "%FF", "TACO-taco-CURRY",
@@ -109,7 +107,7 @@ test "an address that's refused leads to the furthest open stop, and says so" {
     expect tab.is_visible("Herd 4 of 24") and tab.is_visible(refusal)
   }
 
-  expect tab.stored(:local, "progress") == before
+  expect stored_save(tab) == before
 }
 
 test "the plain address, and one that opens its herd, say nothing of a refusal" {

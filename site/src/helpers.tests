@@ -1,4 +1,5 @@
 import codec
+import json { Json }
 import sha256
 import test_tabs { BoundingBox, BrowserTab, css, open_blank_tab, open_tab }
 
@@ -11,15 +12,34 @@ pub fn open_game_at(address: Str) -> BrowserTab {
 
 pub fn open_game() -> BrowserTab { open_game_at("/") }
 
-// Stores a save with one star won at each earlier stop, and nothing else.
-fn save_up_to(tab: BrowserTab, stop: Int) {
-  records = List.filled_by(stop - 1, index => `"trail ` + "{index + 1}" + `":{"stars":1}`)
-  tab.store(:local, "progress", `{"records":{` + records.join(",") + "}}")
+// A herd's record as a save holds it. This isn't the game's own Record, so that a change there
+// can't change the saves that the tests open. Like an older save, it says nothing of sparring.
+pub data SavedRecord { tried: List<Text> = [], hints: Int = 0, stars: Int? = none }
+SavedRecord is Json
+
+data Save { records: Map<Text, SavedRecord> }
+Save is Json
+
+// Replaces the save. Each record goes with its herd's key, such as "trail 4".
+pub fn store_records(tab: BrowserTab, records: [(Text, SavedRecord)]) {
+  store_save(tab, json.encode(Save { records: Map.of(records, entry => entry) }))
 }
 
-pub fn open_game_at_stop(stop: Int) -> BrowserTab {
+// This takes any text, for a save that's damaged, or none to erase it.
+pub fn store_save(tab: BrowserTab, text: Str?) { tab.store(:local, "progress", text) }
+
+pub fn stored_save(tab: BrowserTab) -> Text? { tab.stored(:local, "progress") }
+
+// Stores one star at each earlier stop, and any record for this one.
+fn store_up_to(tab: BrowserTab, stop: Int, record: SavedRecord?) {
+  var records = List.filled_by(stop - 1, index => ("trail {index + 1}", SavedRecord { stars: 1 }))
+  if record is some(own) { records.push(("trail {stop}", own)) }
+  store_records(tab, records)
+}
+
+pub fn open_game_at_stop(stop: Int, record: SavedRecord? = none) -> BrowserTab {
   tab = open_game()
-  save_up_to(tab, stop)
+  store_up_to(tab, stop, record)
   tab.reload()
   tab
 }
@@ -27,11 +47,17 @@ pub fn open_game_at_stop(stop: Int) -> BrowserTab {
 pub type Pointer = mouse | finger
 
 // Opens the game at a stop, on a screen of this size that's made for this pointer.
-pub fn open_game_on(pointer: Pointer, width: Int, height: Int, stop: Int = 1) -> BrowserTab {
+pub fn open_game_on(
+  pointer: Pointer,
+  width: Int,
+  height: Int,
+  stop: Int = 1,
+  record: SavedRecord? = none,
+) -> BrowserTab {
   tab = open_blank_tab()
   if pointer == :finger { tab.add_touch_screen() }
   tab.resize(width, height)
-  save_up_to(tab, stop)
+  store_up_to(tab, stop, record)
   tab.visit("/")
   tab.set_frame_rate(4)
   tab

@@ -1,10 +1,8 @@
 import test_tabs { BrowserTab, css, wait }
 import ./helpers { Point, Pointer, is_sparring, letters, lift, middle, open_game_on, press_at }
-import ./helpers { put_down, send, spell, stars_in_reach, tries }
+import ./helpers { put_down, send, spell, stars_in_reach, stored_save, tries }
 
 with test_tabs
-
-fn save(tab: BrowserTab) -> Text? { tab.stored(:local, "progress") }
 
 // These are the controls that can cost a star, each with a screen that can bring it close to Skip.
 test "a press within ten pixels of Skip costs nothing for a second, whatever has come there" {
@@ -21,15 +19,17 @@ test "a press within ten pixels of Skip costs nothing for a second, whatever has
   point = Point { x: skip.x + skip.width + 9.9, y: middle(tab.bounding_box(control)).y }
   expect skip.y <= point.y <= skip.y + skip.height
 
-  before = save(tab)
+  before = stored_save(tab)
   wait(990ms)
   put_down(tab, pointer, point)
   wait(100ms)
   lift(tab, pointer)
-  expect save(tab) == before and letters(tab, ".slots") == "BAD" and tab.is_focused("Your word")
+  expect stored_save(tab) == before
+    and letters(tab, ".slots") == "BAD"
+    and tab.is_focused("Your word")
   wait(600ms)
   press_at(tab, pointer, point)
-  expect save(tab) != before
+  expect stored_save(tab) != before
 }
 
 test "Spar can be paid for at once after the bouts, with the keyboard or away from Skip" {
@@ -93,14 +93,14 @@ test "a double press on any word that fits picks that word, and changes nothing 
   set_time_limit(2m)
   (pointer, width) = each((Pointer.mouse, 1280), (Pointer.finger, 360))
   tab = open_game_on(pointer, width, 900, stop: 13)
-  before = save(tab)
+  before = stored_save(tab)
   for start in ["ba", "bar"] {
     for index in 0..3 {
       tab.press("escape")
       spell(tab, start)
       word = tab.texts(css("[role=option]"))[index]
       press_twice(tab, pointer, listed(word))
-      expect letters(tab, ".slots") == word and save(tab) == before
+      expect letters(tab, ".slots") == word and stored_save(tab) == before
     }
   }
 }
@@ -113,12 +113,12 @@ test "a double press on a word holds, even when it changes the whole panel" {
   send(tab, "horn")
   send(tab, "aft")
   wait(2s)
-  before = save(tab)
+  before = stored_save(tab)
   press_twice(tab, pointer, css(".tried button", showing: "HORN"))
   expect letters(tab, ".slots") == "HORN" and not tab.is_visible("Skip")
   spell(tab, "a")
   press_twice(tab, pointer, listed("AFT"))
-  expect tab.is_visible("AFT outlasts the whole herd!") and save(tab) == before
+  expect tab.is_visible("AFT outlasts the whole herd!") and stored_save(tab) == before
 }
 
 test "a double press on a key types twice, and quick presses on other words and keys all count" {

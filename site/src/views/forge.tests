@@ -1,6 +1,7 @@
 import test_tabs { BoundingBox, BrowserTab, css, wait }
-import ../helpers { is_in_sight, letters, marks, open_game, open_game_at_stop, send, spell, stones }
-import ../helpers { Point, Pointer, lift, middle, open_game_on, press_at, put_down, tries }
+import ../helpers { Point, Pointer, SavedRecord, is_in_sight, letters, lift, marks, middle }
+import ../helpers { open_game, open_game_at_stop, open_game_on, press_at, put_down, send, spell }
+import ../helpers { stones, store_records, stored_save, tries }
 
 with test_tabs
 
@@ -35,8 +36,7 @@ test "typed and tapped letters fill the slots, up to the limit" {
 test "the horn shows just what's typed, whichever words were sent before" {
   word = each("ACES", "ARMS", "AWED")
   tab = open_game()
-  tried = `["` + word[..3] + `","` + word + `"]`
-  tab.store(:local, "progress", `{"records":{"trail 1":{"stars":1,"tried":` + tried + "}}}")
+  store_records(tab, [("trail 1", SavedRecord { stars: 1, tried: [word[..3], word] })])
   for count in 1..=4 {
     spell(tab, word[count - 1..count].lower_ascii())
     expect letters(tab, ".slots") == word[..count]
@@ -75,10 +75,8 @@ test "a short miss that's put back gives way to a new word, unless Backspace edi
 
 // ACE is a winner that was saved without its stars, and ZZZ isn't listed.
 test "any saved try that's put back gives way to a new word" {
-  tab = open_game()
   word = each("ACE", "ZZZ")
-  tab.store(:local, "progress", `{"records":{"trail 1":{"tried":["` + word + `"]}}}`)
-  tab.reload()
+  tab = open_game_at_stop(1, record: SavedRecord { tried: [word] })
   expect letters(tab, ".slots") == word
   spell(tab, "s")
   expect letters(tab, ".slots") == "S"
@@ -165,6 +163,7 @@ test "one Enter never sends a word that was cut short, however it's cut or Enter
   set_time_limit(2m)
   (stop, word) = each((1, "horn"), (7, "horns"), (13, "horned"))
   tab = open_game_at_stop(stop)
+  before = stored_save(tab)
   spell(tab, word)
   for is_on_horn in [true, false] {
     for extra in ["s", "1", "S", "Any round letter"] {
@@ -173,13 +172,13 @@ test "one Enter never sends a word that was cut short, however it's cut or Enter
       tab.key_down("enter")
       tab.key_repeat("enter")
       tab.key_up("enter")
-      expect tab.stored(:local, "progress")?.contains("tried") != true
+      expect stored_save(tab) == before
       expect tab.is_visible("Only {word.size} letters fit here.")
     }
   }
 
   tab.press("enter")
-  expect tab.is_visible("Skip") and tab.stored(:local, "progress")?.contains("tried") == true
+  expect tab.is_visible("Skip") and stored_save(tab)?.contains(word.upper_ascii()) == true
 }
 
 test "a Backspace ends the notice and the pause" {

@@ -1,7 +1,6 @@
-import json
 import test_tabs { BoundingBox, BrowserTab, becomes_true, css, wait }
-import ../helpers { advice, is_sparring, letters, marks, open_game, open_game_at_stop, results }
-import ../helpers { send, spell, stars_in_reach, stones }
+import ../helpers { SavedRecord, advice, is_sparring, letters, marks, open_game, open_game_at_stop }
+import ../helpers { results, send, spell, stars_in_reach, stones, store_records, stored_save }
 import ../rules/bout { fight }
 import ../rules/words
 
@@ -85,8 +84,7 @@ test "Skip is in sight and covers no letters, on six screens and after many trie
   set_time_limit(2m)
   tab = open_game()
   tried = words.all.filter(word => word.size == 5)[..each(0, 20)]
-  save = `{"records":{"daily 2027-03-01":{"tried":` + json.encode(tried) + "}}}"
-  tab.store(:local, "progress", save)
+  store_records(tab, [("daily 2027-03-01", SavedRecord { tried })])
   tab.click("Daily")
   for (width, height) in [
     (320, 568), (360, 640), (390, 844), (768, 1024), (800, 600), (1280, 800),
@@ -162,7 +160,7 @@ test "a sparred bout can be stepped through, and Done goes back to the draft" {
   spell(tab, "s")
   expect stones(tab, ".slots") == ["slanted", "straight", "straight", "S round"]
     and is_sparring(tab)
-  expect tab.stored(:local, "progress") is none
+  expect stored_save(tab) is none
 }
 
 test "keys do nothing while stepping, and the draft comes back with its notice and its pause" {

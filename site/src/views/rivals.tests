@@ -1,6 +1,6 @@
 import test_tabs { css }
-import ../helpers { hold, letters, marks, open_game, open_game_at_stop, spell, stars_in_reach }
-import ../helpers { stones, tries }
+import ../helpers { SavedRecord, hold, letters, marks, open_game, open_game_at_stop, spell }
+import ../helpers { stars_in_reach, stones, tries }
 
 with test_tabs
 
@@ -47,9 +47,7 @@ test "hints cost stars, and lead shape by shape to words that win" {
 }
 
 test "a save with more hints than the herd has shows just the ones that there are" {
-  tab = open_game()
-  tab.store(:local, "progress", `{"records":{"trail 1":{"hints":99}}}`)
-  tab.reload()
+  tab = open_game_at_stop(1, record: SavedRecord { hints: 99 })
   expect stones(tab, ".hints") == ["slanted", "round", "straight"] and not tab.is_visible("Hint")
 }
 

@@ -1,6 +1,9 @@
 import test_tabs { BrowserTab, becomes_true, css, wait }
-import ../helpers { advice, is_sparring, letters, open_game, open_game_at, open_game_at_stop }
-import ../helpers { Point, middle, open_game_on, press_at, results, send, spell, stars_in_reach }
+import ../helpers {
+  Point, SavedRecord, advice, is_sparring, letters, middle, open_game, open_game_at,
+}
+import ../helpers { open_game_at_stop, open_game_on, press_at, results, send, spell }
+import ../helpers { stars_in_reach, store_save, stored_save }
 
 with test_tabs
 
@@ -27,7 +30,7 @@ test "sparring is free at the first herd, shows how any draft would fare, and se
   spell(tab, "ace")
   expect advice(tab)
     == "These shapes would beat the whole herd. That word is on the list. Ready when you are."
-  expect tab.count(css(".victory, .tried")) == 0 and tab.stored(:local, "progress") is none
+  expect tab.count(css(".victory, .tried")) == 0 and stored_save(tab) is none
   expect not tab.is_visible("Watch the bout against BOG again")
   expect open_game_at("/?herd=2").is_visible("Herd 1 of 24")
   send(tab, "")
@@ -55,11 +58,7 @@ test "from the fourth herd on, sparring shows nothing until its price is paid, j
 }
 
 test "a sent word keeps its own results, and the limit's notice replaces the advice" {
-  tab = open_game()
-  beaten = `"trail 1":{"stars":3},"trail 2":{"stars":3},"trail 3":{"stars":3}`
-  tried = `"trail 4":{"tried":["HORN"],"hints":0,"stars":null}`
-  tab.store(:local, "progress", `{"records":{` + beaten + "," + tried + "}}")
-  tab.reload()
+  tab = open_game_at_stop(4, record: SavedRecord { tried: ["HORN"] })
   expect stars_in_reach(tab) == 2
   tab.click("Spar")
   expect stars_in_reach(tab) == 1
@@ -165,7 +164,7 @@ test "two tabs that spar at one herd pay once, and neither spars once the paymen
   first.click("Spar")
   expect results(first).size == 3 and stars_in_reach(first) == 2 and stars_in_reach(second) == 2
 
-  first.store(:local, "progress", none)
+  store_save(first, none)
   expect not is_sparring(first) and shows_price(first) and results(first) == []
   first.click("Spar")
   expect results(first).size == 3 and stars_in_reach(first) == 2

@@ -1,5 +1,6 @@
 import test_tabs { css, open_blank_tab, wait }
-import ../helpers { letters, marks, open_game, open_game_at, open_game_at_stop, send, spell }
+import ../helpers { SavedRecord, letters, marks, open_game, open_game_at, open_game_at_stop, send }
+import ../helpers { spell, store_records }
 
 with test_tabs
 
@@ -100,9 +101,7 @@ test "a reload in the middle of a winning charge comes back to that victory" {
 }
 
 test "a winning word that's saved without stars opens nothing until it's sent again" {
-  tab = open_game()
-  tab.store(:local, "progress", `{"records":{"trail 1":{"tried":["ACE"]}}}`)
-  tab.reload()
+  tab = open_game_at_stop(1, record: SavedRecord { tried: ["ACE"] })
   expect letters(tab, ".slots") == "ACE" and not tab.is_visible("Next herd")
   send(tab, "")
   tab.click("Next herd")
@@ -111,7 +110,7 @@ test "a winning word that's saved without stars opens nothing until it's sent ag
 
 test "Next herd doesn't pass a stop whose stars another tab has erased" {
   tab = open_game_at_stop(3)
-  tab.store(:local, "progress", `{"records":{"trail 1":{"stars":1},"trail 3":{"stars":1}}}`)
+  store_records(tab, [("trail 1", SavedRecord { stars: 1 }), ("trail 3", SavedRecord { stars: 1 })])
   tab.click("Next herd")
   expect tab.is_visible("Herd 2 of 24") and tab.address() == "/?herd=2"
 }

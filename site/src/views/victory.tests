@@ -1,5 +1,6 @@
 import test_tabs { BrowserTab, css, wait }
-import ../helpers { letters, open_game, open_game_at, send, spell }
+import ../helpers { SavedRecord, letters, open_game, open_game_at, open_game_at_stop, send, spell }
+import ../helpers { store_save }
 
 with test_tabs
 
@@ -77,7 +78,7 @@ test "the game goes on when nothing can be saved" {
 test "a save with no sound record starts the trail afresh" {
   tab = open_game()
   save = each(`{"records":{"trail 1":{"tried":["??"],"stars":9}}}`, `{"records":{"trail 1":{"sta`)
-  tab.store(:local, "progress", save)
+  store_save(tab, save)
   tab.reload()
   expect letters(tab, ".rivals") == "BOGJAWVEX" and stars(tab, ".stakes") == 3
 }
@@ -85,7 +86,7 @@ test "a save with no sound record starts the trail afresh" {
 test "one damaged record doesn't cost the stars of other herds" {
   tab = open_game()
   damaged = `"daily 2027-01-01":{"tried":["horn"]}`
-  tab.store(:local, "progress", `{"records":{"trail 1":{"stars":3},` + damaged + "}}")
+  store_save(tab, `{"records":{"trail 1":{"stars":3},` + damaged + "}}")
   tab.reload()
   expect tab.is_visible("Herd 2 of 24")
   send(tab, "horn")
@@ -104,19 +105,16 @@ test "sound records are kept, however another is damaged and wherever it stands 
     for position in 0..=2 {
       var records: List<Text> = [`"trail 1":{"stars":3}`, `"trail 3":{"stars":2}`]
       records.insert(position, `"trail 2":` + damaged)
-      tab.store(:local, "progress", none)
+      store_save(tab, none)
       expect tab.is_visible("0 of 72 stars")
-      tab.store(:local, "progress", `{"records":{` + records.join(",") + "}}")
+      store_save(tab, `{"records":{` + records.join(",") + "}}")
       expect tab.is_visible("5 of 72 stars")
     }
   }
 }
 
 test "a saved word that's longer than the limit isn't put on the horn" {
-  tab = open_game()
-  word = each("HORNS", "ZZZZZZZZZ")
-  tab.store(:local, "progress", `{"records":{"trail 1":{"tried":["` + word + `"]}}}`)
-  tab.reload()
+  tab = open_game_at_stop(1, record: SavedRecord { tried: [each("HORNS", "ZZZZZZZZZ")] })
   expect letters(tab, ".slots") == ""
   spell(tab, "hornets")
   tab.press("backspace")
