@@ -1,6 +1,7 @@
 import test_tabs { css, wait }
 import ./helpers { is_in_sight, is_sparring, letters, open_game, open_game_at, open_game_at_stop }
-import ./helpers { results, send, spell, stars_in_reach, stones, stored_save }
+import ./helpers { results, send, send_draft, spell, stars_in_reach, stars_won, stones }
+import ./helpers { stored_save, tries }
 
 with test_tabs
 
@@ -14,7 +15,7 @@ test "a friend's herd plays like a daily one, and its link leads back to it on a
   expect results(tab) == ["Held on with ZA", "Held on with CO", "A tie isn't enough"]
   tab.press("escape")
   send(tab, "ably")
-  expect tab.count(css(".victory .star.lit")) == 2 and tab.has_text(css(".victory"), "562 of the")
+  expect stars_won(tab) == 2 and tab.has_text(css(".victory"), "562 of the")
   tab.click("Copy result")
   copied = "Locking Horns: A friend's herd ⭐⭐\n🟥🟥🟨\n🟩🟩🟩\n"
     + "https://page.test/?herd=PIZZA-TACO-CURRY"
@@ -23,14 +24,14 @@ test "a friend's herd plays like a daily one, and its link leads back to it on a
   wait(24h)
 
   later = open_game_at("/?herd=pizza-Taco-curry")
-  expect later.texts(css(".tried button")).map(text => Text(text[..4])) == ["HORN", "ABLY"]
-  expect later.count(css(".victory .star.lit")) == 2
+  expect tries(later) == ["HORN", "ABLY"]
+  expect stars_won(later) == 2
   later.click("Copy result")
   expect later.copied() == copied
 
   later.visit("/?herd=CURRY-TACO-PIZZA")
   expect letters(later, ".rivals") == "CURRYTACOPIZZA"
-  expect later.count(css(".tried")) == 0 and stars_in_reach(later) == 3
+  expect tries(later) == [] and stars_in_reach(later) == 3
 }
 
 test "a friend's herd keeps its hints through a reload" {
@@ -47,10 +48,10 @@ test "a friend's herd with the first stop's rivals is a herd of its own" {
   tab = open_game_at("/?herd=BOG-JAW-VEX")
   expect tab.count(css(".slot")) == 5 and tab.is_visible("counts as two misses")
   send(tab, "ace")
-  expect tab.count(css(".victory .star.lit")) == 3
+  expect stars_won(tab) == 3
   tab.click("Back to the trail")
   expect tab.is_visible("Herd 1 of 24") and tab.count(css(".slot")) == 4
-  expect tab.count(css(".tried")) == 0 and stars_in_reach(tab) == 3
+  expect tries(tab) == [] and stars_in_reach(tab) == 3
   tab.click("Trail")
   expect tab.is_visible("0 of 72 stars") and tab.is_disabled("Herd 2, 0 of 3 stars")
 }
@@ -58,7 +59,9 @@ test "a friend's herd with the first stop's rivals is a herd of its own" {
 test "a friend's herd with a daily herd's rivals has a record of its own" {
   send(open_game_at("/?herd=daily"), "beach")
   tab = open_game_at("/?herd=GNASH-FRENZY-TIMBER")
-  expect tab.count(css(".tried, .victory")) == 0 and tab.is_visible("counts as two misses")
+  expect tries(tab) == []
+    and tab.count(css(".victory")) == 0
+    and tab.is_visible("counts as two misses")
 }
 
 test "sparring at a friend's herd has its price, just once" {
@@ -83,7 +86,7 @@ test "two tabs at a friend's herd share its record, while a third plays the trai
   send(second, "ace")
   first.click("Skip")
   for tab in [first, second] {
-    expect tab.count(css(".tried button")) == 2 and stars_in_reach(tab) == 2
+    expect tries(tab) == ["HORN", "ACE"] and stars_in_reach(tab) == 2
   }
 
   second.click("Back to the trail")
@@ -135,7 +138,7 @@ test "a refusal stays until a charge or a move, and doesn't return when its stop
   tab.show()
   spell(tab, "ace")
   expect tab.is_visible(refusal)
-  send(tab, "")
+  send_draft(tab)
   expect not tab.is_visible(refusal)
   tab.click("Next herd")
   expect tab.address() == "/?herd=2" and not tab.is_visible(refusal)
@@ -187,7 +190,7 @@ test "what another tab wins is shown only once the bout has left the stage" {
   tab.click(each("Watch the bout against BOG again", "Step through the bout against BOG"))
   expect stars_in_reach(tab) == 2
   send(open_game(), "able")
-  expect tab.count(css(".tried button")) == 1
+  expect tries(tab) == ["HORN"]
   tab.press("escape")
-  expect tab.count(css(".tried button")) == 2
+  expect tries(tab) == ["HORN", "ABLE"]
 }

@@ -113,6 +113,11 @@ pub fn letters(tab: BrowserTab, selector: Str) -> Text {
 // Types a word, sends it, and skips its bouts.
 pub fn send(tab: BrowserTab, word: Str) {
   spell(tab, word)
+  send_draft(tab)
+}
+
+// Sends the word that's already in the slots, and skips its bouts.
+pub fn send_draft(tab: BrowserTab) {
   tab.press("enter")
   tab.click("Skip")
 }
@@ -128,8 +133,15 @@ pub fn tries(tab: BrowserTab) -> List<Text> {
 // What the rivals' rows say.
 pub fn results(tab: BrowserTab) -> List<Text> { tab.texts(css(".result")) }
 
+// The listed words that are offered as fitting the draft.
+pub fn offered_words(tab: BrowserTab) -> List<Text> { tab.texts(css("[role=option]")) }
+
+// The target for a press on one of those.
+pub fn offered(word: Str) -> Text { css("[role=option]", text: word) }
+
 pub fn advice(tab: BrowserTab) -> Text { tab.texts(css(".player > .advice")).join("") }
 pub fn stars_in_reach(tab: BrowserTab) -> Int { tab.count(css(".stakes .star.lit")) }
+pub fn stars_won(tab: BrowserTab) -> Int { tab.count(css(".victory .star.lit")) }
 pub fn is_sparring(tab: BrowserTab) -> Bool { tab.attribute("Spar", "aria-pressed") == "true" }
 
 // Whether all that the selector matches lies between the top and the bottom of the window.

@@ -1,6 +1,7 @@
 import test_tabs { BrowserTab, css, wait }
-import ./helpers { Point, Pointer, is_sparring, letters, lift, middle, open_game_on, press_at }
-import ./helpers { put_down, send, spell, stars_in_reach, stored_save, tries }
+import ./helpers { Point, Pointer, is_sparring, letters, lift, middle, offered, offered_words }
+import ./helpers { open_game_on, press_at, put_down, send, spell, stars_in_reach, stored_save }
+import ./helpers { tries }
 
 with test_tabs
 
@@ -52,22 +53,20 @@ test "a key that has come where Skip was can be pressed at once" {
   expect letters(tab, ".slots") == "E"
 }
 
-fn listed(word: Str) -> Text { css("[role=option]", text: word) }
-
 test "a double click picks the word that it began on, and a later click picks another" {
   tab = open_game_on(:mouse, 1280, 800)
   spell(tab, "ca")
-  tab.double_click(listed("CAR"))
+  tab.double_click(offered("CAR"))
   expect letters(tab, ".slots") == "CAR" and tries(tab) == [] and not tab.is_visible("Skip")
   wait(1s)
-  tab.click(listed("CARP"))
+  tab.click(offered("CARP"))
   expect letters(tab, ".slots") == "CARP"
 }
 
 test "a double tap picks the word that it began on" {
   tab = open_game_on(:finger, 390, 844)
   spell(tab, "ba")
-  point = middle(tab.bounding_box(listed("BAN")))
+  point = middle(tab.bounding_box(offered("BAN")))
   press_at(tab, :finger, point)
   wait(150ms)
   press_at(tab, :finger, point)
@@ -98,8 +97,8 @@ test "a double press on any word that fits picks that word, and changes nothing 
     for index in 0..3 {
       tab.press("escape")
       spell(tab, start)
-      word = tab.texts(css("[role=option]"))[index]
-      press_twice(tab, pointer, listed(word))
+      word = offered_words(tab)[index]
+      press_twice(tab, pointer, offered(word))
       expect letters(tab, ".slots") == word and stored_save(tab) == before
     }
   }
@@ -117,14 +116,14 @@ test "a double press on a word holds, even when it changes the whole panel" {
   press_twice(tab, pointer, css(".tried button", showing: "HORN"))
   expect letters(tab, ".slots") == "HORN" and not tab.is_visible("Skip")
   spell(tab, "a")
-  press_twice(tab, pointer, listed("AFT"))
+  press_twice(tab, pointer, offered("AFT"))
   expect tab.is_visible("AFT outlasts the whole herd!") and stored_save(tab) == before
 }
 
 test "a double press on a key types twice, and quick presses on other words and keys all count" {
   pointer = each(Pointer.mouse, Pointer.finger)
   tab = open_game_on(pointer, 1280, 800)
-  for target in ["E", "E", listed("EEL"), "S"] {
+  for target in ["E", "E", offered("EEL"), "S"] {
     press_at(tab, pointer, middle(tab.bounding_box(target)))
   }
 
@@ -132,7 +131,7 @@ test "a double press on a key types twice, and quick presses on other words and 
   tab.press("escape")
   spell(tab, "ca")
   for word in ["CAR", "CARS"] {
-    press_at(tab, pointer, middle(tab.bounding_box(listed(word))))
+    press_at(tab, pointer, middle(tab.bounding_box(offered(word))))
     expect letters(tab, ".slots") == word
   }
 }

@@ -1,7 +1,8 @@
 import test_tabs { BoundingBox, BrowserTab, css, wait }
 import ../helpers { Point, Pointer, SavedRecord, is_in_sight, letters, lift, marks, middle }
-import ../helpers { open_game, open_game_at_stop, open_game_on, press_at, put_down, send, spell }
-import ../helpers { stones, store_records, stored_save, tries }
+import ../helpers { offered, offered_words, open_game, open_game_at_stop, open_game_on, press_at }
+import ../helpers { put_down, send, send_draft, spell, stars_in_reach, stars_won, stones }
+import ../helpers { store_records, stored_save, tries }
 
 with test_tabs
 
@@ -89,7 +90,7 @@ test "a word that isn't listed can't be sent" {
   tab.press("enter")
   expect tab.is_visible("No listed word of up to 4 letters begins like that.")
     and tab.is_disabled("Charge!")
-  expect tab.count(css(".tried button")) == 0
+  expect tries(tab) == []
   tab.click("Clear")
   spell(tab, "horn")
   expect not tab.is_disabled("Charge!")
@@ -106,31 +107,31 @@ test "a listed word that's too long for the herd isn't called unlisted" {
 test "blank stones list the words that fit them, within the limit" {
   tab = open_game()
   spell(tab, "ho13")
-  expect tab.texts(css("[role=option]")) == ["HOOK", "HORN"]
+  expect offered_words(tab) == ["HOOK", "HORN"]
   expect tab.is_visible("2 listed words fit.") and tab.is_disabled("Charge!")
-  tab.click(css("[role=option]", text: "HORN"))
+  tab.click(offered("HORN"))
   expect letters(tab, ".slots") == "HORN"
 }
 
 test "added words are offered in their usual order" {
   tab = open_game()
   spell(tab, "cop")
-  expect tab.texts(css("[role=option]")) == ["COP", "COPE", "COPS", "COPY"]
+  expect offered_words(tab) == ["COP", "COPE", "COPS", "COPY"]
 }
 
 test "the arrows and Enter pick a word from the list without sending it" {
   tab = open_game()
   spell(tab, "ram")
-  expect tab.texts(css("[role=option]")) == ["RAM", "RAMP", "RAMS"]
+  expect offered_words(tab) == ["RAM", "RAMP", "RAMS"]
   tab.press("down")
   tab.press("enter")
-  expect letters(tab, ".slots") == "RAMP" and tab.count(css(".tried button")) == 0
+  expect letters(tab, ".slots") == "RAMP" and tries(tab) == []
 }
 
 test "a winner that's picked but not sent can be typed on, and doesn't give itself away" {
   tab = open_game()
   spell(tab, "ac")
-  tab.click(css("[role=option]", text: "ACE"))
+  tab.click(offered("ACE"))
   expect tab.is_visible("That word is on the list. Ready when you are.")
   spell(tab, "s")
   expect letters(tab, ".slots") == "ACES"
@@ -148,10 +149,9 @@ test "a word that's cut short gets a notice, and takes a second Enter to send" {
   tab = open_game()
   spell(tab, "horned")
   tab.press("enter")
-  expect not tab.is_visible("Skip") and tab.count(css(".stakes .star.lit")) == 3
+  expect not tab.is_visible("Skip") and stars_in_reach(tab) == 3
   expect letters(tab, ".slots") == "HORN" and tab.is_visible("Only 4 letters fit here.")
-  tab.press("enter")
-  tab.click("Skip")
+  send_draft(tab)
   expect marks(tab, ".tried") == ["won", "lost", "tied"]
   expect not tab.is_visible("Only 4 letters fit here.")
   spell(tab, "d")
@@ -187,15 +187,14 @@ test "a Backspace ends the notice and the pause" {
   expect tab.is_visible("Only 4 letters fit here.")
   tab.press("backspace")
   expect not tab.is_visible("Only 4 letters fit here.")
-  send(tab, "")
-  expect tab.is_visible("ACE outlasts the whole herd!")
-    and tab.count(css(".victory .star.lit")) == 3
+  send_draft(tab)
+  expect tab.is_visible("ACE outlasts the whole herd!") and stars_won(tab) == 3
 }
 
 test "the notice and the pause end when the draft is replaced, even by the same word" {
   tab = open_game()
   spell(tab, "horned")
-  tab.click(css("[role=option]", text: "HORN"))
+  tab.click(offered("HORN"))
   expect not tab.is_visible("Only 4 letters fit here.")
   tab.press("enter")
   expect tab.is_visible("HORN charges BOG!")
@@ -233,7 +232,7 @@ test "six-letter words have room inside their buttons" {
   tab = open_game_at_stop(24)
   tab.resize(1280, 800)
   spell(tab, "121133")
-  expect tab.texts(css("[role=option]"))
+  expect offered_words(tab)
     == ["GLOOMY", "JIGSAW", "PLUCKY", "SHRUNK", "SLOGAN", "STOCKY", "STORMY"]
   expect room_beside_words(tab) >= 5.0
 }
@@ -267,7 +266,7 @@ test "a tap on a key counts when the slots are out of sight and another button w
   expect letters(tab, ".slots") == "AIMS" and tab.bounding_boxes(css(".keys")) == keys
   tab.tap("Charge!")
   tab.tap("Skip")
-  expect tab.count(css(".victory .star.lit")) == 3
+  expect stars_won(tab) == 3
 }
 
 test "a click on a key counts when the slots are out of sight and a sent word was just chosen" {
@@ -320,11 +319,10 @@ test "the advice counts the words that fit, and at most 120 are offered" {
   tab = open_game()
   spell(tab, "1")
   expect helpers.advice(tab) == "1,046 listed words fit. Here are the 120 shortest."
-  expect tab.count(css("[role=option]")) == 120
+  expect offered_words(tab).size == 120
   tab.click("Clear")
   spell(tab, "hor3")
-  expect helpers.advice(tab) == "1 listed word fits."
-    and tab.texts(css("[role=option]")) == ["HORN"]
+  expect helpers.advice(tab) == "1 listed word fits." and offered_words(tab) == ["HORN"]
 }
 
 test "Enter picks from the list only while the slots have the focus" {

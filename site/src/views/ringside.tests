@@ -1,6 +1,7 @@
-import test_tabs { BoundingBox, BrowserTab, becomes_true, css, wait }
+import test_tabs { BrowserTab, becomes_true, css, wait }
 import ../helpers { SavedRecord, advice, is_sparring, letters, marks, open_game, open_game_at_stop }
 import ../helpers { results, send, spell, stars_in_reach, stones, store_records, stored_save }
+import ../helpers { tries }
 import ../rules/bout { fight }
 import ../rules/words
 
@@ -10,7 +11,7 @@ test "a charge plays out clash by clash, and gives nothing away early" {
   tab = open_game()
   spell(tab, "horn")
   tab.press("enter")
-  expect tab.is_visible("HORN charges BOG!") and tab.count(css(".result, .tried")) == 0
+  expect tab.is_visible("HORN charges BOG!") and results(tab) == [] and tries(tab) == []
 
   expect becomes_true(2s, () => tab.is_visible("Your straight H falls to round B"))
   expect letters(tab, ".standing") == ".ORN" and letters(tab, ".rivals") == "BOGJAWVEX"
@@ -18,12 +19,12 @@ test "a charge plays out clash by clash, and gives nothing away early" {
   expect becomes_true(3s, () => tab.is_visible("Your slanted N beats round G. HORN wins!"))
   expect letters(tab, ".clashes") == "HBOBRONG" and letters(tab, ".rivals") == "...JAWVEX"
   expect marks(tab, ".clashes") == ["lost", "tied", "tied", "won"]
-  expect tab.texts(css(".result")) == ["Beaten, with N to spare"]
+  expect results(tab) == ["Beaten, with N to spare"]
 
   expect becomes_true(3s, () => tab.is_visible("Bout 2 of 3: HORN against JAW"))
   expect letters(tab, ".standing") == "HORN"
   expect becomes_true(15s, () => tab.is_visible("Charge!"))
-  expect tab.count(css(".result")) == 3 and tab.is_focused("Your word")
+  expect results(tab).size == 3 and tab.is_focused("Your word")
 }
 
 test "the commentary names a blank stone by its shape" {
@@ -47,7 +48,7 @@ test "keys don't change the word while it fights, and Escape skips to the end" {
   tab.press("backspace")
   tab.press("enter")
   tab.press("escape")
-  expect letters(tab, ".slots") == "RAM" and tab.count(css(".tried button")) == 1
+  expect letters(tab, ".slots") == "RAM" and tries(tab) == ["RAM"]
 }
 
 test "one bout can be watched again, and faster" {
@@ -59,7 +60,7 @@ test "one bout can be watched again, and faster" {
   expect tab.is_visible("HORN charges JAW!")
   tab.click("Faster")
   wait(3500ms)
-  expect tab.is_visible("Charge!") and tab.count(css(".tried button")) == 1
+  expect tab.is_visible("Charge!") and tries(tab) == ["HORN"]
 }
 
 test "Skip is on a small phone's screen through all three bouts" {
@@ -73,10 +74,6 @@ test "Skip is on a small phone's screen through all three bouts" {
     skip = tab.bounding_box("Skip")
     expect 0.0 <= skip.y and skip.y + skip.height <= 640.0
   }
-}
-
-fn overlap(a: BoundingBox, b: BoundingBox) -> Bool {
-  a.x < b.x + b.width and b.x < a.x + a.width and a.y < b.y + b.height and b.y < a.y + a.height
 }
 
 // Earlier tries make the page longer, and tapping Charge! then scrolls it.
@@ -96,7 +93,7 @@ test "Skip is in sight and covers no letters, on six screens and after many trie
     wait(2s)
     skip = tab.bounding_box("Skip")
     expect 0.0 <= skip.y and skip.y + skip.height <= F64(height)
-    expect not tab.bounding_boxes(css("canvas, .stone, h2, .tried")).any(box => overlap(box, skip))
+    expect not tab.bounding_boxes(css("canvas, .stone, h2, .tried")).any(box => box.overlaps(skip))
     tab.click("Skip")
   }
 }
@@ -131,7 +128,7 @@ test "a sent word's bout can be stepped through both ways, and never moves by it
   expect moment(tab, ".coat-plum") == "Clash 4 of 5: ...N ..X HVHEOXRX" and results(tab).size == 2
   spell(tab, "d")
   tab.press("escape")
-  expect letters(tab, ".slots") == "HORN" and tab.count(css(".tried button")) == 1
+  expect letters(tab, ".slots") == "HORN" and tries(tab) == ["HORN"]
   expect stars_in_reach(tab) == 2 and not is_sparring(tab)
 }
 

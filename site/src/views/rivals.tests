@@ -1,6 +1,6 @@
 import test_tabs { css }
-import ../helpers { SavedRecord, hold, letters, marks, open_game, open_game_at_stop, spell }
-import ../helpers { stars_in_reach, stones, tries }
+import ../helpers { SavedRecord, hold, letters, marks, offered, open_game, open_game_at_stop }
+import ../helpers { results, send_draft, spell, stars_in_reach, stars_won, stones, tries }
 
 with test_tabs
 
@@ -13,25 +13,24 @@ test "the first herd's words are shown with their shapes" {
 test "a word's results show once it's sent, and only while it's the draft" {
   tab = open_game()
   spell(tab, "horn")
-  expect tab.count(css(".result")) == 0
-  tab.press("enter")
-  tab.click("Skip")
-  results: List<Text> = ["Beaten, with N to spare", "Held on with W", "A tie isn't enough"]
-  expect tab.texts(css(".result")) == results and letters(tab, ".rivals") == ".....W..."
+  expect results(tab) == []
+  send_draft(tab)
+  expected: List<Text> = ["Beaten, with N to spare", "Held on with W", "A tie isn't enough"]
+  expect results(tab) == expected and letters(tab, ".rivals") == ".....W..."
   expect tab.is_visible("HORN beat 1 of the 3. Change it, and charge again.")
 
   spell(tab, "a")
   expect letters(tab, ".slots") == "A" and letters(tab, ".rivals") == "BOGJAWVEX"
   expect marks(tab, ".tried") == ["won", "lost", "tied"]
   tab.click(css(".tried button"))
-  expect tab.texts(css(".result")) == results
+  expect results(tab) == expected
 }
 
 test "hints cost stars, and lead shape by shape to words that win" {
   tab = open_game()
   tab.click("Hint")
   expect stones(tab, ".hints") == ["slanted"] and stones(tab, ".slots") == ["slanted"]
-  expect tab.count(css(".stakes .star.lit")) == 2
+  expect stars_in_reach(tab) == 2
   tab.click("Hint")
   tab.reload()
   tab.click("Hint")
@@ -40,10 +39,9 @@ test "hints cost stars, and lead shape by shape to words that win" {
   tab.press("escape")
   tab.click(css(".hints button"))
   tab.press("enter")
-  tab.press("enter")
-  tab.click("Skip")
+  send_draft(tab)
   expect tab.is_visible("ACE outlasts the whole herd!")
-  expect tab.count(css(".victory .star.lit")) == 1
+  expect stars_won(tab) == 1
 }
 
 test "a save with more hints than the herd has shows just the ones that there are" {
@@ -85,7 +83,7 @@ test "the slots get the focus after a click or a tap on Hint, or a letter that's
 test "Enter sends a word that was clicked while Hint had the focus" {
   tab = open_game_at_stop(4)
   tab.press_in("Hint", "enter")
-  tab.click(css("[role=option]", text: "BAD"))
+  tab.click(offered("BAD"))
   tab.press("enter")
   expect tab.is_visible("BAD charges MANE!") and stones(tab, ".hints") == ["round"]
 }

@@ -1,9 +1,8 @@
 import test_tabs { BrowserTab, becomes_true, css, wait }
-import ../helpers {
-  Point, SavedRecord, advice, is_sparring, letters, middle, open_game, open_game_at,
-}
-import ../helpers { open_game_at_stop, open_game_on, press_at, results, send, spell }
-import ../helpers { stars_in_reach, store_save, stored_save }
+import ../helpers { Point, SavedRecord, advice, is_sparring, letters, middle, offered_words }
+import ../helpers { open_game, open_game_at, open_game_at_stop, open_game_on, press_at, results }
+import ../helpers { send, send_draft, spell, stars_in_reach, stars_won, stones, store_save }
+import ../helpers { stored_save, tries }
 
 with test_tabs
 
@@ -30,10 +29,10 @@ test "sparring is free at the first herd, shows how any draft would fare, and se
   spell(tab, "ace")
   expect advice(tab)
     == "These shapes would beat the whole herd. That word is on the list. Ready when you are."
-  expect tab.count(css(".victory, .tried")) == 0 and stored_save(tab) is none
+  expect tab.count(css(".victory")) == 0 and tries(tab) == [] and stored_save(tab) is none
   expect not tab.is_visible("Watch the bout against BOG again")
   expect open_game_at("/?herd=2").is_visible("Herd 1 of 24")
-  send(tab, "")
+  send_draft(tab)
   expect tab.is_visible("ACE outlasts the whole herd!") and stars_in_reach(tab) == 3
 }
 
@@ -54,7 +53,7 @@ test "from the fourth herd on, sparring shows nothing until its price is paid, j
   expect not is_sparring(tab) and not shows_price(tab) and stars_in_reach(tab) == 2
   for _ in 0..3 { tab.click("Spar") }
   send(tab, "bead")
-  expect tab.count(css(".victory .star.lit")) == 2
+  expect stars_won(tab) == 2
 }
 
 test "a sent word keeps its own results, and the limit's notice replaces the advice" {
@@ -70,7 +69,7 @@ test "a sent word keeps its own results, and the limit's notice replaces the adv
   sparred = results(tab)
   expect sparred
     == ["Would win, with 2 to spare", "Would win, with 1 to spare", "Would win, with 2 to spare"]
-  expect tab.texts(css("[role=option]")) == ["BEAD", "BEAR"]
+  expect offered_words(tab) == ["BEAD", "BEAR"]
   spell(tab, "s")
   expect advice(tab) == "Only 4 letters fit here." and results(tab) == sparred
 }
@@ -88,7 +87,7 @@ test "shapes that no word has can win in sparring, and turning it off leaves the
   expect results(tab) == []
     and advice(tab) == unlisted
     and letters(tab, ".rivals") == "BRAWNSTOMPIVORY"
-  expect helpers.stones(tab, ".slots") == ["slanted", "straight", "slanted", "slanted", "slanted"]
+  expect stones(tab, ".slots") == ["slanted", "straight", "slanted", "slanted", "slanted"]
 }
 
 test "paying at a daily herd dates the address, and the copied result owns up to it" {
@@ -176,8 +175,8 @@ test "sparring has its price even when nothing can be saved" {
   tab.click("Spar")
   spell(tab, "beach")
   expect results(tab).size == 3
-  send(tab, "")
-  expect tab.count(css(".victory .star.lit")) == 2
+  send_draft(tab)
+  expect stars_won(tab) == 2
 }
 
 test "a late tap on Skip doesn't pay for sparring, and a later one on Spar does" {

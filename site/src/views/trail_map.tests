@@ -1,6 +1,6 @@
 import test_tabs { css, open_blank_tab, wait }
 import ../helpers { SavedRecord, letters, marks, open_game, open_game_at, open_game_at_stop, send }
-import ../helpers { spell, store_records }
+import ../helpers { send_draft, spell, stars_in_reach, stones, store_records, tries }
 
 with test_tabs
 
@@ -72,7 +72,7 @@ test "a hint puts a daily herd's date in the address, and leaves the trail's add
   tab.click("Hint")
   expect tab.address() == named
   tab.reload()
-  expect tab.count(css(".hints .stone")) == 1
+  expect stones(tab, ".hints").size == 1
 }
 
 test "a date opens its herd until two days ahead, and otherwise the furthest open stop" {
@@ -103,7 +103,7 @@ test "a reload in the middle of a winning charge comes back to that victory" {
 test "a winning word that's saved without stars opens nothing until it's sent again" {
   tab = open_game_at_stop(1, record: SavedRecord { tried: ["ACE"] })
   expect letters(tab, ".slots") == "ACE" and not tab.is_visible("Next herd")
-  send(tab, "")
+  send_draft(tab)
   tab.click("Next herd")
   expect tab.is_visible("Herd 2 of 24")
 }
@@ -121,7 +121,7 @@ test "the daily herd can be reached in mid-bout, survives a reload, and changes 
   tab.press("enter")
   tab.click("Daily")
   today = letters(tab, ".rivals")
-  expect tab.count(css(".slot")) == 5 and tab.count(css(".commentary, .tried")) == 0
+  expect tab.count(css(".slot")) == 5 and tab.count(css(".commentary")) == 0 and tries(tab) == []
   tab.reload()
   expect letters(tab, ".rivals") == today
   tab.close()
@@ -140,9 +140,9 @@ test "an unfinished daily herd is still at its address the next day, and Daily m
   later = open_game_at("/?herd=2027-03-01")
   later.click("Clear")
   expect letters(later, ".rivals") == "GNASHFRENZYTIMBER"
-  expect later.has_text(css(".tried"), "HORN") and later.count(css(".stakes .star.lit")) == 2
+  expect tries(later) == ["HORN"] and stars_in_reach(later) == 2
   later.click("Daily")
-  expect letters(later, ".rivals") == "BLASTCLOBBERGRUMBLE" and later.count(css(".tried")) == 0
+  expect letters(later, ".rivals") == "BLASTCLOBBERGRUMBLE" and tries(later) == []
   expect later.address() == "/?herd=daily"
 }
 
@@ -175,15 +175,15 @@ test "a charge and a hint count against the herd that's on the stage, and no oth
   tab = open_game_at_stop(2)
   tab.click("Hint")
   tab.click("Daily")
-  expect tab.count(css(".hints .stone")) == 0 and tab.count(css(".stakes .star.lit")) == 3
+  expect stones(tab, ".hints").size == 0 and stars_in_reach(tab) == 3
   send(tab, "horn")
-  expect tab.count(css(".tried button")) == 1
+  expect tries(tab) == ["HORN"]
   tab.click("Trail")
   tab.click("Herd 2, 0 of 3 stars")
-  expect tab.count(css(".hints .stone")) == 1 and tab.count(css(".tried button")) == 0
+  expect stones(tab, ".hints").size == 1 and tries(tab) == []
   tab.click("Trail")
   tab.click("Herd 1, 1 of 3 stars")
-  expect tab.count(css(".tried button")) == 0
+  expect tries(tab) == []
 }
 
 test "the map shows a victory only once its charge has played, and keeps it through a replay" {

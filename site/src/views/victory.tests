@@ -1,28 +1,26 @@
-import test_tabs { BrowserTab, css, wait }
-import ../helpers { SavedRecord, letters, open_game, open_game_at, open_game_at_stop, send, spell }
-import ../helpers { store_save }
+import test_tabs { css, wait }
+import ../helpers { SavedRecord, letters, open_game, open_game_at, open_game_at_stop, results }
+import ../helpers { send, send_draft, spell, stars_in_reach, stars_won, store_save, tries }
 
 with test_tabs
-
-fn stars(tab: BrowserTab, selector: Str) -> Int { tab.count(css("{selector} .star.lit")) }
 
 test "a word that beats all three wins three stars, and leads on to the next herd" {
   tab = open_game()
   send(tab, "able")
-  expect tab.is_visible("ABLE outlasts the whole herd!") and stars(tab, ".victory") == 3
+  expect tab.is_visible("ABLE outlasts the whole herd!") and stars_won(tab) == 3
   expect tab.has_text(css(".victory"), "557 of the 2,074 words")
-  expect tab.texts(css(".result"))
+  expect results(tab)
     == ["Beaten, with ABLE to spare", "Beaten, with LE to spare", "Beaten, with LE to spare"]
   tab.press("enter")
   expect letters(tab, ".rivals") == "FOGKEGJOLT" and letters(tab, ".slots") == ""
-  expect tab.count(css(".tried button")) == 0
+  expect tries(tab) == []
 }
 
 test "an added word wins, and is counted, like any other" {
   tab = open_game()
   send(tab, "seen")
-  expect tab.is_visible("SEEN outlasts the whole herd!") and stars(tab, ".victory") == 3
-  expect tab.texts(css(".result"))
+  expect tab.is_visible("SEEN outlasts the whole herd!") and stars_won(tab) == 3
+  expect results(tab)
     == ["Beaten, with N to spare", "Beaten, with EEN to spare", "Beaten, with EN to spare"]
   expect tab.has_text(css(".victory"), "557 of the 2,074 words within the limit can do it.")
 }
@@ -31,18 +29,18 @@ test "a miss costs a star once it has played out, and a reload doesn't dodge it"
   tab = open_game()
   spell(tab, "horn")
   tab.press("enter")
-  expect stars(tab, ".stakes") == 3
+  expect stars_in_reach(tab) == 3
   tab.reload()
-  expect stars(tab, ".stakes") == 2 and letters(tab, ".slots") == "HORN"
+  expect stars_in_reach(tab) == 2 and letters(tab, ".slots") == "HORN"
   send(tab, "able")
-  expect stars(tab, ".victory") == 2
+  expect stars_won(tab) == 2
 }
 
 test "more words can be tried after a win, at no cost" {
   tab = open_game()
   send(tab, "ace")
   send(tab, "horn")
-  expect not tab.is_visible("ACE outlasts the whole herd!") and stars(tab, ".stakes") == 3
+  expect not tab.is_visible("ACE outlasts the whole herd!") and stars_in_reach(tab) == 3
   tab.click("Next herd")
   tab.reload()
   expect letters(tab, ".rivals") == "FOGKEGJOLT"
@@ -53,7 +51,8 @@ test "a word that begins with an earlier winner can be typed to its end" {
   send(tab, "ace")
   spell(tab, "ace")
   expect tab.is_visible("ACE has already beaten the whole herd.")
-  send(tab, "s")
+  spell(tab, "s")
+  send_draft(tab)
   expect tab.is_visible("ACES outlasts the whole herd!")
 }
 
@@ -64,7 +63,7 @@ test "two tabs that play at the same time keep each other's words" {
   send(second, "able")
   first.click("Skip")
   for tab in [first, second] {
-    expect tab.count(css(".tried button")) == 2 and stars(tab, ".stakes") == 2
+    expect tries(tab) == ["HORN", "ABLE"] and stars_in_reach(tab) == 2
   }
 }
 
@@ -80,7 +79,7 @@ test "a save with no sound record starts the trail afresh" {
   save = each(`{"records":{"trail 1":{"tried":["??"],"stars":9}}}`, `{"records":{"trail 1":{"sta`)
   store_save(tab, save)
   tab.reload()
-  expect letters(tab, ".rivals") == "BOGJAWVEX" and stars(tab, ".stakes") == 3
+  expect letters(tab, ".rivals") == "BOGJAWVEX" and stars_in_reach(tab) == 3
 }
 
 test "one damaged record doesn't cost the stars of other herds" {
@@ -127,7 +126,7 @@ test "a daily result can be copied, with a link and without the word" {
   while tab.is_visible("Hint") { tab.click("Hint") }
   tab.press("enter")
   word = letters(tab, ".slots")
-  send(tab, "")
+  send_draft(tab)
   tab.click("Copy result")
   copied = tab.copied() else panic("nothing was copied")
   expect copied.contains(" ⭐\n🟩🟩🟩\n")
@@ -140,7 +139,7 @@ test "a daily result can be copied, with a link and without the word" {
 test "a copied result's link carries its date, even when the address doesn't" {
   tab = open_game_at("/?herd=daily")
   send(tab, "beach")
-  expect stars(tab, ".victory") == 3
+  expect stars_won(tab) == 3
   tab.click("Daily")
   expect tab.address() == "/?herd=daily"
   tab.click("Copy result")
