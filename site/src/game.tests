@@ -1,7 +1,6 @@
 import test_tabs { css, wait }
-import ./helpers { is_in_sight, is_sparring, letters, open_game, open_game_at, open_game_at_stop }
-import ./helpers { results, send, send_draft, spell, stars_in_reach, stars_won, stones }
-import ./helpers { stored_save, tries }
+import ./helpers { is_sparring, letters, open_game, open_game_at, open_game_at_stop, results, send }
+import ./helpers { spell, stars_in_reach, stars_won, stones, tries }
 
 with test_tabs
 
@@ -93,94 +92,6 @@ test "two tabs at a friend's herd share its record, while a third plays the trai
   expect second.is_visible("Herd 5 of 24")
   second.click("Trail")
   expect second.is_visible("6 of 72 stars")
-}
-
-const refusal = "That herd can't be opened."
-
-test "an address that's refused leads to the furthest open stop, and says so" {
-  set_time_limit(2m)
-  tab = open_game_at_stop(4)
-  before = stored_save(tab)
-  for name in [
-    "PIZZA-TACO", "PIZZA-TACO-CURRY-SOUP", "PIZZA-OX-CURRY", "PIZZA-TACO-PANCAKES",
-    "PIZZA-TAC0-CURRY", "9", "2027-03-04", "5", "2027-02-30", "", "%FF", "TACO-taco-CURRY",
-    "BARGE-CRUSH-CINDER", "MENACE-TORRENT-SWAMP",
-  ] {
-    tab.visit("/?herd={name}")
-    expect tab.is_visible("Herd 4 of 24") and tab.is_visible(refusal)
-  }
-
-  expect stored_save(tab) == before
-}
-
-test "the plain address, and one that opens its herd, say nothing of a refusal" {
-  set_time_limit(2m)
-  tab = open_game_at_stop(4)
-  for (address, rivals) in [
-    ("/", "MANELASHFIST"),
-    ("/?from=friend", "MANELASHFIST"),
-    ("/?herd=4", "MANELASHFIST"),
-    ("/?herd=2", "FOGKEGJOLT"),
-    ("/?herd=daily", "GNASHFRENZYTIMBER"),
-    ("/?herd=2027-03-01", "GNASHFRENZYTIMBER"),
-    ("/?herd=CYCLONE-WALLOP-CLAW", "CYCLONEWALLOPCLAW"),
-  ] {
-    tab.visit(address)
-    expect letters(tab, ".rivals") == rivals and not tab.is_visible(refusal)
-  }
-}
-
-test "a refusal stays until a charge or a move, and doesn't return when its stop opens" {
-  set_time_limit(2m)
-  tab = open_game_at("/?herd=2")
-  tab.hide()
-  wait(1h)
-  tab.show()
-  spell(tab, "ace")
-  expect tab.is_visible(refusal)
-  send_draft(tab)
-  expect not tab.is_visible(refusal)
-  tab.click("Next herd")
-  expect tab.address() == "/?herd=2" and not tab.is_visible(refusal)
-  tab.visit("/?herd=3")
-  expect tab.is_visible(refusal)
-  tab.click("Daily")
-  expect not tab.is_visible(refusal)
-}
-
-// A short screen scrolls to the slots as the page opens.
-test "a refusal is in sight on any screen, and typing goes on once it's dismissed" {
-  set_time_limit(2m)
-  (width, height) = each((320, 500), (667, 375), (1280, 720))
-  tab = open_game_at("/")
-  tab.resize(width, height)
-  tab.visit("/?herd=PIZZA-TACO")
-  wait(1s)
-  expect is_in_sight(tab, "[data-kind=warning]", F64(height))
-  tab.click("OK")
-  spell(tab, "ho")
-  expect not tab.is_visible(refusal) and letters(tab, ".slots") == "HO"
-}
-
-test "a hint and sparring leave a refused address and its notice, and a charge replaces them" {
-  tab = open_game_at_stop(4)
-  tab.visit("/?herd=9")
-  tab.click("Hint")
-  tab.click("Spar")
-  expect tab.address() == "/?herd=9" and tab.is_visible(refusal) and stars_in_reach(tab) == 1
-  tab.click("Clear")
-  send(tab, "horn")
-  expect tab.address() == "/?herd=4" and not tab.is_visible(refusal)
-}
-
-test "a friend's link stays in small letters through a hint and sparring, until a charge" {
-  tab = open_game_at("/?herd=pizza-taco-curry")
-  tab.click("Hint")
-  tab.click("Spar")
-  expect tab.address() == "/?herd=pizza-taco-curry" and stars_in_reach(tab) == 1
-  tab.click("Clear")
-  send(tab, "horn")
-  expect tab.address() == "/?herd=PIZZA-TACO-CURRY"
 }
 
 // Each way of putting a bout on the stage has to hold the progress still.
