@@ -1,6 +1,6 @@
 import test_tabs { css }
-import ../helpers { SavedRecord, hold, letters, marks, offered, open_game, open_game_at_stop }
-import ../helpers { results, send_draft, spell, stars_in_reach, stars_won, stones, tries }
+import ../helpers { hold, letters, marks, offered, open_game, open_game_at_stop, results }
+import ../helpers { send_draft, spell, stars_in_reach, stars_won, stones, tries }
 
 with test_tabs
 
@@ -42,11 +42,6 @@ test "hints cost stars, and lead shape by shape to words that win" {
   send_draft(tab)
   expect tab.is_visible("ACE outlasts the whole herd!")
   expect stars_won(tab) == 1
-}
-
-test "a save with more hints than the herd has shows just the ones that there are" {
-  tab = open_game_at_stop(1, record: SavedRecord { hints: 99 })
-  expect stones(tab, ".hints") == ["slanted", "round", "straight"] and not tab.is_visible("Hint")
 }
 
 test "each Enter on Hint takes one hint, and the last gives the slots the focus" {

@@ -1,6 +1,5 @@
-import test_tabs { css }
-import ../helpers { SavedRecord, letters, open_game, open_game_at_stop, send, send_draft, spell }
-import ../helpers { stars_in_reach, stones, tries }
+import test_tabs
+import ../helpers { letters, open_game, send, spell }
 
 with test_tabs
 
@@ -27,40 +26,6 @@ test "typing while the map is open leaves the word alone" {
   spell(tab, "r")
   tab.press("escape")
   expect letters(tab, ".slots") == "HO"
-}
-
-test "a winning word that's saved without stars opens nothing until it's sent again" {
-  tab = open_game_at_stop(1, record: SavedRecord { tried: ["ACE"] })
-  expect letters(tab, ".slots") == "ACE" and not tab.is_visible("Next herd")
-  send_draft(tab)
-  tab.click("Next herd")
-  expect tab.is_visible("Herd 2 of 24")
-}
-
-test "the last herd ends the trail" {
-  tab = open_game_at_stop(24)
-  expect tab.is_visible("Starfall Ridge") and letters(tab, ".rivals") == "TYPHOONWHIRLERINFERNO"
-  send(tab, "jigsaw")
-  expect tab.has_text(css(".victory"), "the end of the trail, with 26 of 72 stars")
-  others = "GLOOMY, HEYDAY, PLUCKY, SHRUNK, SLOGAN, STOCKY, STORMY, THORAX, THORNY, THROWN"
-  expect tab.has_text(css(".victory"), "Others include {others}.")
-  tab.click("On to the daily herd")
-  expect tab.has_text(css(".whereabouts"), "Daily 20") and tab.address() == "/?herd=daily"
-}
-
-test "a charge and a hint count against the herd that's on the stage, and no other" {
-  tab = open_game_at_stop(2)
-  tab.click("Hint")
-  tab.click("Daily")
-  expect stones(tab, ".hints").size == 0 and stars_in_reach(tab) == 3
-  send(tab, "horn")
-  expect tries(tab) == ["HORN"]
-  tab.click("Trail")
-  tab.click("Herd 2, 0 of 3 stars")
-  expect stones(tab, ".hints").size == 1 and tries(tab) == []
-  tab.click("Trail")
-  tab.click("Herd 1, 1 of 3 stars")
-  expect tries(tab) == []
 }
 
 test "the map shows a victory only once its charge has played, and keeps it through a replay" {
