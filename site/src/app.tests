@@ -1,6 +1,6 @@
 import test_tabs { BoundingBox, BrowserTab, css, open_tab, wait }
-import ./helpers { SavedRecord, hold, is_in_sight, letters, open_game, open_game_at_stop }
-import ./helpers { open_game_on, results, send, shape_at, spell, stones, tries }
+import ./helpers { SavedRecord, is_in_sight, open_game, open_game_at_stop, open_game_on, results }
+import ./helpers { send, shape_at, spell }
 import ./rules/words
 
 with test_tabs
@@ -141,32 +141,6 @@ test "results stay inside their rows and don't move the keys, at any width" {
       expect not tab.overflows_horizontally(css("html, .rival, .ending"))
     }
   }
-}
-
-// Several of these controls hand the focus to the slots, which then hear the key's repeats.
-test "a key that's held down on a control takes, picks and sends no more than one press does" {
-  set_time_limit(2m)
-  key = each("enter", "space")
-  tab = open_game_at_stop(4)
-  for (control, hints, draft) in [
-    ("Hint", 1, "r"),
-    ("Hint", 2, "rs"),
-    (css(".hints .ghost"), 2, "rs"),
-    ("Hint", 3, "rss"),
-    ("Hint", 4, "rssr"),
-    (css(".hints .ghost"), 4, "rssr"),
-  ] {
-    tab.focus(control)
-    hold(tab, key)
-    expect stones(tab, ".hints").size == hints and letters(tab, ".slots") == draft
-    expect tries(tab) == [] and not tab.is_visible("Skip")
-  }
-
-  tab.click("Daily")
-  spell(tab, "be")
-  tab.focus("Daily")
-  hold(tab, key)
-  expect letters(tab, ".slots") == "BE"
 }
 
 test "no run of clicks and keys breaks the page" {

@@ -1,7 +1,7 @@
 // A friend's herd, played through the page. rules/dare.tests has the rules for its name.
 import test_tabs { css, wait }
-import ./helpers { is_sparring, letters, open_game_at, open_game_at_stop, results, send, spell }
-import ./helpers { stars_in_reach, stars_won, stones, tries }
+import ./helpers { is_sparring, letters, open_game_at, open_game_at_stop, results, send }
+import ./helpers { shows_price, spell, stars_in_reach, stars_won, stones, tries }
 
 with test_tabs
 
@@ -46,7 +46,7 @@ test "a friend's herd keeps its hints through a reload" {
 
 test "a friend's herd with the first stop's rivals is a herd of its own" {
   tab = open_game_at("/?herd=BOG-JAW-VEX")
-  expect tab.count(css(".slot")) == 5 and tab.is_visible("counts as two misses")
+  expect tab.count(css(".slot")) == 5 and shows_price(tab)
   send(tab, "ace")
   expect stars_won(tab) == 3
   tab.click("Back to the trail")
@@ -59,9 +59,7 @@ test "a friend's herd with the first stop's rivals is a herd of its own" {
 test "a friend's herd with a daily herd's rivals has a record of its own" {
   send(open_game_at("/?herd=daily"), "beach")
   tab = open_game_at("/?herd=GNASH-FRENZY-TIMBER")
-  expect tries(tab) == []
-    and tab.count(css(".victory")) == 0
-    and tab.is_visible("counts as two misses")
+  expect tries(tab) == [] and tab.count(css(".victory")) == 0 and shows_price(tab)
 }
 
 test "sparring at a friend's herd has its price, just once" {
@@ -73,7 +71,7 @@ test "sparring at a friend's herd has its price, just once" {
     == ["Would win, with 3 to spare", "Would win, with 1 to spare", "Would win, with 2 to spare"]
   tab.reload()
   expect not is_sparring(tab) and stars_in_reach(tab) == 2
-  expect not tab.is_visible("counts as two misses")
+  expect not shows_price(tab)
 }
 
 test "two tabs at a friend's herd share its record, while a third plays the trail" {

@@ -142,6 +142,7 @@ pub fn offered(word: Str) -> Text { css("[role=option]", text: word) }
 pub fn advice(tab: BrowserTab) -> Text { tab.texts(css(".player > .advice")).join("") }
 pub fn stars_in_reach(tab: BrowserTab) -> Int { tab.count(css(".stakes .star.lit")) }
 pub fn stars_won(tab: BrowserTab) -> Int { tab.count(css(".victory .star.lit")) }
+pub fn shows_price(tab: BrowserTab) -> Bool { tab.is_visible("counts as two misses") }
 pub fn is_sparring(tab: BrowserTab) -> Bool { tab.attribute("Spar", "aria-pressed") == "true" }
 
 // Whether all that the selector matches lies between the top and the bottom of the window.

@@ -1,9 +1,29 @@
-import test_tabs { BrowserTab, css, wait }
+import test_tabs { BrowserTab, becomes_true, css, wait }
 import ./helpers { Point, Pointer, is_sparring, letters, lift, middle, offered, offered_words }
-import ./helpers { open_game_on, press_at, put_down, send, spell, stars_in_reach, stored_save }
-import ./helpers { tries }
+import ./helpers { open_game_on, press_at, put_down, send, shows_price, spell, stars_in_reach }
+import ./helpers { stored_save, tries }
 
 with test_tabs
+
+test "a late tap on Skip doesn't pay for sparring, and a later one on Spar does" {
+  set_time_limit(2m)
+  (width, height) = each((360, 640), (390, 844))
+  is_skipped = each(true, false)
+  tab = open_game_on(:finger, width, height, stop: 4)
+  spell(tab, "horn")
+  tab.press("enter")
+  skip = tab.bounding_box("Skip")
+  right_end = Point { ..middle(skip), x: skip.x + skip.width - 5.0 }
+  if is_skipped { press_at(tab, :finger, right_end) }
+  expect becomes_true(30s, () => not tab.is_visible("Skip"))
+  expect tab.bounding_box("Spar").overlaps(skip)
+  wait(700ms)
+  press_at(tab, :finger, right_end)
+  expect stars_in_reach(tab) == 2 and not is_sparring(tab) and shows_price(tab)
+  wait(2s)
+  press_at(tab, :finger, right_end)
+  expect stars_in_reach(tab) == 1 and is_sparring(tab)
+}
 
 // These are the controls that can cost a star, each with a screen that can bring it close to Skip.
 test "a press within ten pixels of Skip costs nothing for a second, whatever has come there" {

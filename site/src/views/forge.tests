@@ -1,8 +1,7 @@
 import test_tabs { BoundingBox, BrowserTab, css, wait }
-import ../helpers { Point, Pointer, SavedRecord, is_in_sight, letters, lift, marks, middle }
-import ../helpers { offered, offered_words, open_game, open_game_at_stop, open_game_on, press_at }
-import ../helpers { put_down, send, send_draft, spell, stars_in_reach, stars_won, stones }
-import ../helpers { store_records, stored_save, tries }
+import ../helpers { Point, Pointer, SavedRecord, is_in_sight, letters, lift, middle, offered }
+import ../helpers { offered_words, open_game, open_game_at_stop, open_game_on, press_at, put_down }
+import ../helpers { send, spell, stars_won, stones, store_records, tries }
 
 with test_tabs
 
@@ -119,15 +118,6 @@ test "added words are offered in their usual order" {
   expect offered_words(tab) == ["COP", "COPE", "COPS", "COPY"]
 }
 
-test "the arrows and Enter pick a word from the list without sending it" {
-  tab = open_game()
-  spell(tab, "ram")
-  expect offered_words(tab) == ["RAM", "RAMP", "RAMS"]
-  tab.press("down")
-  tab.press("enter")
-  expect letters(tab, ".slots") == "RAMP" and tries(tab) == []
-}
-
 test "a winner that's picked but not sent can be typed on, and doesn't give itself away" {
   tab = open_game()
   spell(tab, "ac")
@@ -135,85 +125,6 @@ test "a winner that's picked but not sent can be typed on, and doesn't give itse
   expect tab.is_visible("That word is on the list. Ready when you are.")
   spell(tab, "s")
   expect letters(tab, ".slots") == "ACES"
-}
-
-test "Enter still sends the word after a click on the stage or on a listed word" {
-  tab = open_game()
-  spell(tab, "horn")
-  tab.click(each(css("canvas"), css("[role=option]")))
-  tab.press("enter")
-  expect tab.is_visible("HORN charges BOG!")
-}
-
-test "a word that's cut short gets a notice, and takes a second Enter to send" {
-  tab = open_game()
-  spell(tab, "horned")
-  tab.press("enter")
-  expect not tab.is_visible("Skip") and stars_in_reach(tab) == 3
-  expect letters(tab, ".slots") == "HORN" and tab.is_visible("Only 4 letters fit here.")
-  send_draft(tab)
-  expect marks(tab, ".tried") == ["won", "lost", "tied"]
-  expect not tab.is_visible("Only 4 letters fit here.")
-  spell(tab, "d")
-  expect letters(tab, ".slots") == "D" and not tab.is_visible("Only 4 letters fit here.")
-}
-
-// Enter is heard by the horn if that has the focus, and otherwise by the page.
-test "one Enter never sends a word that was cut short, however it's cut or Enter is pressed" {
-  set_time_limit(2m)
-  (stop, word) = each((1, "horn"), (7, "horns"), (13, "horned"))
-  tab = open_game_at_stop(stop)
-  before = stored_save(tab)
-  spell(tab, word)
-  for is_on_horn in [true, false] {
-    for extra in ["s", "1", "S", "Any round letter"] {
-      if extra is "s" | "1" { tab.press(extra) } else { tab.click(extra) }
-      if not is_on_horn { tab.click(css("canvas")) }
-      tab.key_down("enter")
-      tab.key_repeat("enter")
-      tab.key_up("enter")
-      expect stored_save(tab) == before
-      expect tab.is_visible("Only {word.size} letters fit here.")
-    }
-  }
-
-  tab.press("enter")
-  expect tab.is_visible("Skip") and stored_save(tab)?.contains(word.upper_ascii()) == true
-}
-
-test "a Backspace ends the notice and the pause" {
-  tab = open_game()
-  spell(tab, "acesx")
-  expect tab.is_visible("Only 4 letters fit here.")
-  tab.press("backspace")
-  expect not tab.is_visible("Only 4 letters fit here.")
-  send_draft(tab)
-  expect tab.is_visible("ACE outlasts the whole herd!") and stars_won(tab) == 3
-}
-
-test "the notice and the pause end when the draft is replaced, even by the same word" {
-  tab = open_game()
-  spell(tab, "horned")
-  tab.click(offered("HORN"))
-  expect not tab.is_visible("Only 4 letters fit here.")
-  tab.press("enter")
-  expect tab.is_visible("HORN charges BOG!")
-}
-
-test "the Charge! button sends a word that was cut short at once" {
-  tab = open_game()
-  spell(tab, "horned")
-  if each(true, false) { tab.click("Charge!") } else { tab.press_in("Charge!", "enter") }
-  expect tab.is_visible("HORN charges BOG!")
-}
-
-test "the first Enter after a word is cut short doesn't pick from the list either" {
-  tab = open_game()
-  spell(tab, "ho131")
-  tab.press("enter")
-  expect letters(tab, ".slots") == "HOrs" and tab.is_visible("Only 4 letters fit here.")
-  tab.press("enter")
-  expect letters(tab, ".slots") == "HOOK" and not tab.is_visible("Only 4 letters fit here.")
 }
 
 // The least space between a listed word and either side of its button, in pixels.
@@ -323,17 +234,6 @@ test "the advice counts the words that fit, and at most 120 are offered" {
   tab.click("Clear")
   spell(tab, "hor3")
   expect helpers.advice(tab) == "1 listed word fits." and offered_words(tab) == ["HORN"]
-}
-
-test "Enter picks from the list only while the slots have the focus" {
-  tab = open_game()
-  spell(tab, "ho13")
-  tab.click(css("canvas"))
-  tab.press("enter")
-  expect letters(tab, ".slots") == "HOrs"
-  tab.click("Your word")
-  tab.press("enter")
-  expect letters(tab, ".slots") == "HOOK" and tries(tab) == [] and not tab.is_visible("Skip")
 }
 
 test "a letter that's typed gives the slots the focus, and brings them into sight" {

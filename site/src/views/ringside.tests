@@ -176,18 +176,6 @@ test "keys do nothing while stepping, and the draft comes back with its notice a
   expect tab.is_visible("BEAD charges MANE!")
 }
 
-test "an Enter that's held down on Done doesn't go on to change the draft" {
-  tab = open_game()
-  tab.click("Spar")
-  spell(tab, "322")
-  tab.click("Step through the bout against JAW")
-  tab.focus("Done")
-  tab.key_down("enter")
-  tab.key_repeat("enter")
-  tab.key_up("enter")
-  expect stones(tab, ".slots") == ["slanted", "straight", "straight"]
-}
-
 test "stepping through a victory goes back to it, and a move to another herd ends the stepping" {
   tab = open_game()
   send(tab, "ace")

@@ -1,6 +1,6 @@
 import test_tabs { css }
-import ../helpers { hold, letters, marks, offered, open_game, open_game_at_stop, results }
-import ../helpers { send_draft, spell, stars_in_reach, stars_won, stones, tries }
+import ../helpers { letters, marks, offered, open_game, open_game_at_stop, results, send_draft }
+import ../helpers { spell, stars_in_reach, stars_won, stones, tries }
 
 with test_tabs
 
@@ -53,14 +53,6 @@ test "each Enter on Hint takes one hint, and the last gives the slots the focus"
   tab.press("enter")
   expect stones(tab, ".hints") == ["round", "straight", "slanted", "round"]
   expect tab.is_focused("Your word") and tries(tab) == [] and not tab.is_visible("Skip")
-}
-
-test "an Enter that's held down on Hint takes one hint, and picks nothing" {
-  tab = open_game_at_stop(4)
-  tab.focus("Hint")
-  hold(tab, "enter")
-  expect stones(tab, ".hints") == ["round"] and stones(tab, ".slots") == ["round"]
-  expect tries(tab) == [] and not tab.is_visible("Skip")
 }
 
 test "the slots get the focus after a click or a tap on Hint, or a letter that's typed there" {

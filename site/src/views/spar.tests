@@ -1,12 +1,9 @@
-import test_tabs { BrowserTab, becomes_true, css, wait }
-import ../helpers { Point, SavedRecord, advice, is_sparring, letters, middle, offered_words }
-import ../helpers { open_game, open_game_at, open_game_at_stop, open_game_on, press_at, results }
-import ../helpers { send, send_draft, spell, stars_in_reach, stars_won, stones, store_save }
-import ../helpers { stored_save, tries }
+import test_tabs { css }
+import ../helpers { SavedRecord, advice, is_sparring, letters, offered_words, open_game }
+import ../helpers { open_game_at, open_game_at_stop, results, send, send_draft, shows_price, spell }
+import ../helpers { stars_in_reach, stars_won, stones, store_save, stored_save, tries }
 
 with test_tabs
-
-fn shows_price(tab: BrowserTab) -> Bool { tab.is_visible("counts as two misses") }
 
 test "sparring is free at the first herd, shows how any draft would fare, and sends nothing" {
   tab = open_game()
@@ -177,24 +174,4 @@ test "sparring has its price even when nothing can be saved" {
   expect results(tab).size == 3
   send_draft(tab)
   expect stars_won(tab) == 2
-}
-
-test "a late tap on Skip doesn't pay for sparring, and a later one on Spar does" {
-  set_time_limit(2m)
-  (width, height) = each((360, 640), (390, 844))
-  is_skipped = each(true, false)
-  tab = open_game_on(:finger, width, height, stop: 4)
-  spell(tab, "horn")
-  tab.press("enter")
-  skip = tab.bounding_box("Skip")
-  right_end = Point { ..middle(skip), x: skip.x + skip.width - 5.0 }
-  if is_skipped { press_at(tab, :finger, right_end) }
-  expect becomes_true(30s, () => not tab.is_visible("Skip"))
-  expect tab.bounding_box("Spar").overlaps(skip)
-  wait(700ms)
-  press_at(tab, :finger, right_end)
-  expect stars_in_reach(tab) == 2 and not is_sparring(tab) and shows_price(tab)
-  wait(2s)
-  press_at(tab, :finger, right_end)
-  expect stars_in_reach(tab) == 1 and is_sparring(tab)
 }
