@@ -1,7 +1,43 @@
-import test_tabs { BrowserTab, TestColor, becomes_true, css, wait }
+import test_tabs { BrowserTab, TestColor, becomes_true, css, open_tab, wait }
 import ../helpers { open_game, send, shape_at, spell }
 
 with test_tabs
+
+test "the stage is painted from edge to edge, and follows the window's size" {
+  tab = open_tab("/")
+  tab.resize(900, 800)
+  wait(100ms)
+  sky = tab.color_at(css("canvas"), 895.0, 2.0)
+  ground = tab.color_at(css("canvas"), 895.0, 366.0)
+  expect sky.b > sky.r and ground.r > ground.b
+}
+
+test "the hero's horn shows the draft, with its first letter at the tip" {
+  tab = open_game()
+  tab.resize(1280, 800)
+  spell(tab, "321")
+  wait(500ms)
+  horn = [(278.0, 175.0), (268.0, 207.0), (256.0, 238.0)]
+  expect horn.map(((x, y)) => shape_at(tab, x, y)) == ["slanted", "straight", "round"]
+  tab.press("escape")
+  wait(500ms)
+  expect horn.all(((x, y)) => shape_at(tab, x, y) == "none")
+}
+
+test "in a bout, the canvas shows the two words locked front to front" {
+  tab = open_game()
+  tab.resize(1280, 800)
+  send(tab, "horn")
+  tab.set_frame_rate(20)
+  tab.click("Watch the bout against VEX again")
+  wait(1s)
+
+  // These points are just beside the letters N, R, O, H, V, E and X.
+  xs = [507.0, 545.0, 581.0, 615.0, 656.0, 691.0, 729.0]
+  ys = [235.0, 215.0, 190.0, 162.0, 162.0, 188.0, 209.0]
+  expect List.filled_by(7, i => shape_at(tab, xs[i], ys[i]))
+    == ["slanted", "round", "round", "straight", "slanted", "straight", "slanted"]
+}
 
 fn open_stage(is_calm: Bool) -> BrowserTab {
   tab = open_game()
