@@ -1,10 +1,21 @@
-// The page as a whole: how it fits each screen, and that nothing breaks it.
+// The page as a whole: the README's example, how it fits each screen, and that nothing breaks it.
 import test_tabs { BoundingBox, BrowserTab, css }
-import ./helpers { SavedRecord, is_in_sight, open_game, open_game_at_stop, open_game_on, results }
-import ./helpers { send, spell }
+import ./helpers { SavedRecord, advice, is_in_sight, letters, open_game, open_game_at_stop }
+import ./helpers { open_game_on, results, send, spell, stars_won }
 import ./rules/words
 
 with test_tabs
+
+test "the first herd is beaten as the README shows" {
+  tab = open_game()
+  expect letters(tab, ".rivals") == "BOGJAWVEX" and tab.count(css(".slot")) == 4
+  send(tab, "horn")
+  expect advice(tab) == "HORN beat 1 of the 3. Change it, and charge again."
+  send(tab, "able")
+  expect tab.is_visible("ABLE outlasts the whole herd!") and stars_won(tab) == 2
+  tab.click("Next herd")
+  expect tab.is_visible("Herd 2 of 24")
+}
 
 test "the longest words fit on a small phone, and the keys stay still while a word is typed" {
   set_time_limit(2m)
