@@ -150,7 +150,8 @@ With reduced motion, only the bouts move on the stage, and a clash doesn't shake
 folder's edge. They don't say that the page hands the rules the right herd, words and progress, that it
 clears the draft or the save only when it should, or that it draws and heeds what the rules return.
 
-- **Every letter has one shape,** which is the same on the keys, on its stone and in a fight.
+- **Every letter has one shape,** and the rules give that same shape to its key, its stone and its
+  clashes.
 - **Every bout follows the rules above,** whether it's sent or sparred. Only the shapes decide it, and
   the same side wins if they change places. Each clash removes at least one letter, so a bout ends in
   fewer clashes than it has letters.

@@ -1,7 +1,7 @@
 import test_tabs { BrowserTab, becomes_true, css, wait }
-import ./helpers { Point, Pointer, is_sparring, letters, lift, middle, offered, offered_words }
-import ./helpers { open_game_on, press_at, put_down, send, shows_price, spell, stars_in_reach }
-import ./helpers { stored_save, tries }
+import ./helpers { Point, Pointer, SavedRecord, is_sparring, letters, lift, middle, offered }
+import ./helpers { offered_words, open_game_on, press_at, put_down, send, shows_price, spell }
+import ./helpers { stars_in_reach, stored_save, tries }
 
 with test_tabs
 
@@ -152,6 +152,15 @@ test "a double press on a key types twice, and quick presses on other words and 
   spell(tab, "ca")
   for word in ["CAR", "CARS"] {
     press_at(tab, pointer, middle(tab.bounding_box(offered(word))))
+    expect letters(tab, ".slots") == word
+  }
+}
+
+test "quick presses on two sent words are two picks" {
+  pointer = each(Pointer.mouse, Pointer.finger)
+  tab = open_game_on(pointer, 1280, 800, record: SavedRecord { tried: ["HORN", "CAR", "CAT"] })
+  for word in ["HORN", "CAR"] {
+    press_at(tab, pointer, middle(tab.bounding_box(css(".tried button", showing: word))))
     expect letters(tab, ".slots") == word
   }
 }
